@@ -1,0 +1,3 @@
+# Branching Form Builder
+
+An HTTP service for questionnaires with conditional questions and repeating sections.
