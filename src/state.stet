@@ -2,19 +2,25 @@
 // synced to a log on disk before its response is sent.
 import server/saved_state { Tx }
 import server/store
-import ./questions { Label }
+import ./editions { Edition }
 
-pub data Form { owner: Text, title: Label }
+// `latest` is the number of its newest edition. They count from 1.
+pub data Form { owner: Text, latest: Int }
 
-pub type State { pub readonly forms: store.Table<Text, Form> = store.Table() }
+pub type State {
+  pub readonly forms: store.Table<Text, Form> = store.Table(),
+  pub readonly editions: store.Table<(Text, Int), Edition> = store.Table(),  // by form and number
+}
+
 pub State is store.Tables
 
 pub const database = saved_state.Database<State>.new()
 
 // Returns the id of the new form, which belongs to whoever the change is for.
-pub fn State.add_form(edit self, edit tx: Tx, title: Label) -> Text {
+pub fn State.add_form(edit self, edit tx: Tx, take first: Edition) -> Text {
   id = tx.new_id()
-  @forms.insert(id, Form { owner: tx.user_id, title })
+  @forms.insert(id, Form { owner: tx.user_id, latest: 1 })
+  @editions.insert((id, 1), first)
   id
 }
 
@@ -24,12 +30,22 @@ pub State is saved_state.Stored {
   // This runs after every change. If a rule is broken, nothing is saved.
   fn rules(before: State, after: State, edit tx: Tx) {
     // A new table won't compile until it's listed here.
-    State { forms } = after
+    State { forms, editions } = after
 
     only_own_forms = forms.all_changes(before.forms, (_, old_form, new_form) => {
       new_form?.owner == tx.user_id and (old_form is none or old_form?.owner == tx.user_id)
     })
 
     tx.guard_rule("a form is changed only by its owner, and stays theirs", only_own_forms)
+
+    owner_publishes = editions.all_changes(
+      before.editions,
+      ((form, _), _, _) => forms.get(form)?.owner == tx.user_id,
+    )
+
+    tx.guard_rule("only a form's owner publishes its editions", owner_publishes)
+
+    editions_are_fixed = editions.all_old_rows(before.editions, _ => false)
+    tx.guard_rule("an edition is never changed or removed", editions_are_fixed)
   }
 }

@@ -1,24 +1,35 @@
 // These tests break each rule in `State.rules` on purpose. The routes never do, so nothing else
 // would notice if a rule were weakened or removed.
+import ./samples { edition, question }
 
 // Returns whether the rules let `user_id` make this edit, starting from a State in which Ann has
 // one form. `make_edit` is given its id.
 fn is_allowed(user_id: Str, make_edit: fn(edit State, Str)) -> Bool {
   var before = State {}, first = saved_state.fake_tx("ann", Moment.epoch())
-  id = before.add_form(edit first, "Lunch")
+  id = before.add_form(edit first, edition([question("a", "text")]))
   var after = copy before, tx = saved_state.fake_tx(user_id, Moment.epoch())
   make_edit(edit after, id)
   saved_state.run_rules(before, after, edit tx)
   tx.broken_rule is none
 }
 
-fn retitle(edit state: State, id: Str) { _ = state.forms.update(id, form => form.title = "Tea") }
+fn renumber(edit state: State, id: Str) { _ = state.forms.update(id, form => form.latest = 2) }
 
 fn give_to_bo(edit state: State, id: Str) { _ = state.forms.update(id, form => form.owner = "bo") }
 
 test "a form is changed only by its owner, and stays theirs" {
-  expect is_allowed("ann", retitle)
-  expect not is_allowed("bo", retitle)
+  expect is_allowed("ann", renumber)
+  expect not is_allowed("bo", renumber)
   expect not is_allowed(each("ann", "bo"), give_to_bo)
   expect not is_allowed("ann", (state, id) => state.forms.remove(id))
+}
+
+test "only a form's owner publishes its editions" {
+  expect is_allowed("ann", (state, id) => state.editions.put((id, 2), edition([])))
+  expect not is_allowed("bo", (state, id) => state.editions.put((id, 2), edition([])))
+}
+
+test "an edition is never changed or removed" {
+  expect not is_allowed("ann", (state, id) => state.editions.put((id, 1), edition([])))
+  expect not is_allowed("ann", (state, id) => state.editions.remove((id, 1)))
 }

@@ -1,0 +1,30 @@
+// Short ways for tests to write forms.
+import json
+import ./editions { Draft, Edition }
+import ./problems { Problem }
+
+// `rest` is any more of the question's JSON members, each after a comma.
+pub fn question(id: Str, kind: Str, rest: Str = "") -> Text {
+  `{"question":{"id":"` + id + `","label":"A question","type":"` + kind + `"` + rest + `}}`
+}
+
+pub const required = `,"required":true`
+pub const colors = `,"options":[{"id":"red","label":"Red"},{"id":"blue","label":"Blue"}]`
+
+pub fn form(items: [Text], title: Str = "A form") -> Text {
+  `{"title":"` + title + `","items":[` + items.join(",") + `]}`
+}
+
+pub fn draft(items: [Text]) -> Draft { json.decode_strict<Draft>(form(items)) }
+
+pub fn edition(items: [Text]) -> Edition {
+  match Edition.of(draft(items)) {
+    :accepted(accepted) => accepted
+    :refused(problems) => panic("the sample has problems: {places(problems)}")
+  }
+}
+
+// Returns each problem as its path and its code, such as "age too_small".
+pub fn places(problems: [Problem]) -> List<Text> {
+  problems.map(problem => "{problem.path} {problem.code.name}")
+}
