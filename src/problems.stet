@@ -2,7 +2,19 @@
 import json { Json }
 import server/http
 
-pub type Code = duplicate_id | empty_range | too_many
+pub type Code =
+  | wrong_type
+  | too_long
+  | below_min
+  | above_max
+  | not_whole
+  | too_few
+  | too_many
+  | unknown_option
+  | duplicate_choice
+  // These are only for a draft of a form.
+  | duplicate_id
+  | empty_range
 
 // `path` is the place in the request, such as `child[1].age`, with positions counted from 0.
 pub data Problem is Json { path: Text, code: Code, message: Text }
