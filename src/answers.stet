@@ -17,6 +17,17 @@ pub type Answer =
   | choices(List<Text>)
   | list(List<Text>)
 
+// Returns the JSON that `read` takes for this answer.
+pub fn Answer.as_sent(self) -> json.Tree {
+  match self {
+    :text(text) | :choice(text) => :text(text)
+    :number(value) => :number(number.to_json(value.units))
+    :date(date) => :text("{date}")
+    :yes_no(is_yes) => :bool(is_yes)
+    :choices(items) | :list(items) => :list(items.map(item => json.Tree.text(item)))
+  }
+}
+
 // These are how a page sends a field that was left alone, so they don't count as answers.
 pub fn is_blank(sent: json.Tree) -> Bool {
   match sent {

@@ -1,4 +1,3 @@
-import ./questions { Question }
 import ./samples { colors, edition, places, question }
 
 fn read_as(kind: Str, rules: Str, sent: Str) -> Checked<Answer> {

@@ -20,6 +20,12 @@ pub fn Edition.of(draft: Draft) -> Checked<Edition> {
   :accepted(Edition { title: draft.title, items: draft.items })
 }
 
+pub fn Edition.questions(self) -> List<Question> {
+  @items.filter_map(item => match item {
+    :question(question) => some(question)
+  })
+}
+
 // What has been found so far, on a pass through a draft from top to bottom.
 type Review { ids: Set<Text> = Set(), problems: List<Problem> = [] }
 

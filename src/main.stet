@@ -12,10 +12,12 @@ import server/saved_state
 import ./accounts
 import ./form_routes
 import ./state { database }
+import ./submission_routes
 
 fn add_routes(edit router: http.Router<Text>) {
   accounts.add_routes(edit router)
   form_routes.add_routes(edit router)
+  submission_routes.add_routes(edit router)
   router.health("/healthz", () => true)
 }
 

@@ -1,7 +1,10 @@
 // These tests run the real server on a simulated network, disk and clock.
+import json
+import tasks
 import server/access_test { Customer }
 import server/request_search
 import server/scenarios { Reply, TestClient, anonymous, as_user, kill, start }
+import server/two_worlds
 import ./samples { colors, form, question, required }
 
 fn with_server(scenario: fn()) { scenarios.run(main, scenario) }
@@ -42,9 +45,66 @@ test "a draft with problems is refused" with scenarios {
   })
 }
 
+fn submit(client: TestClient, path: Str, answers: Str, edition: Int = 1) -> Reply {
+  client.post("{path}/submissions", "\{\"edition\":{edition},\"answers\":{answers}\}")
+}
+
+test "only the owner reads submissions, and a refused one isn't among them" with scenarios {
+  with_server(() => {
+    (ann, bo) = (sign_up("ann"), sign_up("bo"))
+    path = publish(ann, [
+      question("age", "number", required),
+      question("day", "date"),
+      question("likes", "choices", colors),
+    ])
+    refused = submit(bo, path, `{"day":"soon"}`)
+    expect refused.status() == 422 and refused.int_at("problems.size") == 2
+    expect refused.json_at("problems.0")
+      == `{"path":"age","code":"required","message":"This needs an answer."}`
+
+    answers = `{"age":4.5,"day":"2027-01-06","likes":["red"]}`
+    expect submit(bo, path, answers, edition: 2).status() == 404
+    expect submit(bo, path, answers).status() == 201
+    expect submit(ann, path, `{"age":7}`).status() == 201
+
+    first = ann.get("{path}/submissions?limit=1")
+    expect first.int_at("submissions.size") == 1
+      and first.json_at("submissions.0.answers") == answers
+    rest = ann.get("{path}/submissions?from={first.text_at("next")}")
+    expect rest.int_at("submissions.size") == 1 and rest.int_at("submissions.0.answers.age") == 7
+    expect bo.get("{path}/submissions").status() == 403
+  })
+}
+
+// This runs many times, with a crash, a power loss, a full disk or a failed sync at each step.
+test "whatever fails, an accepted submission is kept, and a retry doesn't count twice"
+    with scenarios {
+  with_server(() => {
+    ann = sign_up("ann")
+    path = publish(ann, [question("n", "number")])
+    clients = List.filled_by(3, i => ann.with_header("idempotency-key", "key-{i}"))
+    replies = simulate(() => tasks.map_index(3, i => submit(clients[i], path, `{"n":1}`)))
+
+    saved = ann.get("{path}/submissions")
+    for reply in replies {
+      if reply.end is :status(201) { expect saved.contains(reply.text_at("id")) }
+    }
+
+    // A client that got no reply can't tell if its submission was saved, so it tries again.
+    retries = tasks.map_index(3, i => submit(clients[i], path, `{"n":1}`))
+    expect retries.all(reply => reply.status() == 201)
+    expect ann.get("{path}/submissions").int_at("submissions.size") == 3
+  })
+}
+
 fn set_up_customer(name: Str) -> Customer {
   (owner, spare) = (sign_up(name), log_in(name))
-  _ = publish(owner, [question("color", "choice", colors)])
+  path = publish(owner, [question("color", "choice", colors), question("why", "text")])
+  expect submit(
+    owner,
+    path,
+    json.object().put("color", "red").put("why", "{name} likes it").finish(),
+  ).status() == 201
   Customer { people: [owner], leavers: [(spare, spare.new_request("POST", "/logout", ""))] }
 }
 
@@ -52,12 +112,29 @@ fn set_up_customer(name: Str) -> Customer {
 test "each route keeps owners apart" with scenarios {
   set_time_limit(5m)
 
-  // Whoever has a form's id may read its questions.
-  access_test.run(with_server, set_up_customer, [:shared_input("GET /forms/:id", "id")])
+  // Whoever has a form's id may read its questions and answer them.
+  access_test.run(with_server, set_up_customer, [
+    :shared_input("GET /forms/:id", "id"),
+    :shared_input("POST /forms/:id/submissions", "id"),
+  ])
 }
 
 // This sends thousands of generated requests, and fails if one breaks a rule in state.stet, causes
 // a panic or gets a 500.
 test "no sequence of requests breaks a rule" (seed: request_search.Seed) with scenarios {
   request_search.run(with_server, seed, set_up_customer)
+}
+
+// Ann submits in only one of two worlds. Then Bo and a guest try every route, and the test fails if
+// they're sent anything different.
+test "nobody else can tell that Ann's form has a submission" with scenarios {
+  two_worlds.run(with_server, worlds => {
+    (ann, bo) = (sign_up("ann"), set_up_customer("bo").people[0])
+    path = publish(ann, [question("why", "text")])
+    _ = worlds.secretly(
+      owner: ann,
+      outsiders: [bo, anonymous()],
+      () => submit(ann, path, `{"why":"milk"}`),
+    )
+  })
 }

@@ -3,6 +3,8 @@ import json { Json }
 import server/http
 
 pub type Code =
+  | required
+  | unknown_question
   | wrong_type
   | too_long
   | below_min

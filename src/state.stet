@@ -2,14 +2,26 @@
 // synced to a log on disk before its response is sent.
 import server/saved_state { Tx }
 import server/store
+import ./access { Owning }
 import ./editions { Edition }
+import ./submissions { Accepted, Answers }
 
 // `latest` is the number of its newest edition. They count from 1.
 pub data Form { owner: Text, latest: Int }
 
+// It doesn't say who sent it.
+pub data Submission { form: Text, edition: Int, at: Moment, answers: Answers }
+pub data SubmissionIndexes { form: store.Index<Text> }
+
+pub SubmissionIndexes is store.Indexes<Text, Submission> {
+  fn add_keys(edit self, _id: Text, submission: Submission) { @form.add(submission.form) }
+}
+
+// The private tables are read through methods that ask for a permission.
 pub type State {
   pub readonly forms: store.Table<Text, Form> = store.Table(),
   pub readonly editions: store.Table<(Text, Int), Edition> = store.Table(),  // by form and number
+  submissions: store.Table<Text, Submission, store.InMemory, SubmissionIndexes> = store.Table(),
 }
 
 pub State is store.Tables
@@ -24,13 +36,34 @@ pub fn State.add_form(edit self, edit tx: Tx, take first: Edition) -> Text {
   id
 }
 
+// Returns the new submission's id.
+pub fn State.add_submission(
+  edit self,
+  edit tx: Tx,
+  form: Str,
+  edition: Int,
+  accepted: Accepted,
+) -> Text {
+  id = tx.new_id()
+  @submissions.insert(id, Submission { form, edition, at: tx.now, answers: accepted.answers() })
+  id
+}
+
+// Returns a form's submissions, oldest first.
+pub fn State.submissions_of(
+  self,
+  owning: Owning,
+) -> store.Iter<Text, Submission, store.InMemory, store.ByIndex<Text>> {
+  @submissions.all_with_key(it => it.form, owning.form)
+}
+
 pub State is saved_state.Stored {
   keeps_members = true
 
   // This runs after every change. If a rule is broken, nothing is saved.
   fn rules(before: State, after: State, edit tx: Tx) {
     // A new table won't compile until it's listed here.
-    State { forms, editions } = after
+    State { forms, editions, submissions } = after
 
     only_own_forms = forms.all_changes(before.forms, (_, old_form, new_form) => {
       new_form?.owner == tx.user_id and (old_form is none or old_form?.owner == tx.user_id)
@@ -47,5 +80,8 @@ pub State is saved_state.Stored {
 
     editions_are_fixed = editions.all_old_rows(before.editions, _ => false)
     tx.guard_rule("an edition is never changed or removed", editions_are_fixed)
+
+    submissions_are_fixed = submissions.all_old_rows(before.submissions, _ => false)
+    tx.guard_rule("a submission is never changed or removed", submissions_are_fixed)
   }
 }

@@ -2,11 +2,18 @@
 // would notice if a rule were weakened or removed.
 import ./samples { edition, question }
 
+fn blank() -> Accepted {
+  :accepted(accepted) =
+    submissions.review(edition([question("a", "text")]), Map()) else panic("nothing is required")
+  accepted
+}
+
 // Returns whether the rules let `user_id` make this edit, starting from a State in which Ann has
-// one form. `make_edit` is given its id.
+// a form with one submission. `make_edit` is given the form's id.
 fn is_allowed(user_id: Str, make_edit: fn(edit State, Str)) -> Bool {
   var before = State {}, first = saved_state.fake_tx("ann", Moment.epoch())
   id = before.add_form(edit first, edition([question("a", "text")]))
+  _ = before.add_submission(edit first, id, 1, blank())
   var after = copy before, tx = saved_state.fake_tx(user_id, Moment.epoch())
   make_edit(edit after, id)
   saved_state.run_rules(before, after, edit tx)
@@ -32,4 +39,11 @@ test "only a form's owner publishes its editions" {
 test "an edition is never changed or removed" {
   expect not is_allowed("ann", (state, id) => state.editions.put((id, 1), edition([])))
   expect not is_allowed("ann", (state, id) => state.editions.remove((id, 1)))
+}
+
+test "a submission is never changed or removed" {
+  expect not is_allowed("ann", (state, _) => state.submissions.clear())
+  expect not is_allowed("ann", (state, _) => {
+    _ = state.submissions.update(state.submissions.all().keys()[0], row => row.at += 1h)
+  })
 }
