@@ -1,10 +1,12 @@
 // An edition is one published version of a form. The only way to make one is to pass its checks.
 import json { Json }
 import server/store
+import ./conditions { Condition, Test }
 import ./problems { Checked, Code, Problem }
-import ./questions { Label, Question }
+import ./questions { Kind, Label, Question, is_in_order }
 
 const max_questions = 500
+const max_condition_depth = 10
 
 pub type Item = question(Question)
 
@@ -27,7 +29,11 @@ pub fn Edition.questions(self) -> List<Question> {
 }
 
 // What has been found so far, on a pass through a draft from top to bottom.
-type Review { ids: Set<Text> = Set(), problems: List<Problem> = [] }
+type Review {
+  ids: Set<Text> = Set(),
+  earlier: Map<Text, Kind> = Map(),  // The questions that a condition may refer to from here.
+  problems: List<Problem> = [],
+}
 
 fn problems_in(items: [Item]) -> List<Problem> {
   var review = Review {}
@@ -58,9 +64,7 @@ fn Review.check_id(edit self, id: Str, path: Str) {
 
 fn Review.check_question(edit self, question: Question, path: Str) {
   @check_id(question.id, path)
-  if not question.kind.value.can_be_answered() {
-    @report(path, :empty_range, "No answer is within these limits.")
-  }
+  if not question.kind.value.can_be_answered() { @problems.push(empty_range(path)) }
 
   var option_ids = Set<Text>()
   for at, option in question.kind.value.options() {
@@ -70,4 +74,56 @@ fn Review.check_question(edit self, question: Question, path: Str) {
 
     option_ids.add(option.id)
   }
+
+  if question.show_if is some(condition) { @check_condition(condition, "{path}.show_if", 1) }
+  @earlier[question.id] = question.kind.value
+}
+
+fn Review.check_condition(edit self, condition: Condition, path: Str, depth: Int) {
+  if depth > max_condition_depth {
+    return @report(path, :too_deep, "Conditions nest at most {max_condition_depth} deep.")
+  }
+
+  match condition {
+    :test(test) => if test_problem(test, @earlier, "{path}.test") is some(found) {
+      @problems.push(found)
+    }
+    :all(parts) => @check_parts(parts, "{path}.all", depth)
+    :any(parts) => @check_parts(parts, "{path}.any", depth)
+    :opposite(inner) => @check_condition(inner, "{path}.not", depth + 1)
+  }
+}
+
+fn Review.check_parts(edit self, parts: [Condition], path: Str, depth: Int) {
+  if parts.is_empty() {
+    @report(path, :too_few, "This needs at least one condition.")
+  }
+
+  for at, part in parts { @check_condition(part, "{path}[{at}]", depth + 1) }
+}
+
+fn test_problem(test: Test, earlier: Map<Text, Kind>, path: Str) -> Problem? {
+  kind = earlier.get(test.question) else {
+    message = "No earlier question is named {test.question}."
+    return Problem { path: "{path}.question", code: :not_earlier, message }
+  }
+
+  if not test.expected.value.suits(kind) {
+    message = "This test doesn't suit the type of {test.question}."
+    return Problem { path: "{path}.is", code: :wrong_type, message }
+  }
+
+  match test.expected.value {
+    :chosen(wanted) if not kind.options().any(option => option.id == wanted.option) => {
+      message = "{test.question} has no option {wanted.option}."
+      Problem { path: "{path}.option", code: :unknown_option, message }
+    }
+    :number(range) if not is_in_order(range.min, range.max) => empty_range(path)
+    :date(range) if not is_in_order(range.min, range.max) => empty_range(path)
+    else => none
+  }
+}
+
+fn empty_range(path: Str) -> Problem {
+  Problem { path, code: :empty_range, message: "No answer is within these limits." }
 }

@@ -1,4 +1,4 @@
-import ./samples { colors, draft, places, question }
+import ./samples { answer_is, colors, draft, opposite_of, places, question, show_if }
 
 fn problems_of(items: [Text]) -> List<Text> {
   if Edition.of(draft(items)) is :refused(problems) { places(problems) } else { [] }
@@ -41,4 +41,50 @@ test "an id can't be mistaken for a path" {
 test "an edition has at most 500 questions" {
   expect problems_of(List.filled_by(500, i => question("q{i}", "text"))) == []
   expect problems_of(List.filled_by(501, i => question("q{i}", "text"))) == ["items too_many"]
+}
+
+test "a condition refers only to earlier questions" {
+  target = each("earlier", "itself", "later", "nowhere")
+  nested =
+    `{"any":[` + answer_is("earlier", "no") + "," + opposite_of(answer_is(target, "yes")) + `]}`
+  found = problems_of([
+    question("earlier", "yes_no"),
+    question("itself", "yes_no", show_if(nested)),
+    question("later", "yes_no"),
+  ])
+
+  if target == "earlier" {
+    expect found == []
+  } else {
+    expect found == ["items[1].question.show_if.any[1].not.test.question not_earlier"]
+  }
+}
+
+fn condition_problems(condition: Str) -> List<Text> {
+  items = [
+    question("n", "number"),
+    question("d", "date"),
+    question("c", "choice", colors),
+    question("q", "text", show_if(condition)),
+  ]
+  problems_of(items).map(place => Text(place.trim_prefix("items[3].question.show_if")))
+}
+
+test "a condition has to suit its question" {
+  expect condition_problems(answer_is(each("n", "c"), each("yes", "date")))
+    == [".test.is wrong_type"]
+  expect condition_problems(answer_is("c", "chosen", `,"option":"red"`)) == []
+  expect condition_problems(answer_is("c", "chosen", `,"option":"pink"`))
+    == [".test.option unknown_option"]
+  expect condition_problems(answer_is("n", "number", `,"min":2,"max":1`)) == [".test empty_range"]
+  expect condition_problems(answer_is("d", "date", `,"min":"2028-01-01","max":"2027-01-01"`))
+    == [".test empty_range"]
+  expect condition_problems(`{"all":[]}`) == [".all too_few"]
+}
+
+test "conditions nest at most 10 deep" {
+  var condition = answer_is("n", "answered")
+  for _ in 1..10 { condition = opposite_of(condition) }
+  expect condition_problems(condition) == []
+  expect condition_problems(opposite_of(condition)) == [".not".repeat(10) + " too_deep"]
 }

@@ -33,5 +33,5 @@ fn show_latest(_: SignedIn<Text>, request: Request, id: Str) -> Response {
 fn show(state: State, id: Str, number: Int) -> Response {
   edition = error.found(state.editions.get((id, number)))
   view = EditionView { id, edition: number, title: edition.title, items: edition.items }
-  http.json_of(200, view)
+  http.json(200, json.encode_deep(view) catch _ { panic("an edition's conditions are shallow") })
 }

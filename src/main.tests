@@ -5,7 +5,7 @@ import server/access_test { Customer }
 import server/request_search
 import server/scenarios { Reply, TestClient, anonymous, as_user, kill, start }
 import server/two_worlds
-import ./samples { colors, form, question, required }
+import ./samples { answer_is, colors, form, question, required, show_if }
 
 fn with_server(scenario: fn()) { scenarios.run(main, scenario) }
 
@@ -76,6 +76,22 @@ test "only the owner reads submissions, and a refused one isn't among them" with
   })
 }
 
+test "an answer to a hidden question isn't stored" with scenarios {
+  with_server(() => {
+    ann = sign_up("ann")
+    path = publish(ann, [
+      question("ill", "yes_no"),
+      question("with", "text", show_if(answer_is("ill", "yes"))),
+    ])
+
+    // The condition has to outlast a restart too.
+    kill()
+    start([])
+    expect submit(ann, path, `{"ill":false,"with":"measles"}`).json_at("dropped") == `["with"]`
+    expect ann.get("{path}/submissions").json_at("submissions.0.answers") == `{"ill":false}`
+  })
+}
+
 // This runs many times, with a crash, a power loss, a full disk or a failed sync at each step.
 test "whatever fails, an accepted submission is kept, and a retry doesn't count twice"
     with scenarios {
@@ -99,7 +115,10 @@ test "whatever fails, an accepted submission is kept, and a retry doesn't count 
 
 fn set_up_customer(name: Str) -> Customer {
   (owner, spare) = (sign_up(name), log_in(name))
-  path = publish(owner, [question("color", "choice", colors), question("why", "text")])
+  path = publish(owner, [
+    question("color", "choice", colors),
+    question("why", "text", show_if(answer_is("color", "answered"))),
+  ])
   expect submit(
     owner,
     path,

@@ -17,6 +17,8 @@ pub type Code =
   // These are only for a draft of a form.
   | duplicate_id
   | empty_range
+  | not_earlier
+  | too_deep
 
 // `path` is the place in the request, such as `child[1].age`, with positions counted from 0.
 pub data Problem is Json { path: Text, code: Code, message: Text }

@@ -3,6 +3,7 @@ import format
 import json { Json }
 import time
 import unicode
+import ./conditions { Condition }
 import ./number { Number }
 
 const id_characters = ascii_set("abcdefghijklmnopqrstuvwxyz0123456789_")
@@ -41,7 +42,13 @@ pub type Kind =
 
 pub Kind is Json { tag = :member("type") }
 
-pub data Question is Json { id: Id, label: Label, required: Bool = false, kind: format.Flat<Kind> }
+pub data Question is Json {
+  id: Id,
+  label: Label,
+  required: Bool = false,
+  show_if: Condition? = none,
+  kind: format.Flat<Kind>,
+}
 
 pub fn Kind.options(self) -> [Option] {
   match self {

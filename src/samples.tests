@@ -11,6 +11,15 @@ pub fn question(id: Str, kind: Str, rest: Str = "") -> Text {
 pub const required = `,"required":true`
 pub const colors = `,"options":[{"id":"red","label":"Red"},{"id":"blue","label":"Blue"}]`
 
+// A test of a question's answer. `rest` is as for `question`.
+pub fn answer_is(id: Str, expected: Str, rest: Str = "") -> Text {
+  `{"test":{"question":"` + id + `","is":"` + expected + `"` + rest + `}}`
+}
+
+pub fn opposite_of(condition: Str) -> Text { `{"not":` + condition + `}` }
+
+pub fn show_if(condition: Str) -> Text { `,"show_if":` + condition }
+
 pub fn form(items: [Text], title: Str = "A form") -> Text {
   `{"title":"` + title + `","items":[` + items.join(",") + `]}`
 }

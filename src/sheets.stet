@@ -1,6 +1,7 @@
 // A sheet says what came of each question in a list.
 import json
 import ./answers { Answer }
+import ./conditions { Condition, Truth }
 import ./problems { Problem }
 import ./questions { Question }
 
@@ -10,28 +11,44 @@ pub type Sent = Map<Text, json.Tree>
 pub type Outcome =
   | answered(Answer)
   | skipped
-  | missing  // It's required, and has no answer.
+  | never_asked
+  // The rest only come up in a submission that's refused.
+  | missing  // It's shown and required, and has no answer.
   | invalid(List<Problem>)
+  | undecided  // Whether it's shown hangs on an answer that's missing or invalid.
 
 pub type Sheet = Map<Text, Outcome>
 
 pub fn fill(questions: [Question], sent: Sent) -> Sheet {
   var sheet = Sheet()
-  for question in questions { sheet[question.id] = outcome_of(question, sent) }
+  for question in questions {
+    outcome = outcome_of(question, is_shown(question.show_if, sheet), sent)
+    sheet[question.id] = outcome
+  }
+
   sheet
+}
+
+pub fn is_shown(show_if: Condition?, sheet: Sheet) -> Truth {
+  if show_if is some(condition) { condition.truth(sheet) } else { :holds }
 }
 
 pub fn has_answer(sent: Sent, id: Str) -> Bool {
   sent.get(id) is some(value) and not answers.is_blank(value)
 }
 
-fn outcome_of(question: Question, sent: Sent) -> Outcome {
+// A question that may turn out to be hidden isn't required yet. But an answer to it is checked, so
+// that the respondent hears of as much as can be known.
+fn outcome_of(question: Question, shown: Truth, sent: Sent) -> Outcome {
+  if shown is :does_not_hold { return :never_asked }
   if not has_answer(sent, question.id) {
-    return if question.required { :missing } else { :skipped }
+    // It has no answer whether or not it's shown, which is all that later conditions ask.
+    if not question.required { return :skipped }
+    return if shown is :holds { :missing } else { :undecided }
   }
 
   match answers.read(question.kind.value, sent[question.id]) {
-    :accepted(answer) => :answered(answer)
+    :accepted(answer) => if shown is :holds { :answered(answer) } else { :undecided }
     :refused(found) => :invalid(found)
   }
 }

@@ -16,7 +16,7 @@ pub fn add_routes(edit router: http.Router<Text>) {
 }
 
 data NewSubmission is Json { edition: Int, answers: Sent }
-data Receipt is Json { id: Text }
+data Receipt is Json { id: Text, dropped: List<Text> }
 
 // An edition never changes, so the answers can be reviewed before the write, where they don't hold
 // up other writers.
@@ -25,7 +25,8 @@ fn submit(caller: SignedIn<Text>, request: Request, id: Str, new: NewSubmission)
   match request.compute(() => submissions.review(edition, new.answers)) {
     :refused(found) => problems.refusal(found)
     :accepted(accepted) => database.write(request, caller, (state, tx) => {
-      Created(Receipt { id: state.add_submission(edit tx, id, new.edition, accepted) }).respond()
+      submission_id = state.add_submission(edit tx, id, new.edition, accepted)
+      Created(Receipt { id: submission_id, dropped: accepted.dropped }).respond()
     })
   }
 }

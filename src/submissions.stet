@@ -6,7 +6,10 @@ import ./problems { Checked, Problem }
 import ./sheets { Outcome, Sent, Sheet }
 
 // A submission that has no problems. Only `review` makes one.
-pub type Accepted { pub readonly sheet: Sheet }
+pub type Accepted {
+  pub readonly sheet: Sheet,
+  pub readonly dropped: List<Text>,  // The paths of the hidden questions that were sent an answer.
+}
 
 // What's stored of a submission.
 pub data Answers { values: Map<Text, Answer> }
@@ -26,7 +29,7 @@ pub fn review(edition: Edition, sent: Sent) -> Checked<Accepted> {
   var findings = Findings {}
   for item in edition.items {
     match item {
-      :question(question) => findings.add_outcome(sheet[question.id], question.id)
+      :question(question) => findings.add_question(question.id, sheet, sent)
     }
   }
 
@@ -35,14 +38,16 @@ pub fn review(edition: Edition, sent: Sent) -> Checked<Accepted> {
   }
 
   if not findings.problems.is_empty() { return :refused(findings.problems) }
-  :accepted(Accepted { sheet })
+  :accepted(Accepted { sheet, dropped: findings.dropped })
 }
 
-type Findings { problems: List<Problem> = [] }
+type Findings { problems: List<Problem> = [], dropped: List<Text> = [] }
 
-fn Findings.add_outcome(edit self, outcome: Outcome, path: Str) {
-  match outcome {
-    :answered(_) | :skipped => {}
+fn Findings.add_question(edit self, id: Str, sheet: Sheet, sent: Sent) {
+  path = Text(id)
+  match sheet[id] {
+    :answered(_) | :skipped | :undecided => {}
+    :never_asked => if sheets.has_answer(sent, id) { @dropped.push(path) }
     :missing => @problems.push(Problem { path, code: :required, message: "This needs an answer." })
     :invalid(found) => for problem in found {
       @problems.push(Problem { ..problem, path: "{path}{problem.path}" })

@@ -1,5 +1,5 @@
 import json
-import ./samples { colors, edition, places, question, required }
+import ./samples { answer_is, colors, edition, opposite_of, places, question, required, show_if }
 
 fn reviewed(items: [Text], sent: Str) -> Checked<Accepted> {
   review(edition(items), json.decode<Sent>(sent))
@@ -30,4 +30,33 @@ test "a blank doesn't answer a required question, and skips an optional one" {
 
   submission = accepted([question("a", "text")], sent)
   expect submission.sheet["a"] == :skipped and submission.answers().values.is_empty()
+}
+
+fn driving() -> List<Text> {
+  [
+    question("drives", "yes_no", required),
+    question("parks", "yes_no", required + show_if(answer_is("drives", "yes"))),
+    question("plate", "text", required + show_if(answer_is("parks", "yes"))),
+    question("route", "text", required + show_if(opposite_of(answer_is("drives", "yes")))),
+  ]
+}
+
+test "a question is required only if it's shown" {
+  expect wrong(driving(), `{"drives":true}`) == ["parks required"]
+  expect wrong(driving(), `{"drives":true,"parks":true}`) == ["plate required"]
+  expect wrong(driving(), `{"drives":true,"parks":false}`) == []
+  expect wrong(driving(), `{"drives":false}`) == ["route required"]
+}
+
+test "an answer to a hidden question is dropped, and can't show another" {
+  submission = accepted(driving(), `{"drives":false,"parks":true,"plate":7,"route":"bus"}`)
+  expect submission.answers().as_sent().json() == `{"drives":false,"route":"bus"}`
+  expect submission.dropped == ["parks", "plate"]
+  expect submission.sheet["parks"] == :never_asked and submission.sheet["plate"] == :never_asked
+}
+
+test "a question that hangs on a wrong answer isn't required yet, but its answer is checked" {
+  expect wrong(driving(), `{}`) == ["drives required"]
+  expect wrong(driving(), `{"drives":"yes","parks":true}`) == ["drives wrong_type"]
+  expect wrong(driving(), `{"drives":"yes","plate":7}`) == ["drives wrong_type", "plate wrong_type"]
 }
