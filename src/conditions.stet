@@ -37,13 +37,18 @@ pub Condition is Json { opposite as "not" }
 // A condition is unknown if it hangs on an answer that the respondent still has to correct.
 pub type Truth = holds | does_not_hold | unknown
 
-pub fn Condition.truth(self, sheet: Sheet) -> Truth {
+// In a section, `sheet` is the same item's, and `outer` has the questions outside any section.
+pub fn Condition.truth(self, outer: Sheet, sheet: Sheet) -> Truth {
   match self {
-    :test(test) => test.truth(sheet.get(test.question))
-    :all(parts) => combine(parts.map(part => part.truth(sheet)), decisive: :does_not_hold)
-    :any(parts) => combine(parts.map(part => part.truth(sheet)), decisive: :holds)
-    :opposite(inner) => opposite(inner.truth(sheet))
+    :test(test) => test.truth(sheet.get(test.question) else outer.get(test.question))
+    :all(parts) => combine(parts.map(part => part.truth(outer, sheet)), decisive: :does_not_hold)
+    :any(parts) => combine(parts.map(part => part.truth(outer, sheet)), decisive: :holds)
+    :opposite(inner) => opposite(inner.truth(outer, sheet))
   }
+}
+
+pub fn both(first: Truth, second: Truth) -> Truth {
+  combine([first, second], decisive: :does_not_hold)
 }
 
 // One decisive part settles the whole, even if others are unknown.
@@ -65,12 +70,13 @@ table opposite(truth: Truth) -> Truth {
 
 // No test holds of a question that has no answer, so a skipped yes-or-no is neither yes nor no.
 fn Test.truth(self, outcome: read Outcome?) -> Truth {
+  if outcome is not some(:answered(answer)) { return is_answered(outcome) }
+  if @expected.value.is_met_by(answer) { :holds } else { :does_not_hold }
+}
+
+pub fn is_answered(outcome: read Outcome?) -> Truth {
   match outcome {
-    some(:answered(answer)) => if @expected.value.is_met_by(answer) {
-      :holds
-    } else {
-      :does_not_hold
-    }
+    some(:answered(_)) => :holds
     some(:skipped | :never_asked) | none => :does_not_hold
     some(:missing | :invalid(_) | :undecided) => :unknown
   }

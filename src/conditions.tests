@@ -1,5 +1,5 @@
 fn truth_of(condition: Str, a: Outcome, b: Outcome = :skipped) -> Truth {
-  json.decode_strict<Condition>(condition).truth(Map.of_pairs([("a", a), ("b", b)]))
+  json.decode_strict<Condition>(condition).truth(Map.of_pairs([("a", a)]), Map.of_pairs([("b", b)]))
 }
 
 fn holds_of(expected: Str, answer: Answer) -> Bool {

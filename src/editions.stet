@@ -4,11 +4,12 @@ import server/store
 import ./conditions { Condition, Test }
 import ./problems { Checked, Code, Problem }
 import ./questions { Kind, Label, Question, is_in_order }
+import ./sections { Section }
 
 const max_questions = 500
 const max_condition_depth = 10
 
-pub type Item = question(Question)
+pub type Item = question(Question) | section(Section)
 
 // What an owner sends, which may have problems.
 pub data Draft is Json { title: Label, items: List<Item> }
@@ -22,16 +23,19 @@ pub fn Edition.of(draft: Draft) -> Checked<Edition> {
   :accepted(Edition { title: draft.title, items: draft.items })
 }
 
+// Returns the questions that are outside any section.
 pub fn Edition.questions(self) -> List<Question> {
-  @items.filter_map(item => match item {
-    :question(question) => some(question)
-  })
+  @items.filter_map(item => if item is :question(question) { some(question) } else { none })
+}
+
+pub fn Edition.sections(self) -> List<Section> {
+  @items.filter_map(item => if item is :section(section) { some(section) } else { none })
 }
 
 // What has been found so far, on a pass through a draft from top to bottom.
 type Review {
   ids: Set<Text> = Set(),
-  earlier: Map<Text, Kind> = Map(),  // The questions that a condition may refer to from here.
+  earlier: List<Question> = [],  // The questions that a condition may refer to from here.
   problems: List<Problem> = [],
 }
 
@@ -40,11 +44,16 @@ fn problems_in(items: [Item]) -> List<Problem> {
   for at, item in items {
     match item {
       :question(question) => review.check_question(question, "items[{at}].question")
+      :section(section) => review.check_section(section, "items[{at}].section")
     }
   }
 
   if review.ids.size > max_questions {
-    review.report("items", :too_many, "An edition has at most {max_questions} questions.")
+    review.report(
+      "items",
+      :too_many,
+      "An edition has at most {max_questions} questions and sections.",
+    )
   }
 
   review.problems
@@ -76,7 +85,27 @@ fn Review.check_question(edit self, question: Question, path: Str) {
   }
 
   if question.show_if is some(condition) { @check_condition(condition, "{path}.show_if", 1) }
-  @earlier[question.id] = question.kind.value
+  @earlier.push(question)
+}
+
+fn Review.check_section(edit self, section: Section, path: Str) {
+  @check_id(section.id, path)
+  match @earlier.first_where(question => question.id == section.for_each) {
+    none => @problems.push(not_earlier(section.for_each, "{path}.for_each"))
+    some(list) => if list.kind.value is not :list(_) | :choices(_) {
+      @report("{path}.for_each", :wrong_type, "This must be a list or a choices question.")
+    }
+  }
+
+  if section.show_if is some(condition) { @check_condition(condition, "{path}.show_if", 1) }
+  if section.questions.is_empty() {
+    @report("{path}.questions", :too_few, "A section needs at least one question.")
+  }
+
+  // These have an answer for each item, so nothing after the section can refer to them.
+  outside = @earlier.size
+  for at, question in section.questions { @check_question(question, "{path}.questions[{at}]") }
+  @earlier.truncate(outside)
 }
 
 fn Review.check_condition(edit self, condition: Condition, path: Str, depth: Int) {
@@ -102,12 +131,11 @@ fn Review.check_parts(edit self, parts: [Condition], path: Str, depth: Int) {
   for at, part in parts { @check_condition(part, "{path}[{at}]", depth + 1) }
 }
 
-fn test_problem(test: Test, earlier: Map<Text, Kind>, path: Str) -> Problem? {
-  kind = earlier.get(test.question) else {
-    message = "No earlier question is named {test.question}."
-    return Problem { path: "{path}.question", code: :not_earlier, message }
-  }
+fn test_problem(test: Test, earlier: [Question], path: Str) -> Problem? {
+  target = earlier.first_where(question => question.id == test.question)
+    else return not_earlier(test.question, "{path}.question")
 
+  kind = target.kind.value
   if not test.expected.value.suits(kind) {
     message = "This test doesn't suit the type of {test.question}."
     return Problem { path: "{path}.is", code: :wrong_type, message }
@@ -122,6 +150,11 @@ fn test_problem(test: Test, earlier: Map<Text, Kind>, path: Str) -> Problem? {
     :date(range) if not is_in_order(range.min, range.max) => empty_range(path)
     else => none
   }
+}
+
+fn not_earlier(id: Str, path: Str) -> Problem {
+  message = "{id} must be an earlier question, and not one that's inside another section."
+  Problem { path, code: :not_earlier, message }
 }
 
 fn empty_range(path: Str) -> Problem {

@@ -1,4 +1,4 @@
-import ./samples { answer_is, colors, draft, opposite_of, places, question, show_if }
+import ./samples { answer_is, colors, draft, opposite_of, places, question, section, show_if }
 
 fn problems_of(items: [Text]) -> List<Text> {
   if Edition.of(draft(items)) is :refused(problems) { places(problems) } else { [] }
@@ -87,4 +87,38 @@ test "conditions nest at most 10 deep" {
   for _ in 1..10 { condition = opposite_of(condition) }
   expect condition_problems(condition) == []
   expect condition_problems(opposite_of(condition)) == [".not".repeat(10) + " too_deep"]
+}
+
+test "a section repeats for an earlier list" {
+  inside = [question("age", "number")]
+  expect problems_of([question("kids", "list"), section("kid", "kids", inside)]) == []
+  expect problems_of([question("kids", "choices", colors), section("kid", "kids", inside)]) == []
+  expect problems_of([section("kid", "kids", inside), question("kids", "list")])
+    == ["items[0].section.for_each not_earlier"]
+  expect problems_of([question("kids", "text"), section("kids", "kids", [])]) == [
+    "items[1].section.id duplicate_id",
+    "items[1].section.for_each wrong_type",
+    "items[1].section.questions too_few",
+  ]
+}
+
+test "only a section's later questions can refer to one of its own" {
+  if_age = show_if(answer_is("age", "answered"))
+  expect problems_of([
+    question("kids", "list"),
+    section(
+      "kid",
+      "kids",
+      [question("a", "text", if_age), question("age", "number"), question("b", "text", if_age)],
+      if_age,
+    ),
+    section("other", "kids", [question("c", "text", if_age)]),
+    question("d", "text", if_age),
+  ])
+    == [
+      "items[1].section.show_if.test.question not_earlier",
+      "items[1].section.questions[0].show_if.test.question not_earlier",
+      "items[2].section.questions[0].show_if.test.question not_earlier",
+      "items[3].question.show_if.test.question not_earlier",
+    ]
 }

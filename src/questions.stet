@@ -18,7 +18,8 @@ pub type Label = Text
   where not unicode.trim(it).is_empty() and it.char_count() <= 1_000, "must be 1 to 1000 characters"
 
 pub type Length = Int where 1 <= it <= 10_000
-pub type ItemCount = Int where 1 <= it <= 100
+pub const max_items = 100
+pub type ItemCount = Int where 1 <= it <= max_items
 
 pub data Option { id: Id, label: Label }
 pub type Options = List<Option> where 1 <= it.size <= 500, "must have 1 to 500 options"

@@ -8,6 +8,19 @@ pub fn question(id: Str, kind: Str, rest: Str = "") -> Text {
   `{"question":{"id":"` + id + `","label":"A question","type":"` + kind + `"` + rest + `}}`
 }
 
+pub fn section(id: Str, for_each: Str, questions: [Text], rest: Str = "") -> Text {
+  inner = questions.map(item => Text(item[`{"question":`.size..item.size - 1])).join(",")
+  `{"section":{"id":"`
+    + id
+    + `","label":"A section","for_each":"`
+    + for_each
+    + `","questions":[`
+    + inner
+    + `]`
+    + rest
+    + `}}`
+}
+
 pub const required = `,"required":true`
 pub const colors = `,"options":[{"id":"red","label":"Red"},{"id":"blue","label":"Blue"}]`
 

@@ -1,4 +1,5 @@
-// A sheet says what came of each question in a list.
+// A sheet says what came of each question in a list: those outside any section, or a section's for
+// one item.
 import json
 import ./answers { Answer }
 import ./conditions { Condition, Truth }
@@ -19,18 +20,19 @@ pub type Outcome =
 
 pub type Sheet = Map<Text, Outcome>
 
-pub fn fill(questions: [Question], sent: Sent) -> Sheet {
+// For a section, `outer` is the sheet outside it, and `within` says whether the section is shown.
+pub fn fill(questions: [Question], outer: Sheet, within: Truth, sent: Sent) -> Sheet {
   var sheet = Sheet()
   for question in questions {
-    outcome = outcome_of(question, is_shown(question.show_if, sheet), sent)
-    sheet[question.id] = outcome
+    shown = conditions.both(within, is_shown(question.show_if, outer, sheet))
+    sheet[question.id] = outcome_of(question, shown, sent)
   }
 
   sheet
 }
 
-pub fn is_shown(show_if: Condition?, sheet: Sheet) -> Truth {
-  if show_if is some(condition) { condition.truth(sheet) } else { :holds }
+pub fn is_shown(show_if: Condition?, outer: Sheet, sheet: Sheet) -> Truth {
+  if show_if is some(condition) { condition.truth(outer, sheet) } else { :holds }
 }
 
 pub fn has_answer(sent: Sent, id: Str) -> Bool {

@@ -1,5 +1,7 @@
 import json
-import ./samples { answer_is, colors, edition, opposite_of, places, question, required, show_if }
+import ./samples {
+  answer_is, colors, edition, opposite_of, places, question, required, section, show_if,
+}
 
 fn reviewed(items: [Text], sent: Str) -> Checked<Accepted> {
   review(edition(items), json.decode<Sent>(sent))
@@ -59,4 +61,56 @@ test "a question that hangs on a wrong answer isn't required yet, but its answer
   expect wrong(driving(), `{}`) == ["drives required"]
   expect wrong(driving(), `{"drives":"yes","parks":true}`) == ["drives wrong_type"]
   expect wrong(driving(), `{"drives":"yes","plate":7}`) == ["drives wrong_type", "plate wrong_type"]
+}
+
+fn family() -> List<Text> {
+  [
+    question("private", "yes_no"),
+    question("abroad", "yes_no"),
+    question("kids", "list"),
+    section(
+      "kid",
+      "kids",
+      [
+        question("age", "number", required),
+        question("school", "text", required + show_if(answer_is("age", "number", `,"min":5`))),
+        question("passport", "text", required + show_if(answer_is("abroad", "yes"))),
+      ],
+      show_if(opposite_of(answer_is("private", "yes"))),
+    ),
+  ]
+}
+
+test "each item has its own answers, conditions and problems" {
+  expect wrong(family(), `{"kids":["Al","Bea","Cy"],"kid":[{"age":2},{"age":6,"kids":1}]}`)
+    == ["kid[1].school required", "kid[1].kids unknown_question", "kid[2].age required"]
+  expect wrong(family(), `{"abroad":true,"kids":["Al"],"kid":[{"age":2}],"age":2}`)
+    == ["kid[0].passport required", "age unknown_question"]
+
+  submission = accepted(
+    family(),
+    `{"kids":["Al","Bea"],"kid":[{"age":6,"school":"Oak"},{"age":2,"school":"Elm"}]}`,
+  )
+  expect submission.dropped == ["kid[1].school"]
+  expect submission.answers().as_sent().json()
+    == `{"kids":["Al","Bea"],"kid":[{"age":6,"school":"Oak"},{"age":2}]}`
+}
+
+test "a section is hidden by its condition, or by an empty list" {
+  start = each(`{"private":true,"kids":["Al"]`, `{"private":false`)
+  submission = accepted(family(), start + `,"kid":[{"age":"x"},{"age":3}]}`)
+  expect submission.dropped == ["kid"] and submission.answers().as_sent().json() == start + "}"
+}
+
+test "a section takes one object for each item" {
+  expect wrong(family(), `{"kids":["Al"],"kid":{"age":2}}`) == ["kid wrong_type"]
+  expect wrong(family(), `{"kids":["Al","Bea"],"kid":[2,null]}`)
+    == ["kid[0] wrong_type", "kid[1].age required"]
+  expect wrong(family(), `{"kids":["Al"],"kid":[{},{"age":2}]}`)
+    == ["kid too_many", "kid[0].age required"]
+}
+
+test "entries are still checked when their list is wrong" {
+  expect wrong(family(), `{"kids":["Al",7],"kid":[{},{"age":"x"}]}`)
+    == ["kids[1] wrong_type", "kid[1].age wrong_type"]
 }

@@ -1,0 +1,62 @@
+// A section repeats its questions for each item in an earlier answer. A respondent sends a list
+// with an entry for each item, in the same order.
+import json
+import ./conditions { Condition, Truth }
+import ./questions { Id, Label, Question, max_items }
+import ./sheets { Sent, Sheet }
+
+pub data Section {
+  id: Id,
+  label: Label,
+  for_each: Id,  // a `list` or `choices` question
+  show_if: Condition? = none,
+  questions: List<Question>,
+}
+
+// A section is shown if its list has been answered, and its condition holds.
+pub fn Section.is_shown(self, outer: Sheet) -> Truth {
+  has_items = conditions.is_answered(outer.get(@for_each))
+  conditions.both(has_items, sheets.is_shown(@show_if, Sheet(), outer))
+}
+
+// Returns none unless the section's list has been answered.
+pub fn Section.item_count(self, outer: Sheet) -> Size? {
+  if outer.get(@for_each) is some(:answered(:list(items) | :choices(items))) {
+    items.size
+  } else {
+    none
+  }
+}
+
+// Returns a sheet for each item, or none at all if the section is hidden.
+pub fn Section.fill(self, outer: Sheet, sent: Sent) -> List<Sheet> {
+  shown = @is_shown(outer)
+  if shown is :does_not_hold { return [] }
+  entries = @entries_in(sent) else return []
+
+  // Until the list is corrected, only the entries that were sent can be checked.
+  count = @item_count(outer) else min(entries.size, max_items)
+  List.filled_by(count, at => match entry_at(entries, at) {
+    some(entry) => sheets.fill(@questions, outer, shown, entry)
+    none => sheets.fill(@questions, outer, :unknown, Sent())
+  })
+}
+
+// Returns none if what was sent for the section isn't a list.
+pub fn Section.entries_in(self, sent: Sent) -> [json.Tree]? {
+  if not sheets.has_answer(sent, @id) { return [] }
+  if sent[@id] is :list(entries) { entries } else { none }
+}
+
+// An entry that's left out or null has no answers. Returns none for one that isn't an object.
+pub fn entry_at(entries: [json.Tree], at: Int) -> Sent? {
+  match entries.get(at) {
+    none | some(:null) => Sent()
+    some(:object(fields)) => {
+      var entry = Sent()
+      for i, name in fields.names { entry[name] = fields.values[i] }
+      entry
+    }
+    some(_) => none
+  }
+}
