@@ -51,6 +51,18 @@ pub data Question is Json {
   kind: format.Flat<Kind>,
 }
 
+pub type Type = text | number | date | yes_no | choice | choices | list
+
+pub table Kind.answer_type(self) -> Type {
+  :text(_)    => :text
+  :number(_)  => :number
+  :date(_)    => :date
+  :yes_no     => :yes_no
+  :choice(_)  => :choice
+  :choices(_) => :choices
+  :list(_)    => :list
+}
+
 pub fn Kind.options(self) -> [Option] {
   match self {
     :choice(rules) => rules.options

@@ -49,14 +49,10 @@ pub fn Section.entries_in(self, sent: Sent) -> [json.Tree]? {
 }
 
 // An entry that's left out or null has no answers. Returns none for one that isn't an object.
-pub fn entry_at(entries: [json.Tree], at: Int) -> Sent? {
-  match entries.get(at) {
-    none | some(:null) => Sent()
-    some(:object(fields)) => {
-      var entry = Sent()
-      for i, name in fields.names { entry[name] = fields.values[i] }
-      entry
-    }
-    some(_) => none
-  }
+pub fn entry_at(entries: [json.Tree], at: Size) -> Sent? {
+  if at >= entries.size or entries[at] is :null { return Sent() }
+  :object(fields) = entries[at] else return none
+  var entry = Sent()
+  for i, name in fields.names { entry[name] = fields.values[i] }
+  entry
 }

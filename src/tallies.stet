@@ -1,0 +1,89 @@
+// Running totals of one edition's submissions, so that reading them doesn't mean reading those.
+import server/store
+import ./answers { Answer }
+import ./editions { Edition }
+import ./number { Number }
+import ./questions { Question }
+import ./sheets { Outcome, Sheet }
+import ./submissions { Accepted }
+
+// `sum` is in a Number's units.
+pub data Spread { sum: i128, min: Number, max: Number }
+
+pub fn Spread.joined(self, other: Spread?) -> Spread {
+  more = other else return self
+  Spread { sum: @sum + more.sum, min: min(@min, more.min), max: max(@max, more.max) }
+}
+
+pub data QuestionTally {
+  answered: Size = 0,
+  skipped: Size = 0,
+  never_asked: Size = 0,
+  picks: Map<Text, Int> = Map(),  // How often each option was chosen, or "yes" and "no".
+  numbers: Spread? = none,
+}
+
+fn QuestionTally.add(edit self, outcome: Outcome) {
+  match outcome {
+    :answered(answer) => {
+      @answered += 1
+      @summarize(answer)
+    }
+    :skipped => @skipped += 1
+    :never_asked => @never_asked += 1
+    :missing | :invalid(_) | :undecided => panic("an accepted submission has no problems")
+  }
+}
+
+fn QuestionTally.summarize(edit self, answer: Answer) {
+  match answer {
+    :yes_no(is_yes) => @picks.increment(if is_yes { "yes" } else { "no" })
+    :choice(option) => @picks.increment(option)
+    :choices(options) => for option in options { @picks.increment(option) }
+    :number(value) =>
+      @numbers = Spread { sum: value.units, min: value, max: value }.joined(@numbers)
+    :text(_) | :date(_) | :list(_) => {}
+  }
+}
+
+// The totals of a number of sheets that have the same questions.
+pub type SheetTally { pub readonly sheets: Size = 0, questions: Map<Text, QuestionTally> }
+pub SheetTally is store.Row
+
+fn SheetTally.new(questions: [Question]) -> SheetTally {
+  SheetTally { questions: Map.of(questions, question => (Text(question.id), QuestionTally {})) }
+}
+
+fn SheetTally.add(edit self, sheet: Sheet) {
+  for id, edit tally in @questions { tally.add(sheet[id]) }
+  @sheets += 1
+}
+
+// A question that these sheets don't have was never asked on any of them.
+pub fn SheetTally.of(self, id: Str) -> QuestionTally {
+  @questions.get(id) else QuestionTally { never_asked: @sheets }
+}
+
+// `shown` counts submissions, and `items` has a sheet for each item in them.
+pub data SectionTally { shown: Size = 0, items: SheetTally }
+pub data Tally { outer: SheetTally, sections: Map<Text, SectionTally> }
+
+pub fn Tally.new(edition: Edition) -> Tally {
+  sections = Map.of(edition.sections(), section => {
+    (Text(section.id), SectionTally { items: SheetTally(section.questions) })
+  })
+
+  Tally { outer: SheetTally(edition.questions()), sections }
+}
+
+pub fn Tally.submissions(self) -> Size { @outer.sheets }
+
+// The submission has to be for the edition that this was made from.
+pub fn Tally.add(edit self, accepted: Accepted) {
+  @outer.add(accepted.sheet)
+  for id, edit section in @sections {
+    filled = accepted.entries[id]
+    if not filled.is_empty() { section.shown += 1 }
+    for sheet in filled { section.items.add(sheet) }
+  }
+}
