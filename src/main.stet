@@ -11,6 +11,7 @@ import server/members
 import server/saved_state
 import ./accounts
 import ./form_routes
+import ./result_routes
 import ./state { database }
 import ./submission_routes
 
@@ -18,6 +19,7 @@ fn add_routes(edit router: http.Router<Text>) {
   accounts.add_routes(edit router)
   form_routes.add_routes(edit router)
   submission_routes.add_routes(edit router)
+  result_routes.add_routes(edit router)
   router.health("/healthz", () => true)
 }
 

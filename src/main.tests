@@ -1,11 +1,10 @@
 // These tests run the real server on a simulated network, disk and clock.
-import json
 import tasks
 import server/access_test { Customer }
 import server/request_search
 import server/scenarios { Reply, TestClient, anonymous, as_user, kill, start }
 import server/two_worlds
-import ./samples { answer_is, colors, form, question, required, show_if }
+import ./samples { answer_is, colors, form, question, required, section, show_if }
 
 fn with_server(scenario: fn()) { scenarios.run(main, scenario) }
 
@@ -92,6 +91,27 @@ test "an answer to a hidden question isn't stored" with scenarios {
   })
 }
 
+test "totals outlast a crash, and a respondent can't read them" with scenarios {
+  with_server(() => {
+    (ann, bo) = (sign_up("ann"), sign_up("bo"))
+    path =
+      publish(ann, [question("kids", "list"), section("kid", "kids", [question("age", "number")])])
+    expect submit(bo, path, `{"kids":["Al","Bea"],"kid":[{"age":4}]}`).status() == 201
+    expect submit(bo, path, `{}`).status() == 201
+    expect submit(bo, path, `{"kids":7}`).status() == 422
+    kill()
+    start([])
+
+    results = ann.get("{path}/results")
+    expect results.int_at("submissions") == 2
+    expect results.json_at("questions.0")
+      == `{"id":"kids","label":"A question","type":"list","answered":1,"skipped":1,"never_asked":0}`
+    expect results.int_at("sections.0.questions.0.skipped") == 1
+    expect ann.get("{path}/submissions").json_at("submissions.0.answers.kid") == `[{"age":4},{}]`
+    expect bo.get("{path}/results").status() == 403
+  })
+}
+
 // This runs many times, with a crash, a power loss, a full disk or a failed sync at each step.
 test "whatever fails, an accepted submission is kept, and a retry doesn't count twice"
     with scenarios {
@@ -110,20 +130,20 @@ test "whatever fails, an accepted submission is kept, and a retry doesn't count 
     retries = tasks.map_index(3, i => submit(clients[i], path, `{"n":1}`))
     expect retries.all(reply => reply.status() == 201)
     expect ann.get("{path}/submissions").int_at("submissions.size") == 3
+    expect ann.get("{path}/results").int_at("questions.0.numbers.sum") == 3
   })
 }
 
 fn set_up_customer(name: Str) -> Customer {
   (owner, spare) = (sign_up(name), log_in(name))
   path = publish(owner, [
-    question("color", "choice", colors),
-    question("why", "text", show_if(answer_is("color", "answered"))),
+    question("colors", "choices", colors),
+    section("color", "colors", [question("how_much", "number")]),
+    question("why", "text", show_if(answer_is("colors", "answered"))),
   ])
-  expect submit(
-    owner,
-    path,
-    json.object().put("color", "red").put("why", "{name} likes it").finish(),
-  ).status() == 201
+
+  answers = `{"colors":["red"],"color":[{"how_much":2}],"why":"` + name + ` likes it"}`
+  expect submit(owner, path, answers).status() == 201
   Customer { people: [owner], leavers: [(spare, spare.new_request("POST", "/logout", ""))] }
 }
 

@@ -3,8 +3,11 @@
 import server/saved_state { Tx }
 import server/store
 import ./access { Owning }
+import ./catalog { Catalog }
 import ./editions { Edition }
+import ./results { Results }
 import ./submissions { Accepted, Answers }
+import ./tallies { Tally }
 
 // `latest` is the number of its newest edition. They count from 1.
 pub data Form { owner: Text, latest: Int }
@@ -22,6 +25,8 @@ pub type State {
   pub readonly forms: store.Table<Text, Form> = store.Table(),
   pub readonly editions: store.Table<(Text, Int), Edition> = store.Table(),  // by form and number
   submissions: store.Table<Text, Submission, store.InMemory, SubmissionIndexes> = store.Table(),
+  catalogs: store.Table<Text, Catalog> = store.Table(),      // by form
+  tallies: store.Table<(Text, Int), Tally> = store.Table(),  // by form and edition
 }
 
 pub State is store.Tables
@@ -32,6 +37,8 @@ pub const database = saved_state.Database<State>.new()
 pub fn State.add_form(edit self, edit tx: Tx, take first: Edition) -> Text {
   id = tx.new_id()
   @forms.insert(id, Form { owner: tx.user_id, latest: 1 })
+  @catalogs.insert(id, Catalog.of(first))
+  @tallies.insert((id, 1), Tally(first))
   @editions.insert((id, 1), first)
   id
 }
@@ -46,6 +53,10 @@ pub fn State.add_submission(
 ) -> Text {
   id = tx.new_id()
   @submissions.insert(id, Submission { form, edition, at: tx.now, answers: accepted.answers() })
+  if not @tallies.update((form, edition), tally => tally.add(accepted)) {
+    panic("every edition has a tally")
+  }
+
   id
 }
 
@@ -57,13 +68,18 @@ pub fn State.submissions_of(
   @submissions.all_with_key(it => it.form, owning.form)
 }
 
+pub fn State.results(self, owning: Owning) -> Results {
+  catalog = @catalogs.get(owning.form) else panic("every form has a catalog")
+  Results.of(catalog, @tallies.all().under(owning.form).values())
+}
+
 pub State is saved_state.Stored {
   keeps_members = true
 
   // This runs after every change. If a rule is broken, nothing is saved.
   fn rules(before: State, after: State, edit tx: Tx) {
     // A new table won't compile until it's listed here.
-    State { forms, editions, submissions } = after
+    State { forms, editions, submissions, catalogs: _, tallies } = after
 
     only_own_forms = forms.all_changes(before.forms, (_, old_form, new_form) => {
       new_form?.owner == tx.user_id and (old_form is none or old_form?.owner == tx.user_id)
@@ -83,5 +99,16 @@ pub State is saved_state.Stored {
 
     submissions_are_fixed = submissions.all_old_rows(before.submissions, _ => false)
     tx.guard_rule("a submission is never changed or removed", submissions_are_fixed)
+
+    counted_once = submissions.totals_match(
+      before.submissions,
+      key: submission => (submission.form, submission.edition),
+      amount: _ => 1,
+      totals: tallies,
+      totals_before: before.tallies,
+      total: tally => tally.submissions(),
+    )
+
+    tx.guard_rule("each submission is counted once, for its own edition", counted_once)
   }
 }

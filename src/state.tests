@@ -47,3 +47,23 @@ test "a submission is never changed or removed" {
     _ = state.submissions.update(state.submissions.all().keys()[0], row => row.at += 1h)
   })
 }
+
+test "each submission is counted once, for its own edition" {
+  expect is_allowed("bo", (state, id) => {
+    var tx = saved_state.fake_tx("bo", Moment.epoch() + 1h)
+    _ = state.add_submission(edit tx, id, 1, blank())
+  })
+
+  expect not is_allowed("bo", (state, id) => {
+    _ = state.tallies.update((id, 1), tally => tally.add(blank()))
+  })
+
+  expect not is_allowed("bo", (state, id) => {
+    state.submissions.put("new", Submission {
+      form: id,
+      edition: 1,
+      at: Moment.epoch(),
+      answers: blank().answers(),
+    })
+  })
+}

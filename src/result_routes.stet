@@ -1,0 +1,12 @@
+// The route that shows a form's totals.
+import server/http { Request, SignedIn }
+import server/verbs { Verbs }
+import ./access
+import ./results { Results }
+import ./state { database }
+
+pub fn add_routes(edit router: http.Router<Text>) { router.read("GET /forms/:id/results", show) }
+
+fn show(caller: SignedIn<Text>, request: Request, id: Str) -> Results {
+  database.read(request, state => state.results(access.as_owner(state, caller, id)))
+}
