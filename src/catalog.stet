@@ -1,6 +1,10 @@
-// The questions and sections that results have a row for, with their words.
-import ./editions { Edition }
+// Every question and section that a form has had in any edition. Results have a row for each, and
+// match them across editions by id, so an id has to keep its meaning.
+import ./editions { Item }
+import ./problems { Problem }
 import ./questions { Question, Type }
+
+const max_entries = 10_000
 
 pub data KnownQuestion {
   label: Text,
@@ -16,9 +20,9 @@ pub data Catalog {
   sections: Map<Text, KnownSection> = Map(),
 }
 
-pub fn Catalog.of(edition: Edition) -> Catalog {
+pub fn Catalog.of(items: [Item]) -> Catalog {
   var catalog = Catalog {}
-  for item in edition.items {
+  for item in items {
     match item {
       :question(question) => catalog.add_question(question, none)
       :section(section) => {
@@ -44,4 +48,67 @@ fn Catalog.add_question(edit self, question: Question, section: Text?) {
     section,
     options,
   }
+}
+
+// The new edition's words and order come first, and then whatever it no longer has.
+pub fn Catalog.extended(self, items: [Item]) -> Catalog {
+  var next = Catalog.of(items)
+  for id, known in @sections { _ = next.sections.get_or_insert(id, known) }
+  for id, known in @questions {
+    edit kept = next.questions.get_or_insert(id, known)
+    for option, label in known.options { _ = kept.options.get_or_insert(option, label) }
+  }
+
+  next
+}
+
+// Returns the reasons why these items can't be the form's next edition.
+pub fn Catalog.conflicts_with(self, items: [Item]) -> List<Problem> {
+  var found = List<Problem>()
+  for at, item in items {
+    match item {
+      :question(question) => if not @allows(question, none) {
+        found.push(changed_meaning("items[{at}].question.id"))
+      }
+      :section(section) => {
+        is_same_list = if @sections.get(section.id) is some(known) {
+          known.for_each == section.for_each
+        } else {
+          true
+        }
+
+        if @questions.has(section.id) or not is_same_list {
+          found.push(changed_meaning("items[{at}].section.id"))
+        }
+
+        for inner, question in section.questions {
+          if not @allows(question, section.id) {
+            found.push(changed_meaning("items[{at}].section.questions[{inner}].id"))
+          }
+        }
+      }
+    }
+  }
+
+  if @extended(items).size() > max_entries {
+    message =
+      "A form has at most {max_entries} questions, sections and options in all its editions."
+    found.push(Problem { path: "items", code: :too_many, message })
+  }
+
+  found
+}
+
+fn Catalog.allows(self, question: Question, section: Text?) -> Bool {
+  known = @questions.get(question.id) else return not @sections.has(question.id)
+  known.answer_type == question.kind.value.answer_type() and known.section == section
+}
+
+fn Catalog.size(self) -> Int {
+  @sections.size + @questions.map((_, known) => 1 + known.options.size).sum()
+}
+
+fn changed_meaning(path: Str) -> Problem {
+  message = "An earlier edition gave this id another type, section or list. Use a new id."
+  Problem { path, code: :changed_meaning, message }
 }

@@ -1,6 +1,7 @@
 // An edition is one published version of a form. The only way to make one is to pass its checks.
 import json { Json }
 import server/store
+import ./catalog { Catalog }
 import ./conditions { Condition, Test }
 import ./problems { Checked, Code, Problem }
 import ./questions { Kind, Label, Question, is_in_order }
@@ -17,8 +18,9 @@ pub data Draft is Json { title: Label, items: List<Item> }
 pub type Edition { pub readonly title: Label, pub readonly items: List<Item> }
 pub Edition is store.Row
 
-pub fn Edition.of(draft: Draft) -> Checked<Edition> {
-  problems = problems_in(draft.items)
+// `earlier` has what the form's earlier editions asked.
+pub fn Edition.of(draft: Draft, earlier: Catalog) -> Checked<Edition> {
+  problems = problems_in(draft.items) + earlier.conflicts_with(draft.items)
   if not problems.is_empty() { return :refused(problems) }
   :accepted(Edition { title: draft.title, items: draft.items })
 }

@@ -1,7 +1,7 @@
 import ./samples { answer_is, colors, draft, opposite_of, places, question, section, show_if }
 
 fn problems_of(items: [Text]) -> List<Text> {
-  if Edition.of(draft(items)) is :refused(problems) { places(problems) } else { [] }
+  if Edition.of(draft(items), Catalog {}) is :refused(problems) { places(problems) } else { [] }
 }
 
 test "a form can have a question of every type" {

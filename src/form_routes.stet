@@ -1,21 +1,25 @@
 // The routes that publish and show forms.
 import error
 import json { Json }
-import server/http { Created, Reply, Request, Response, SignedIn }
+import server/http { Created, Later, Reply, Request, Response, SignedIn }
 import server/verbs { Verbs }
+import ./access
+import ./catalog { Catalog }
 import ./editions { Draft, Edition, Item }
 import ./problems
 import ./state { database, State }
 
 pub fn add_routes(edit router: http.Router<Text>) {
   router.write("POST /forms", create)
+  router.write("POST /forms/:id/editions", publish)
   router.read("GET /forms/:id", show_latest)
+  router.read("GET /forms/:id/editions/:number", show_edition)
 }
 
 data Published is Json { id: Text, edition: Int }
 
 fn create(caller: SignedIn<Text>, request: Request, draft: Draft) -> Response {
-  match request.compute(() => Edition.of(draft)) {
+  match request.compute(() => Edition.of(draft, Catalog {})) {
     :refused(found) => problems.refusal(found)
     :accepted(edition) => database.write(request, caller, (state, tx) => {
       Created(Published { id: state.add_form(edit tx, edition), edition: 1 }).respond()
@@ -23,11 +27,27 @@ fn create(caller: SignedIn<Text>, request: Request, draft: Draft) -> Response {
   }
 }
 
+// The draft is checked inside the write, since another edition could otherwise come between.
+fn publish(caller: SignedIn<Text>, request: Request, id: Str, draft: Draft) -> Response {
+  database.write(request, caller, (state, tx) => {
+    owning = access.as_owner(state, tx.user_id, id)
+    match Edition.of(draft, state.catalog(owning)) {
+      :refused(found) => problems.refusal(found)
+      :accepted(edition) =>
+        Created(Published { id, edition: state.add_edition(owning, edition) }).respond()
+    }
+  })
+}
+
 data EditionView is Json { id: Text, edition: Int, title: Text, items: List<Item> }
 
-// A form's id can't be guessed, and whoever has been given it may read the form.
+// A form's id can't be guessed, and whoever has been given it may read the latest edition.
 fn show_latest(_: SignedIn<Text>, request: Request, id: Str) -> Response {
   database.read(request, state => show(state, id, error.found(state.forms.get(id)).latest))
+}
+
+fn show_edition(caller: SignedIn<Text>, request: Request, id: Str, number: Int) -> Response {
+  database.read(request, state => show(state, access.as_owner(state, caller.id, id).form, number))
 }
 
 fn show(state: State, id: Str, number: Int) -> Response {

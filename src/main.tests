@@ -112,6 +112,63 @@ test "totals outlast a crash, and a respondent can't read them" with scenarios {
   })
 }
 
+fn counts(results: Reply, at: Int) -> Text {
+  ["id", "answered", "skipped", "never_asked"]
+    .map(field => results.text_at("questions.{at}.{field}"))
+    .join(" ")
+}
+
+test "totals cover every edition, and one that lacks a question never asked it" with scenarios {
+  with_server(() => {
+    (ann, bo) = (sign_up("ann"), sign_up("bo"))
+    path = publish(ann, [question("kept", "number"), question("gone", "text")])
+    for answers in [`{"kept":1,"gone":"a"}`, `{}`] {
+      expect submit(bo, path, answers).status() == 201
+    }
+
+    second = form([question("new", "text"), question("kept", "number")])
+    expect bo.post("{path}/editions", second).status() == 403
+    expect ann.post("{path}/editions", form([question("kept", "text")])).status() == 422
+    expect ann.post("{path}/editions", second).int_at("edition") == 2
+    expect bo.get(path).int_at("edition") == 2
+    expect ann.get("{path}/editions/1").text_at("items.1.question.id") == "gone"
+
+    for answers in [`{"kept":1}`, `{"new":"a"}`] {
+      expect submit(bo, path, answers).text_at("error") == "old_edition"
+    }
+
+    expect submit(bo, path, `{"kept":2}`, edition: 2).status() == 201
+
+    all = ann.get("{path}/results")
+    expect all.int_at("submissions") == 3 and all.int_at("questions.1.numbers.sum") == 3
+    expect [counts(all, 0), counts(all, 1), counts(all, 2)]
+      == ["new 0 1 2", "kept 2 1 0", "gone 1 1 1"]
+
+    first = ann.get("{path}/editions/1/results")
+    expect first.int_at("submissions") == 2 and counts(first, 1) == "gone 1 1 0"
+    expect ann.get("{path}/editions/3/results").status() == 404
+  })
+}
+
+test "respondents and rival editions can all arrive at once" with scenarios {
+  with_server(() => {
+    (ann, bo) = (sign_up("ann"), sign_up("bo"))
+    path = publish(ann, [question("a", "text")])
+    statuses = simulate(only: [], () => tasks.map_index(4, i => match i {
+      0 => ann.post("{path}/editions", form([question("b", "text")])).status()
+      1 => ann.post("{path}/editions", form([question("b", "date")])).status()
+      else => submit(bo, path, `{"a":"x"}`).status()
+    }))
+
+    // The two editions disagree about b, so just one is published.
+    expect statuses[..2].sorted() == [201, 422]
+    expect statuses[2..].all(status => status == 201 or status == 409)
+    saved = statuses[2..].count(status => status == 201)
+    results = ann.get("{path}/results")
+    expect [counts(results, 0), counts(results, 1)] == ["b 0 0 {saved}", "a {saved} 0 0"]
+  })
+}
+
 // This runs many times, with a crash, a power loss, a full disk or a failed sync at each step.
 test "whatever fails, an accepted submission is kept, and a retry doesn't count twice"
     with scenarios {

@@ -19,6 +19,7 @@ pub type Code =
   | empty_range
   | not_earlier
   | too_deep
+  | changed_meaning
 
 // `path` is the place in the request, such as `child[1].age`, with positions counted from 0.
 pub data Problem is Json { path: Text, code: Code, message: Text }

@@ -15,7 +15,7 @@ fn tally_of(published: Edition, all_sent: [Str]) -> Tally {
 }
 
 fn results_of(items: [Text], all_sent: [Str]) -> Results {
-  Results.of(Catalog.of(edition(items)), [tally_of(edition(items), all_sent)])
+  Results.of(Catalog.of(edition(items).items), [tally_of(edition(items), all_sent)])
 }
 
 fn counts(result: QuestionResult) -> (Int, Int, Int) {

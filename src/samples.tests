@@ -1,5 +1,6 @@
 // Short ways for tests to write forms.
 import json
+import ./catalog { Catalog }
 import ./editions { Draft, Edition }
 import ./problems { Problem }
 
@@ -40,7 +41,7 @@ pub fn form(items: [Text], title: Str = "A form") -> Text {
 pub fn draft(items: [Text]) -> Draft { json.decode_strict<Draft>(form(items)) }
 
 pub fn edition(items: [Text]) -> Edition {
-  match Edition.of(draft(items)) {
+  match Edition.of(draft(items), Catalog {}) {
     :accepted(accepted) => accepted
     :refused(problems) => panic("the sample has problems: {places(problems)}")
   }

@@ -1,5 +1,6 @@
 // The stored data, and the rules that it follows. Rows are kept in memory, and each change is
 // synced to a log on disk before its response is sent.
+import error
 import server/saved_state { Tx }
 import server/store
 import ./access { Owning }
@@ -8,6 +9,8 @@ import ./editions { Edition }
 import ./results { Results }
 import ./submissions { Accepted, Answers }
 import ./tallies { Tally }
+
+const max_editions = 250
 
 // `latest` is the number of its newest edition. They count from 1.
 pub data Form { owner: Text, latest: Int }
@@ -37,10 +40,36 @@ pub const database = saved_state.Database<State>.new()
 pub fn State.add_form(edit self, edit tx: Tx, take first: Edition) -> Text {
   id = tx.new_id()
   @forms.insert(id, Form { owner: tx.user_id, latest: 1 })
-  @catalogs.insert(id, Catalog.of(first))
+  @catalogs.insert(id, Catalog.of(first.items))
   @tallies.insert((id, 1), Tally(first))
   @editions.insert((id, 1), first)
   id
+}
+
+// Returns the new edition's number.
+pub fn State.add_edition(edit self, owning: Owning, take edition: Edition) -> Int {
+  form = @forms.get(owning.form) else panic("a form is never removed")
+  if form.latest >= max_editions {
+    fail error.conflict("a form has at most {max_editions} editions", code: "too_many_editions")
+  }
+
+  latest = form.latest + 1
+  @forms.put(owning.form, Form { ..form, latest })
+  @catalogs.put(owning.form, @catalog(owning).extended(edition.items))
+  @tallies.insert((owning.form, latest), Tally(edition))
+  @editions.insert((owning.form, latest), edition)
+  latest
+}
+
+pub fn State.catalog(self, owning: Owning) -> Catalog {
+  @catalogs.get(owning.form) else panic("every form has a catalog")
+}
+
+// Fails unless this is the edition that respondents are now given.
+pub fn State.check_is_latest(self, form: Str, edition: Int) {
+  if error.found(@forms.get(form)).latest != edition {
+    fail error.conflict("the form has a newer edition", code: "old_edition")
+  }
 }
 
 // Returns the new submission's id.
@@ -51,6 +80,7 @@ pub fn State.add_submission(
   edition: Int,
   accepted: Accepted,
 ) -> Text {
+  @check_is_latest(form, edition)
   id = tx.new_id()
   @submissions.insert(id, Submission { form, edition, at: tx.now, answers: accepted.answers() })
   if not @tallies.update((form, edition), tally => tally.add(accepted)) {
@@ -68,9 +98,15 @@ pub fn State.submissions_of(
   @submissions.all_with_key(it => it.form, owning.form)
 }
 
+// Returns the totals across all of a form's editions.
 pub fn State.results(self, owning: Owning) -> Results {
-  catalog = @catalogs.get(owning.form) else panic("every form has a catalog")
-  Results.of(catalog, @tallies.all().under(owning.form).values())
+  Results.of(@catalog(owning), @tallies.all().under(owning.form).values())
+}
+
+pub fn State.edition_results(self, owning: Owning, number: Int) -> Results {
+  edition = error.found(@editions.get((owning.form, number)))
+  tally = @tallies.get((owning.form, number)) else panic("every edition has a tally")
+  Results.of(Catalog.of(edition.items), [tally])
 }
 
 pub State is saved_state.Stored {

@@ -67,3 +67,11 @@ test "each submission is counted once, for its own edition" {
     })
   })
 }
+
+test "a form has at most 250 editions" {
+  var state = State {}, tx = saved_state.fake_tx("ann", Moment.epoch())
+  id = state.add_form(edit tx, edition([]))
+  owning = access.as_owner(state, "ann", id)
+  for number in 2..=250 { expect state.add_edition(owning, edition([])) == number }
+  expect state.add_edition(owning, edition([])) fails error.Error { status: 409, .. }
+}

@@ -23,7 +23,11 @@ data Receipt is Json { id: Text, dropped: List<Text> }
 fn submit(caller: SignedIn<Text>, request: Request, id: Str, new: NewSubmission) -> Response {
   edition = error.found(database.state().editions.get((id, new.edition)))
   match request.compute(() => submissions.review(edition, new.answers)) {
-    :refused(found) => problems.refusal(found)
+    :refused(found) => {
+      // There's no use in correcting answers to an edition that has been replaced.
+      database.state().check_is_latest(id, new.edition)
+      problems.refusal(found)
+    }
     :accepted(accepted) => database.write(request, caller, (state, tx) => {
       submission_id = state.add_submission(edit tx, id, new.edition, accepted)
       Created(Receipt { id: submission_id, dropped: accepted.dropped }).respond()
@@ -37,7 +41,7 @@ SubmissionPage is Json { writes_null = true }
 
 fn list(caller: SignedIn<Text>, request: Request, id: Str, wanted: Wanted) -> SubmissionPage {
   database.read(request, state => {
-    rows = state.submissions_of(access.as_owner(state, caller, id))
+    rows = state.submissions_of(access.as_owner(state, caller.id, id))
     page = rows.page(wanted.from, wanted.limit, (submission_id, row) => {
       shown = row.answers.as_sent()
       SubmissionView { id: submission_id, edition: row.edition, at: row.at, answers: shown }
