@@ -1,7 +1,7 @@
 // Who may do what. Any member who has a form's id may read its questions and answer them. For
 // anything more, a handler needs one of these permissions.
 import error
-import ./state { State }
+import ./state { Form, State }
 
 // The right to change a form, and to read its submissions.
 pub check Owning { pub readonly form: Text }
@@ -12,4 +12,21 @@ pub fn as_owner(state: State, member: Str, form: Str) -> Owning {
   }
 
   Owning { form }
+}
+
+// The right to read a form's totals.
+pub check Analyzing { pub readonly form: Text }
+
+pub fn as_analyst(state: State, member: Str, form: Str) -> Analyzing {
+  if role_in(error.found(state.forms.get(form)), member) is none {
+    fail error.forbidden("only the form's owner and analysts may do that", code: "not_analyst")
+  }
+
+  Analyzing { form }
+}
+
+pub type Role = owner | analyst
+
+pub fn role_in(form: Form, member: Str) -> Role? {
+  if form.owner == member { :owner } else if form.analysts.has(member) { :analyst } else { none }
 }

@@ -3,15 +3,17 @@ import error
 import json { Json }
 import server/http { Created, Later, Reply, Request, Response, SignedIn }
 import server/verbs { Verbs }
-import ./access
+import ./access { Role }
 import ./catalog { Catalog }
 import ./editions { Draft, Edition, Item }
+import ./paging { Wanted }
 import ./problems
 import ./state { database, State }
 
 pub fn add_routes(edit router: http.Router<Text>) {
   router.write("POST /forms", create)
   router.write("POST /forms/:id/editions", publish)
+  router.read("GET /forms", list)
   router.read("GET /forms/:id", show_latest)
   router.read("GET /forms/:id/editions/:number", show_edition)
 }
@@ -39,6 +41,23 @@ fn publish(caller: SignedIn<Text>, request: Request, id: Str, draft: Draft) -> R
   })
 }
 
+data FormView { id: Text, title: Text, edition: Int, role: Role }
+data FormPage { forms: List<FormView>, next: Text? }
+FormPage is Json { writes_null = true }
+
+fn list(caller: SignedIn<Text>, request: Request, wanted: Wanted) -> FormPage {
+  database.read(request, state => {
+    rows = state.forms.all_with_key(it => it.member, caller.id)
+    page = rows.page(wanted.from, wanted.limit, (id, form) => {
+      title = state.editions.read((id, form.latest), edition => Text(edition.title))
+        else panic("a form's latest edition is stored")
+      FormView { id, title, edition: form.latest, role: try access.role_in(form, caller.id) }
+    })
+
+    FormPage { forms: page.items, next: page.next }
+  })
+}
+
 data EditionView is Json { id: Text, edition: Int, title: Text, items: List<Item> }
 
 // A form's id can't be guessed, and whoever has been given it may read the latest edition.
@@ -47,7 +66,7 @@ fn show_latest(_: SignedIn<Text>, request: Request, id: Str) -> Response {
 }
 
 fn show_edition(caller: SignedIn<Text>, request: Request, id: Str, number: Int) -> Response {
-  database.read(request, state => show(state, access.as_owner(state, caller.id, id).form, number))
+  database.read(request, state => show(state, access.as_analyst(state, caller.id, id).form, number))
 }
 
 fn show(state: State, id: Str, number: Int) -> Response {

@@ -12,11 +12,6 @@ fn sign_up(name: Str) -> TestClient {
   as_user(name).with_login(anonymous().post("/join", "name={name}&password={name}+password", :form))
 }
 
-fn log_in(name: Str) -> TestClient {
-  as_user(name)
-    .with_login(anonymous().post("/login", "name={name}&password={name}+password", :form))
-}
-
 // Returns the new form's path.
 fn publish(owner: TestClient, items: [Text]) -> Text {
   "/forms/{owner.post("/forms", form(items, "{owner.name}'s form")).text_at("id")}"
@@ -169,6 +164,35 @@ test "respondents and rival editions can all arrive at once" with scenarios {
   })
 }
 
+test "an analyst reads totals and nothing more, until the owner removes them" with scenarios {
+  with_server(() => {
+    (ann, bo) = (sign_up("ann"), sign_up("bo"))
+    path = publish(ann, [question("a", "text")])
+    readable = ["{path}/results", "{path}/editions/1/results", "{path}/editions/1"]
+    expect bo.put("{path}/analysts/bo", "").status() == 403
+    expect ann.put("{path}/analysts/nobody", "").text_at("error") == "unknown_member"
+    expect ann.put("{path}/analysts/bo", "").status() == 204
+    expect ann.get("{path}/analysts").body == `{"analysts":["bo"]}`
+
+    expect readable.all(page => bo.get(page).status() == 200)
+    expect bo.get("/forms").text_at("forms.0.role") == "analyst"
+    expect bo.get("{path}/submissions").status() == 403
+      and bo.get("{path}/analysts").status() == 403
+    expect bo.post("{path}/editions", form([])).status() == 403
+    expect bo.delete("{path}/analysts/bo").status() == 403
+
+    expect ann.delete("{path}/analysts/bo").status() == 204
+    expect readable.all(page => bo.get(page).status() == 403)
+    expect bo.get("/forms").int_at("forms.size") == 0
+
+    // An owner who names themselves is still listed once.
+    expect ann.put("{path}/analysts/ann", "").status() == 204
+    listed = ann.get("/forms")
+    expect listed.int_at("forms.size") == 1 and listed.text_at("forms.0.role") == "owner"
+    expect listed.text_at("forms.0.title") == "ann's form"
+  })
+}
+
 // This runs many times, with a crash, a power loss, a full disk or a failed sync at each step.
 test "whatever fails, an accepted submission is kept, and a retry doesn't count twice"
     with scenarios {
@@ -192,26 +216,40 @@ test "whatever fails, an accepted submission is kept, and a retry doesn't count 
 }
 
 fn set_up_customer(name: Str) -> Customer {
-  (owner, spare) = (sign_up(name), log_in(name))
-  path = publish(owner, [
+  (owner, analyst, spare) = (sign_up(name), sign_up("{name}_analyst"), sign_up("{name}_spare"))
+  items = [
     question("colors", "choices", colors),
     section("color", "colors", [question("how_much", "number")]),
     question("why", "text", show_if(answer_is("colors", "answered"))),
-  ])
+  ]
+
+  path = publish(owner, items)
+  expect owner.post("{path}/editions", form(items, "{name}'s second")).status() == 201
+  for helper in [analyst, spare] {
+    expect owner.put("{path}/analysts/{helper.name}", "").status() == 204
+  }
 
   answers = `{"colors":["red"],"color":[{"how_much":2}],"why":"` + name + ` likes it"}`
-  expect submit(owner, path, answers).status() == 201
-  Customer { people: [owner], leavers: [(spare, spare.new_request("POST", "/logout", ""))] }
+  expect submit(owner, path, answers, edition: 2).status() == 201
+  Customer {
+    people: [owner, analyst],
+    leavers: [(spare, owner.new_request("DELETE", "{path}/analysts/{spare.name}", ""))],
+  }
 }
 
 // This finds every route, and fails if one owner can see or change another's data.
 test "each route keeps owners apart" with scenarios {
   set_time_limit(5m)
 
-  // Whoever has a form's id may read its questions and answer them.
+  // Any member who has a form's id may read its questions and answer them, even a former analyst.
   access_test.run(with_server, set_up_customer, [
     :shared_input("GET /forms/:id", "id"),
     :shared_input("POST /forms/:id/submissions", "id"),
+    :outlives_removal("GET /forms/:id"),
+    :outlives_removal("POST /forms/:id/submissions"),
+    // An owner may make any member an analyst.
+    :shared_input("PUT /forms/:id/analysts/:name", "name"),
+    :shared_input("DELETE /forms/:id/analysts/:name", "name"),
   ])
 }
 

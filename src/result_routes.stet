@@ -11,12 +11,12 @@ pub fn add_routes(edit router: http.Router<Text>) {
 }
 
 fn show(caller: SignedIn<Text>, request: Request, id: Str) -> Results {
-  database.read(request, state => state.results(access.as_owner(state, caller.id, id)))
+  database.read(request, state => state.results(access.as_analyst(state, caller.id, id)))
 }
 
 fn show_edition(caller: SignedIn<Text>, request: Request, id: Str, number: Int) -> Results {
   database.read(
     request,
-    state => state.edition_results(access.as_owner(state, caller.id, id), number),
+    state => state.edition_results(access.as_analyst(state, caller.id, id), number),
   )
 }

@@ -3,7 +3,7 @@
 import error
 import server/saved_state { Tx }
 import server/store
-import ./access { Owning }
+import ./access { Analyzing, Owning }
 import ./catalog { Catalog }
 import ./editions { Edition }
 import ./results { Results }
@@ -11,9 +11,22 @@ import ./submissions { Accepted, Answers }
 import ./tallies { Tally }
 
 const max_editions = 250
+const max_analysts = 1_000
 
-// `latest` is the number of its newest edition. They count from 1.
-pub data Form { owner: Text, latest: Int }
+pub data Form {
+  owner: Text,
+  latest: Int,                        // The number of its newest edition. They count from 1.
+  analysts: Map<Text, Text> = Map(),  // Their names, by their ids.
+}
+
+pub data FormIndexes { member: store.Index<Text> }
+
+pub FormIndexes is store.Indexes<Text, Form> {
+  fn add_keys(edit self, _id: Text, form: Form) {
+    @member.add(form.owner)
+    for analyst, _ in form.analysts { @member.add(analyst) }
+  }
+}
 
 // It doesn't say who sent it.
 pub data Submission { form: Text, edition: Int, at: Moment, answers: Answers }
@@ -25,7 +38,7 @@ pub SubmissionIndexes is store.Indexes<Text, Submission> {
 
 // The private tables are read through methods that ask for a permission.
 pub type State {
-  pub readonly forms: store.Table<Text, Form> = store.Table(),
+  pub readonly forms: store.Table<Text, Form, store.InMemory, FormIndexes> = store.Table(),
   pub readonly editions: store.Table<(Text, Int), Edition> = store.Table(),  // by form and number
   submissions: store.Table<Text, Submission, store.InMemory, SubmissionIndexes> = store.Table(),
   catalogs: store.Table<Text, Catalog> = store.Table(),      // by form
@@ -46,9 +59,29 @@ pub fn State.add_form(edit self, edit tx: Tx, take first: Edition) -> Text {
   id
 }
 
+pub fn State.form(self, owning: Owning) -> Form {
+  @forms.get(owning.form) else panic("a form is never removed")
+}
+
+pub fn State.add_analyst(edit self, owning: Owning, member: Str, name: Str) {
+  var form = @form(owning)
+  form.analysts[member] = name
+  if form.analysts.size > max_analysts {
+    fail error.conflict("a form has at most {max_analysts} analysts", code: "too_many_analysts")
+  }
+
+  @forms.put(owning.form, form)
+}
+
+pub fn State.remove_analyst(edit self, owning: Owning, member: Str) {
+  var form = @form(owning)
+  form.analysts.retain((id, _) => id != member)
+  @forms.put(owning.form, form)
+}
+
 // Returns the new edition's number.
 pub fn State.add_edition(edit self, owning: Owning, take edition: Edition) -> Int {
-  form = @forms.get(owning.form) else panic("a form is never removed")
+  form = @form(owning)
   if form.latest >= max_editions {
     fail error.conflict("a form has at most {max_editions} editions", code: "too_many_editions")
   }
@@ -99,13 +132,14 @@ pub fn State.submissions_of(
 }
 
 // Returns the totals across all of a form's editions.
-pub fn State.results(self, owning: Owning) -> Results {
-  Results.of(@catalog(owning), @tallies.all().under(owning.form).values())
+pub fn State.results(self, analyzing: Analyzing) -> Results {
+  catalog = @catalogs.get(analyzing.form) else panic("every form has a catalog")
+  Results.of(catalog, @tallies.all().under(analyzing.form).values())
 }
 
-pub fn State.edition_results(self, owning: Owning, number: Int) -> Results {
-  edition = error.found(@editions.get((owning.form, number)))
-  tally = @tallies.get((owning.form, number)) else panic("every edition has a tally")
+pub fn State.edition_results(self, analyzing: Analyzing, number: Int) -> Results {
+  edition = error.found(@editions.get((analyzing.form, number)))
+  tally = @tallies.get((analyzing.form, number)) else panic("every edition has a tally")
   Results.of(Catalog.of(edition.items), [tally])
 }
 

@@ -75,3 +75,12 @@ test "a form has at most 250 editions" {
   for number in 2..=250 { expect state.add_edition(owning, edition([])) == number }
   expect state.add_edition(owning, edition([])) fails error.Error { status: 409, .. }
 }
+
+test "a form has at most 1,000 analysts" {
+  var state = State {}, tx = saved_state.fake_tx("ann", Moment.epoch())
+  id = state.add_form(edit tx, edition([]))
+  owning = access.as_owner(state, "ann", id)
+  for i in 0..1_000 { state.add_analyst(owning, "id{i}", "name{i}") }
+  state.add_analyst(owning, "id0", "name0")
+  expect state.add_analyst(owning, "more", "more") fails error.Error { status: 409, .. }
+}
