@@ -12,6 +12,8 @@ import ./tallies { Tally }
 
 const max_editions = 250
 const max_analysts = 1_000
+const member_quota = 64 << 20  // bytes
+const row_overhead = 1_024     // What an edition or a submission costs, beyond its own size.
 
 pub data Form {
   owner: Text,
@@ -43,14 +45,25 @@ pub type State {
   submissions: store.Table<Text, Submission, store.InMemory, SubmissionIndexes> = store.Table(),
   catalogs: store.Table<Text, Catalog> = store.Table(),      // by form
   tallies: store.Table<(Text, Int), Tally> = store.Table(),  // by form and edition
+  bytes_used: store.Table<Text, Int> = store.Table(),        // by member
 }
 
 pub State is store.Tables
 
 pub const database = saved_state.Database<State>.new()
 
+fn State.charge(edit self, member: Str, size: Int) {
+  used = (@bytes_used.get(member) else 0) + size + row_overhead
+  if used > member_quota {
+    fail error.conflict("you've used all of your storage", code: "over_quota")
+  }
+
+  @bytes_used.put(member, used)
+}
+
 // Returns the id of the new form, which belongs to whoever the change is for.
 pub fn State.add_form(edit self, edit tx: Tx, take first: Edition) -> Text {
+  @charge(tx.user_id, first.size())
   id = tx.new_id()
   @forms.insert(id, Form { owner: tx.user_id, latest: 1 })
   @catalogs.insert(id, Catalog.of(first.items))
@@ -86,6 +99,7 @@ pub fn State.add_edition(edit self, owning: Owning, take edition: Edition) -> In
     fail error.conflict("a form has at most {max_editions} editions", code: "too_many_editions")
   }
 
+  @charge(form.owner, edition.size())
   latest = form.latest + 1
   @forms.put(owning.form, Form { ..form, latest })
   @catalogs.put(owning.form, @catalog(owning).extended(edition.items))
@@ -114,8 +128,10 @@ pub fn State.add_submission(
   accepted: Accepted,
 ) -> Text {
   @check_is_latest(form, edition)
+  answers = accepted.answers()
+  @charge(tx.user_id, answers.size())
   id = tx.new_id()
-  @submissions.insert(id, Submission { form, edition, at: tx.now, answers: accepted.answers() })
+  @submissions.insert(id, Submission { form, edition, at: tx.now, answers })
   if not @tallies.update((form, edition), tally => tally.add(accepted)) {
     panic("every edition has a tally")
   }
@@ -149,7 +165,7 @@ pub State is saved_state.Stored {
   // This runs after every change. If a rule is broken, nothing is saved.
   fn rules(before: State, after: State, edit tx: Tx) {
     // A new table won't compile until it's listed here.
-    State { forms, editions, submissions, catalogs: _, tallies } = after
+    State { forms, editions, submissions, catalogs: _, tallies, bytes_used: _ } = after
 
     only_own_forms = forms.all_changes(before.forms, (_, old_form, new_form) => {
       new_form?.owner == tx.user_id and (old_form is none or old_form?.owner == tx.user_id)

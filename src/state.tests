@@ -84,3 +84,16 @@ test "a form has at most 1,000 analysts" {
   state.add_analyst(owning, "id0", "name0")
   expect state.add_analyst(owning, "more", "more") fails error.Error { status: 409, .. }
 }
+
+test "a member who has used their storage can't add more, and others still can" {
+  var state = State {}, ann = saved_state.fake_tx("ann", Moment.epoch())
+  var bo = saved_state.fake_tx("bo", Moment.epoch() + 1h)
+  id = state.add_form(edit ann, edition([question("a", "text")]))
+  state.bytes_used.put("ann", member_quota - 1_026)  // This leaves room for one with no answers.
+  _ = state.add_submission(edit ann, id, 1, blank())
+  expect state.add_submission(edit ann, id, 1, blank()) fails error.Error { status: 409, .. }
+  expect state.add_form(edit ann, edition([])) fails error.Error { status: 409, .. }
+  owning = access.as_owner(state, "ann", id)
+  expect state.add_edition(owning, edition([])) fails error.Error { status: 409, .. }
+  _ = state.add_submission(edit bo, id, 1, blank())
+}

@@ -9,6 +9,11 @@ import web
 data Login is Json { name: Text, password: Text }
 data Joined is Json { token: Text }
 data Published is Json { id: Text }
+data Counts is Json { answered: Int, skipped: Int, never_asked: Int }
+data Results is Json { questions: List<Counts> }
+
+const form =
+  `{"title":"Lunch","items":[{"question":{"id":"hungry","label":"Hungry?","type":"yes_no"}}]}`
 
 // Starts the server, and waits until it says that it's ready.
 fn start() -> exec.Child {
@@ -25,7 +30,16 @@ fn main() {
   login = Login { name: "ann", password: "a long password" }
   token = api.post_json<Joined>("/join", json.encode(login)).token
   api.auth = web.bearer_from_secret(copy token, url)
-  _ = api.post_json<Published>("/forms", `{"title":"Lunch","items":[]}`)
+  id = api.post_json<Published>("/forms", form).id
+  _ = api.post_json<Published>("/forms/{id}/submissions", `{"edition":1,"answers":{"hungry":true}}`)
+
+  // The submission is really on the disk.
+  _ = exec.stop(server, :kill, 0s)
+  server = start()
+  if api.get_json<Results>("/forms/{id}/results").questions
+      != [Counts { answered: 1, skipped: 0, never_asked: 0 }] {
+    panic("the submission is lost")
+  }
 
   // On Windows, :term is a kill.
   stopped = exec.stop(server, :term, 10s)
