@@ -22,44 +22,38 @@ pub data Catalog {
 
 pub fn Catalog.of(items: [Item]) -> Catalog {
   var catalog = Catalog {}
+  catalog.add(items)
+  catalog
+}
+
+// What's already there keeps its words and its place, so add the newest edition first.
+pub fn Catalog.add(edit self, items: [Item]) {
   for item in items {
     match item {
-      :question(question) => catalog.add_question(question, none)
+      :question(question) => @add_question(question, none)
       :section(section) => {
-        catalog.sections[section.id] = KnownSection {
-          label: section.label,
-          for_each: section.for_each,
-        }
-
-        for question in section.questions { catalog.add_question(question, section.id) }
+        known = KnownSection { label: section.label, for_each: section.for_each }
+        _ = @sections.get_or_insert(section.id, known)
+        for question in section.questions { @add_question(question, section.id) }
       }
     }
   }
-
-  catalog
 }
 
 fn Catalog.add_question(edit self, question: Question, section: Text?) {
   kind = question.kind.value
-  options = Map.of(kind.options(), option => (Text(option.id), Text(option.label)))
-  @questions[question.id] = KnownQuestion {
-    label: question.label,
-    answer_type: kind.answer_type(),
-    section,
-    options,
-  }
-}
+  edit known = @questions.get_or_insert_by(question.id, () => {
+    KnownQuestion {
+      label: question.label,
+      answer_type: kind.answer_type(),
+      section,
+      options: Map(),
+    }
+  })
 
-// The new edition's words and order come first, and then whatever it no longer has.
-pub fn Catalog.extended(self, items: [Item]) -> Catalog {
-  var next = Catalog.of(items)
-  for id, known in @sections { _ = next.sections.get_or_insert(id, known) }
-  for id, known in @questions {
-    edit kept = next.questions.get_or_insert(id, known)
-    for option, label in known.options { _ = kept.options.get_or_insert(option, label) }
+  for option in kind.options() {
+    if not known.options.has(option.id) { known.options[option.id] = option.label }
   }
-
-  next
 }
 
 // Returns the reasons why these items can't be the form's next edition.
@@ -90,7 +84,9 @@ pub fn Catalog.conflicts_with(self, items: [Item]) -> List<Problem> {
     }
   }
 
-  if @extended(items).size() > max_entries {
+  var extended = copy self
+  extended.add(items)
+  if extended.size() > max_entries {
     message =
       "A form has at most {max_entries} questions, sections and options in all its editions."
     found.push(Problem { path: "items", code: :too_many, message })

@@ -1,8 +1,7 @@
 import ./samples { colors, draft, places, question, section }
 
 fn conflicts(first: [Text], second: [Text]) -> List<Text> {
-  // The edition between them shows that a question is remembered after it's been removed.
-  places(Catalog.of(draft(first).items).extended([]).conflicts_with(draft(second).items))
+  places(Catalog.of(draft(first).items).conflicts_with(draft(second).items))
 }
 
 test "an id keeps its type, and its place in or out of a section" {
@@ -24,7 +23,8 @@ test "an id keeps its type, and its place in or out of a section" {
 test "the newest words and order come first, and what was removed is kept" {
   first = draft([question("gone", "text"), question("color", "choice", colors)])
   second = draft([question("color", "choice", `,"options":[{"id":"blue","label":"Navy"}]`)])
-  catalog = Catalog.of(first.items).extended(second.items)
+  var catalog = Catalog.of(second.items)
+  catalog.add(first.items)
   expect catalog.questions.keys() == ["color", "gone"]
   expect catalog.questions["color"].options.map((id, label) => "{id} {label}")
     == ["blue Navy", "red Red"]
@@ -35,7 +35,7 @@ test "a form has at most 10,000 questions, sections and options in all" {
   for round in 0..20 {
     next = draft(List.filled_by(500, i => question("q{round}_{i}", "text"))).items
     expect catalog.conflicts_with(next) == []
-    catalog = catalog.extended(next)
+    catalog.add(next)
   }
 
   expect catalog.conflicts_with(draft([question("q0_0", "text")]).items) == []

@@ -33,7 +33,7 @@ fn create(caller: SignedIn<Text>, request: Request, draft: Draft) -> Response {
 fn publish(caller: SignedIn<Text>, request: Request, id: Str, draft: Draft) -> Response {
   database.write(request, caller, (state, tx) => {
     owning = access.as_owner(state, tx.user_id, id)
-    match Edition.of(draft, state.catalog(owning)) {
+    match Edition.of(draft, state.catalog(id)) {
       :refused(found) => problems.refusal(found)
       :accepted(edition) =>
         Created(Published { id, edition: state.add_edition(owning, edition) }).respond()

@@ -139,6 +139,9 @@ test "totals cover every edition, and one that lacks a question never asked it" 
     expect [counts(all, 0), counts(all, 1), counts(all, 2)]
       == ["new 0 1 2", "kept 2 1 0", "gone 1 1 1"]
 
+    // A question's type is remembered after it's been removed.
+    expect ann.post("{path}/editions", form([question("gone", "date")])).status() == 422
+
     first = ann.get("{path}/editions/1/results")
     expect first.int_at("submissions") == 2 and counts(first, 1) == "gone 1 1 0"
     expect ann.get("{path}/editions/3/results").status() == 404

@@ -180,7 +180,7 @@ test "submissions and their totals agree with the model" (history: List<(Design,
       }
     }
 
-    catalog = catalog.extended(edition.items)
+    catalog.add(edition.items)
     tallies.push(tally)
   }
 

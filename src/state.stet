@@ -43,7 +43,6 @@ pub type State {
   pub readonly forms: store.Table<Text, Form, store.InMemory, FormIndexes> = store.Table(),
   pub readonly editions: store.Table<(Text, Int), Edition> = store.Table(),  // by form and number
   submissions: store.Table<Text, Submission, store.InMemory, SubmissionIndexes> = store.Table(),
-  catalogs: store.Table<Text, Catalog> = store.Table(),      // by form
   tallies: store.Table<(Text, Int), Tally> = store.Table(),  // by form and edition
   bytes_used: store.Table<Text, Int> = store.Table(),        // by member
 }
@@ -66,7 +65,6 @@ pub fn State.add_form(edit self, edit tx: Tx, take first: Edition) -> Text {
   @charge(tx.user_id, first.size())
   id = tx.new_id()
   @forms.insert(id, Form { owner: tx.user_id, latest: 1 })
-  @catalogs.insert(id, Catalog.of(first.items))
   @tallies.insert((id, 1), Tally(first))
   @editions.insert((id, 1), first)
   id
@@ -102,14 +100,16 @@ pub fn State.add_edition(edit self, owning: Owning, take edition: Edition) -> In
   @charge(form.owner, edition.size())
   latest = form.latest + 1
   @forms.put(owning.form, Form { ..form, latest })
-  @catalogs.put(owning.form, @catalog(owning).extended(edition.items))
   @tallies.insert((owning.form, latest), Tally(edition))
   @editions.insert((owning.form, latest), edition)
   latest
 }
 
-pub fn State.catalog(self, owning: Owning) -> Catalog {
-  @catalogs.get(owning.form) else panic("every form has a catalog")
+// This isn't stored, since every new edition would then write all of it again.
+pub fn State.catalog(self, form: Str) -> Catalog {
+  var catalog = Catalog {}
+  for row in @editions.all().under(form).reversed() { catalog.add(row.value().items) }
+  catalog
 }
 
 // Fails unless this is the edition that respondents are now given.
@@ -149,8 +149,7 @@ pub fn State.submissions_of(
 
 // Returns the totals across all of a form's editions.
 pub fn State.results(self, analyzing: Analyzing) -> Results {
-  catalog = @catalogs.get(analyzing.form) else panic("every form has a catalog")
-  Results.of(catalog, @tallies.all().under(analyzing.form).values())
+  Results.of(@catalog(analyzing.form), @tallies.all().under(analyzing.form).values())
 }
 
 pub fn State.edition_results(self, analyzing: Analyzing, number: Int) -> Results {
@@ -165,7 +164,7 @@ pub State is saved_state.Stored {
   // This runs after every change. If a rule is broken, nothing is saved.
   fn rules(before: State, after: State, edit tx: Tx) {
     // A new table won't compile until it's listed here.
-    State { forms, editions, submissions, catalogs: _, tallies, bytes_used: _ } = after
+    State { forms, editions, submissions, tallies, bytes_used: _ } = after
 
     only_own_forms = forms.all_changes(before.forms, (_, old_form, new_form) => {
       new_form?.owner == tx.user_id and (old_form is none or old_form?.owner == tx.user_id)

@@ -1,0 +1,133 @@
+#!/usr/bin/env python3
+"""Sends the built server the largest requests that its limits allow, and prints how long each took."""
+import http.client
+import json
+import os
+import subprocess
+import time
+
+MAX_BODY = 262_144
+token = ""
+
+
+def encode(value):
+    return json.dumps(value, separators=(",", ":"), ensure_ascii=False).encode()
+
+
+def call(method, path, body, status, name=None):
+    sent = body if body is None or isinstance(body, bytes) else encode(body)
+    headers = {"content-type": "application/json"}
+    if token:
+        headers["authorization"] = "Bearer " + token
+    connection = http.client.HTTPConnection("127.0.0.1", int(os.environ["PORT"]), timeout=60)
+    began = time.monotonic()
+    connection.request(method, path, sent, headers)
+    reply = connection.getresponse()
+    received = reply.read()
+    if name:
+        print(f"{name}: {len(sent or '')} bytes in, {len(received)} out, {time.monotonic() - began:.2f} s")
+    assert reply.status == status, (name, path, reply.status, received[:300])
+    return json.loads(received)
+
+
+def question(id, type, **rest):
+    return {"id": id, "label": "Q", "type": type, **rest}
+
+
+def form(*items):
+    return {"title": "T", "items": [{"section" if "for_each" in item else "question": item} for item in items]}
+
+
+def repeated(*questions):
+    return form(question("l", "list"), {"id": "s", "label": "S", "for_each": "l", "questions": questions})
+
+
+def publish(draft, name=None):
+    return "/forms/" + call("POST", "/forms", draft, 201, name)["id"]
+
+
+def submit(path, answers, status, name=None, edition=1):
+    return call("POST", path + "/submissions", {"edition": edition, "answers": answers}, status, name)
+
+
+def most_problems():
+    path = publish(repeated(*[question(f"q{i}", "text", required=True) for i in range(498)]))
+    problems = submit(path, {"l": ["x"] * 100}, 422, "most problems")["problems"]
+    assert len(problems) == 49_800 and problems[-1]["path"] == "s[99].q497"
+    assert len(submit(path, {"l": [0] * 130_000}, 422, "most bad items")["problems"]) == 130_001
+    submit(path, {"l": 0, "s": [{}] * 87_000}, 422, "most entries")
+
+
+def most_answers():
+    path = publish(repeated(*[question(f"q{i}", "number") for i in range(498)]))
+    answers = {"l": ["x"] * 100, "s": [{f"q{i}": 1 for i in range(300)}] * 100}
+    for _ in range(20):
+        submit(path, answers, 201)
+    submit(path, answers, 201, "most answers")
+    page = call("GET", path + "/submissions?limit=200", None, 200, "largest page")
+    assert page["submissions"][0]["answers"] == answers
+
+
+def most_tests():
+    options = [{"id": f"o{i}", "label": "O"} for i in range(500)]
+    test = {"test": {"question": "c", "is": "chosen", "option": "o499"}}
+    draft = repeated(question("q", "text", show_if={"any": [test] * 4_400}))
+    draft["items"].insert(0, {"question": question("c", "choices", options=options)})
+    path = publish(draft, "most tests")
+    submit(path, {"c": [f"o{i}" for i in range(100)], "l": ["x"] * 100}, 201, "most tests, for 100 items")
+
+
+def deepest_condition():
+    start = b'{"title":"T","items":[{"question":{"id":"q","label":"Q","type":"text","show_if":'
+    call("POST", "/forms", start + b'{"not":' * 30_000 + b'{"all":[]}' + b"}" * 30_002 + b"]}", 400, "deepest")
+    call("POST", "/forms", b" " * (MAX_BODY + 1), 413)
+
+
+def most_editions():
+    # Twenty sets of 500 questions reach the limit of 10,000.
+    def draft(number):
+        return form(*[{**question(f"q{number % 20}_{i}", "number"), "label": "L" * 400} for i in range(500)])
+
+    path = publish(draft(1))
+    for number in range(1, 251):
+        if number > 1:
+            call("POST", path + "/editions", draft(number), 201, "last edition" if number == 250 else None)
+        submit(path, {f"q{number % 20}_0": 1}, 201, edition=number)
+    call("POST", path + "/editions", form(), 409)
+    rows = call("GET", path + "/results", None, 200, "largest results")["questions"]
+    assert len(rows) == 10_000
+    assert all(row["answered"] + row["skipped"] + row["never_asked"] == 250 for row in rows)
+
+
+def most_options():
+    options = [{"id": f"{i}", "label": "O"} for i in range(499)]
+    draft = form(*[question(f"q{i}", "choice", options=options) for i in range(20)])
+    path = publish(draft)
+    for number in range(2, 251):
+        call("POST", path + "/editions", draft, 201, "last edition of options" if number == 250 else None)
+    call("GET", path + "/results", None, 200, "most options")
+
+
+def longest_labels():
+    def draft(number):
+        options = [{"id": f"o{number}_{i}", "label": "😀" * 1_000} for i in range(64)]
+        return form(question("q", "choice", options=options))
+
+    path = publish(draft(1))
+    for number in range(2, 157):
+        call("POST", path + "/editions", draft(number), 201, "last long edition" if number == 156 else None)
+    rows = call("GET", path + "/results", None, 200, "longest results")["questions"]
+    assert len(rows[0]["options"]) == 156 * 64
+
+
+server = subprocess.Popen([os.environ["PROGRAM"]], stdout=subprocess.PIPE)
+try:
+    assert server.stdout.readline(), "the server didn't start"
+    for case in [most_problems, most_answers, most_tests, deepest_condition, most_editions, most_options, longest_labels]:
+        # Each has its own member, and so its own quota.
+        token = ""
+        token = call("POST", "/join", {"name": case.__name__, "password": "a long password"}, 200)["token"]
+        case()
+finally:
+    server.terminate()
+    server.wait()
