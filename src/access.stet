@@ -7,6 +7,9 @@ import ./state { Form, State }
 pub check Owning { pub readonly form: Text }
 
 pub fn as_owner(state: State, member: Str, form: Str) -> Owning {
+  claim succeeds == (state.forms.row(form)?.owner == member)
+  claim if succeeds { result.form == form }
+
   if error.found(state.forms.get(form)).owner != member {
     fail error.forbidden("only the form's owner may do that", code: "not_owner")
   }
@@ -18,6 +21,10 @@ pub fn as_owner(state: State, member: Str, form: Str) -> Owning {
 pub check Analyzing { pub readonly form: Text }
 
 pub fn as_analyst(state: State, member: Str, form: Str) -> Analyzing {
+  claim succeeds
+    == (state.forms.row(form) is some(row) and (row.owner == member or row.analysts.has(member)))
+  claim if succeeds { result.form == form }
+
   if role_in(error.found(state.forms.get(form)), member) is none {
     fail error.forbidden("only the form's owner and analysts may do that", code: "not_analyst")
   }

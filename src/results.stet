@@ -38,7 +38,19 @@ pub data Results is Json {
   sections: List<SectionResult>,
 }
 
+spec fn QuestionResult.total(self) -> Int { @answered + @skipped + @never_asked }
+
 pub fn Results.of(catalog: Catalog, tallies: [Tally]) -> Results {
+  claim result.submissions == tallies.sum(tally => tally.outer.sheets)
+  claim every row in result.questions { row.total() == result.submissions }
+  claim every id, known in catalog.questions {
+    if known.section is none { result.questions.any(row => row.id == id) }
+  }
+
+  claim every section in result.sections {
+    every row in section.questions { row.total() == section.items }
+  }
+
   outer = tallies.map(tally => tally.outer)
   submissions = outer.sum(tally => tally.sheets)
   sections = catalog.sections.map((id, known) => {
@@ -64,6 +76,11 @@ fn question_results(
   section: Text?,
   tallies: [SheetTally],
 ) -> List<QuestionResult> {
+  claim every row in result { row.total() == tallies.sum(tally => tally.sheets) }
+  claim every id, known in catalog.questions {
+    if known.section == section { result.any(row => row.id == id) }
+  }
+
   var results = List<QuestionResult>()
   for id, known in catalog.questions {
     if known.section == section { results.push(question_result(id, known, tallies)) }
@@ -73,6 +90,8 @@ fn question_results(
 }
 
 fn question_result(id: Str, known: KnownQuestion, tallies: [SheetTally]) -> QuestionResult {
+  claim result.id == id and result.total() == tallies.sum(tally => tally.sheets)
+
   parts = tallies.map(tally => tally.of(id))
   QuestionResult {
     id,

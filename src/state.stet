@@ -170,20 +170,28 @@ pub State is saved_state.Stored {
       new_form?.owner == tx.user_id and (old_form is none or old_form?.owner == tx.user_id)
     })
 
-    tx.guard_rule("a form is changed only by its owner, and stays theirs", only_own_forms)
+    kept_only_own_forms =
+      tx.keeps_rule("a form is changed only by its owner, and stays theirs", only_own_forms)
+    proved require kept_only_own_forms
 
     owner_publishes = editions.all_changes(
       before.editions,
       ((form, _), _, _) => forms.get(form)?.owner == tx.user_id,
     )
 
-    tx.guard_rule("only a form's owner publishes its editions", owner_publishes)
+    kept_owner_publishes =
+      tx.keeps_rule("only a form's owner publishes its editions", owner_publishes)
+    proved require kept_owner_publishes
 
     editions_are_fixed = editions.all_old_rows(before.editions, _ => false)
-    tx.guard_rule("an edition is never changed or removed", editions_are_fixed)
+    kept_editions_are_fixed =
+      tx.keeps_rule("an edition is never changed or removed", editions_are_fixed)
+    proved require kept_editions_are_fixed
 
     submissions_are_fixed = submissions.all_old_rows(before.submissions, _ => false)
-    tx.guard_rule("a submission is never changed or removed", submissions_are_fixed)
+    kept_submissions_are_fixed =
+      tx.keeps_rule("a submission is never changed or removed", submissions_are_fixed)
+    proved require kept_submissions_are_fixed
 
     counted_once = submissions.totals_match(
       before.submissions,
@@ -194,6 +202,8 @@ pub State is saved_state.Stored {
       total: tally => tally.submissions(),
     )
 
-    tx.guard_rule("each submission is counted once, for its own edition", counted_once)
+    kept_counted_once =
+      tx.keeps_rule("each submission is counted once, for its own edition", counted_once)
+    proved require kept_counted_once
   }
 }

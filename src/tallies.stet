@@ -23,7 +23,19 @@ pub data QuestionTally {
   numbers: Spread? = none,
 }
 
+pub spec fn QuestionTally.total(self) -> Int { @answered + @skipped + @never_asked }
+
+// Exactly one count goes up, and it's the one for this outcome.
+spec fn is_counted(outcome: Outcome, before: QuestionTally, after: QuestionTally) -> Bool {
+  after.answered == before.answered + (if outcome is :answered(_) { 1 } else { 0 })
+    and after.skipped == before.skipped + (if outcome is :skipped { 1 } else { 0 })
+    and after.never_asked == before.never_asked + (if outcome is :never_asked { 1 } else { 0 })
+    and after.total() == before.total() + 1
+}
+
 fn QuestionTally.add(edit self, outcome: Outcome) {
+  claim is_counted(outcome, old self, self)
+
   match outcome {
     :answered(answer) => {
       @answered += 1
@@ -48,6 +60,10 @@ fn QuestionTally.summarize(edit self, answer: Answer) {
 
 // The totals of a number of sheets that have the same questions.
 pub type SheetTally { pub readonly sheets: Size = 0, questions: Map<Text, QuestionTally> }
+  claim every _, tally in @questions {
+    tally.answered + tally.skipped + tally.never_asked == @sheets
+  }
+
 pub SheetTally is store.Row
 
 fn SheetTally.new(questions: [Question]) -> SheetTally {
@@ -55,12 +71,19 @@ fn SheetTally.new(questions: [Question]) -> SheetTally {
 }
 
 fn SheetTally.add(edit self, sheet: Sheet) {
+  claim @sheets == old @sheets + 1
+  claim every id, before in old @questions {
+    @questions.has(id) and is_counted(sheet[id], before, @questions[id])
+  }
+
   for id, edit tally in @questions { tally.add(sheet[id]) }
   @sheets += 1
 }
 
 // A question that these sheets don't have was never asked on any of them.
 pub fn SheetTally.of(self, id: Str) -> QuestionTally {
+  claim result.total() == @sheets
+
   @questions.get(id) else QuestionTally { never_asked: @sheets }
 }
 
@@ -69,6 +92,8 @@ pub data SectionTally { shown: Size = 0, items: SheetTally }
 pub data Tally { outer: SheetTally, sections: Map<Text, SectionTally> }
 
 pub fn Tally.new(edition: Edition) -> Tally {
+  claim result.submissions() == 0
+
   sections = Map.of(edition.sections(), section => {
     (Text(section.id), SectionTally { items: SheetTally(section.questions) })
   })
@@ -80,6 +105,8 @@ pub fn Tally.submissions(self) -> Size { @outer.sheets }
 
 // The submission has to be for the edition that this was made from.
 pub fn Tally.add(edit self, accepted: Accepted) {
+  claim @submissions() == (old self).submissions() + 1
+
   @outer.add(accepted.sheet)
   for id, edit section in @sections {
     filled = accepted.entries[id]
