@@ -1,8 +1,8 @@
 // An edition is one published version of a form. The only way to make one is to pass its checks.
 import json { Json }
-import server/store
 import ./catalog { Catalog }
 import ./conditions { Condition, Test }
+import ./order { has_id, refer_backward, refers_only_to }
 import ./problems { Checked, Code, Problem }
 import ./questions { Kind, Label, Question, is_in_order }
 import ./sections { Section }
@@ -16,7 +16,33 @@ pub type Item = question(Question) | section(Section)
 pub data Draft is Json { title: Label, items: List<Item> }
 
 pub type Edition { pub readonly title: Label, pub readonly items: List<Item> }
-pub Edition is store.Row
+  claim refer_only_to_earlier(@items)
+
+pub data StoredEdition { title: Label, items: List<Item> }
+
+// A stored edition is checked again as it's read. So before you make `problems_in` stricter, think
+// of the editions that are already stored.
+pub Edition is StandIn {
+  fn stand_in(self) -> StoredEdition { StoredEdition { title: @title, items: @items } }
+
+  fn from_stand_in(take stored: StoredEdition) -> Edition? {
+    if not problems_in(stored.items).is_empty() { return none }
+    Edition { title: stored.title, items: stored.items }
+  }
+}
+
+// Every condition refers only to earlier questions that are outside any section, or in its own.
+spec fn refer_only_to_earlier(items: [Item]) -> Bool {
+  refer_backward(questions_in(items)) and every at in 0..items.size {
+    if items[at] is :section(section) { can_follow(questions_in(items[..at]), section) }
+  }
+}
+
+spec fn can_follow(earlier: [Question], section: Section) -> Bool {
+  has_id(earlier, section.for_each)
+    and refers_only_to(section.show_if, earlier)
+    and refer_backward(earlier + section.questions)
+}
 
 // `earlier` has what the form's earlier editions asked.
 pub fn Edition.of(draft: Draft, earlier: Catalog) -> Checked<Edition> {
@@ -35,11 +61,23 @@ pub fn Edition.size(self) -> Int {
 }
 
 // Returns the questions that are outside any section.
-pub fn Edition.questions(self) -> List<Question> {
-  @items.filter_map(item => if item is :question(question) { some(question) } else { none })
+pub fn Edition.questions(self) -> List<Question> { questions_in(@items) }
+
+fn questions_in(items: [Item]) -> List<Question> {
+  items.filter_map(item => if item is :question(question) { some(question) } else { none })
 }
 
 pub fn Edition.sections(self) -> List<Section> {
+  claim every section in result { order.never_look_ahead(section.questions) }
+
+  prove every at in 0..@items.size {
+    if @items[at] is :section(section) { order.never_look_ahead(section.questions) }
+  } by {
+    if @items[at] is :section(section) {
+      order.ending_never_looks_ahead(questions_in(@items[..at]), section.questions)
+    }
+  }
+
   @items.filter_map(item => if item is :section(section) { some(section) } else { none })
 }
 
@@ -50,9 +88,32 @@ type Review {
   problems: List<Problem> = [],
 }
 
+spec fn Review.is_clean(self) -> Bool { @problems.is_empty() }
+
+spec fn Review.is_sound(self) -> Bool {
+  (every question in @earlier { @ids.has(question.id) })
+    and (not @is_clean() or refer_backward(@earlier))
+}
+
+// Only problems have been added since `before`.
+spec fn Review.only_reported(self, before: Review) -> Bool {
+  @problems.size >= before.problems.size
+    and identical(@ids, before.ids)
+    and identical(@earlier, before.earlier)
+}
+
 fn problems_in(items: [Item]) -> List<Problem> {
+  claim if result.is_empty() { refer_only_to_earlier(items) }
+
   var review = Review {}
   for at, item in items {
+    invariant review.is_sound() and review.earlier == questions_in(items[..at])
+    invariant if review.is_clean() {
+      every done in 0..at {
+        if items[done] is :section(section) { can_follow(questions_in(items[..done]), section) }
+      }
+    }
+
     match item {
       :question(question) => review.check_question(question, "items[{at}].question")
       :section(section) => review.check_section(section, "items[{at}].section")
@@ -83,6 +144,9 @@ fn Review.check_id(edit self, id: Str, path: Str) {
 }
 
 fn Review.check_question(edit self, question: Question, path: Str) {
+  claim if (old self).is_sound() { @is_sound() }
+  claim @earlier == old @earlier + [question] and @problems.size >= old @problems.size
+
   @check_id(question.id, path)
   if not question.kind.value.can_be_answered() { @problems.push(empty_range(path)) }
 
@@ -100,6 +164,10 @@ fn Review.check_question(edit self, question: Question, path: Str) {
 }
 
 fn Review.check_section(edit self, section: Section, path: Str) {
+  claim if (old self).is_sound() { @is_sound() }
+  claim @earlier == old @earlier and @problems.size >= old @problems.size
+  claim if (old self).is_sound() and @is_clean() { can_follow(@earlier, section) }
+
   @check_id(section.id, path)
   match @earlier.first_where(question => question.id == section.for_each) {
     none => @problems.push(not_earlier(section.for_each, "{path}.for_each"))
@@ -115,11 +183,26 @@ fn Review.check_section(edit self, section: Section, path: Str) {
 
   // These have an answer for each item, so nothing after the section can refer to them.
   outside = @earlier.size
-  for at, question in section.questions { @check_question(question, "{path}.questions[{at}]") }
+  spec before = self
+  for at, question in section.questions {
+    invariant @earlier == before.earlier + section.questions[..at]
+    invariant @problems.size >= before.problems.size and (not before.is_sound() or @is_sound())
+
+    @check_question(question, "{path}.questions[{at}]")
+  }
+
+  prove if @is_clean() and before.is_sound() { refer_backward(before.earlier + section.questions) }
   @earlier.truncate(outside)
 }
 
 fn Review.check_condition(edit self, condition: Condition, path: Str, depth: Int) {
+  claim @only_reported(old self)
+  claim if @is_clean() {
+    every id: Text {
+      if order.mentions(condition, id) { has_id(@earlier, id) }
+    }
+  }
+
   if depth > max_condition_depth {
     return @report(path, :too_deep, "Conditions nest at most {max_condition_depth} deep.")
   }
@@ -135,6 +218,15 @@ fn Review.check_condition(edit self, condition: Condition, path: Str, depth: Int
 }
 
 fn Review.check_parts(edit self, parts: [Condition], path: Str, depth: Int) {
+  claim @only_reported(old self)
+  claim if @is_clean() {
+    every part in parts {
+      every id: Text {
+        if order.mentions(part, id) { has_id(@earlier, id) }
+      }
+    }
+  }
+
   if parts.is_empty() {
     @report(path, :too_few, "This needs at least one condition.")
   }

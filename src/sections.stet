@@ -2,6 +2,7 @@
 // with an entry for each item, in the same order.
 import json
 import ./conditions { Condition, Truth }
+import ./order { never_look_ahead }
 import ./questions { Id, Label, Question, max_items }
 import ./sheets { Sent, Sheet }
 
@@ -28,8 +29,27 @@ pub fn Section.item_count(self, outer: Sheet) -> Size? {
   }
 }
 
+// A hidden section has no sheets, and any other's are filled from their own entries. One whose
+// entry is malformed is filled as if it might be hidden.
+pub spec fn Section.is_filled(self, filled: [Sheet], outer: Sheet, sent: Sent) -> Bool {
+  shown = @is_shown(outer)
+  if shown is :does_not_hold { return filled.is_empty() }
+  entries = @entries_in(sent) else return filled.is_empty()
+  (if @item_count(outer) is some(count) { filled.size == count } else { true })
+    and every at in 0..filled.size {
+      if entry_at(entries, at) is some(entry) {
+        sheets.is_filled(filled[at], @questions, outer, shown, entry)
+      } else {
+        sheets.is_filled(filled[at], @questions, outer, :unknown, Sent())
+      }
+    }
+}
+
 // Returns a sheet for each item, or none at all if the section is hidden.
 pub fn Section.fill(self, outer: Sheet, sent: Sent) -> List<Sheet> {
+  proved require never_look_ahead(@questions)
+  claim @is_filled(result, outer, sent)
+
   shown = @is_shown(outer)
   if shown is :does_not_hold { return [] }
   entries = @entries_in(sent) else return []

@@ -3,6 +3,7 @@
 import json
 import ./answers { Answer }
 import ./conditions { Condition, Truth }
+import ./order { has_id, never_look_ahead }
 import ./problems { Problem }
 import ./questions { Question }
 
@@ -20,12 +21,54 @@ pub type Outcome =
 
 pub type Sheet = Map<Text, Outcome>
 
+// What has to come of a question, given whether it's shown.
+pub spec fn is_right(outcome: Outcome, question: Question, shown: Truth, sent: Sent) -> Bool {
+  is_given = has_answer(sent, question.id)
+  (outcome is :never_asked) == (shown is :does_not_hold)
+    and (outcome is :missing) == (shown is :holds and question.required and not is_given)
+    and (outcome is :skipped)
+      == (shown is not :does_not_hold and not question.required and not is_given)
+    and (outcome is not :answered(_) or shown is :holds)
+    and (outcome is not :undecided or shown is :unknown)
+}
+
+// This judges each condition by the finished sheet, and not by the part that `fill` had at the
+// time.
+pub spec fn is_filled(
+  sheet: Sheet,
+  questions: [Question],
+  outer: Sheet,
+  within: Truth,
+  sent: Sent,
+) -> Bool {
+  (every id, _ in sheet { has_id(questions, id) }) and every question in questions {
+    shown = conditions.both(within, is_shown(question.show_if, outer, sheet))
+    sheet.get(question.id) is some(outcome) and is_right(outcome, question, shown, sent)
+  }
+}
+
 // For a section, `outer` is the sheet outside it, and `within` says whether the section is shown.
 pub fn fill(questions: [Question], outer: Sheet, within: Truth, sent: Sent) -> Sheet {
+  proved require never_look_ahead(questions)
+  claim is_filled(result, questions, outer, within, sent)
+
   var sheet = Sheet()
-  for question in questions {
+  for at, question in questions {
+    invariant is_filled(sheet, questions[..at], outer, within, sent)
+
+    spec before = sheet
     shown = conditions.both(within, is_shown(question.show_if, outer, sheet))
     sheet[question.id] = outcome_of(question, shown, sent)
+
+    // The new outcome can't change whether this question, or an earlier one, is shown.
+    prove every done in 0..=at {
+      is_shown(questions[done].show_if, outer, sheet)
+        == is_shown(questions[done].show_if, outer, before)
+    } by {
+      if questions[done].show_if is some(condition) {
+        order.ignores_other_questions(condition, outer, before, sheet)
+      }
+    }
   }
 
   sheet
@@ -42,6 +85,8 @@ pub fn has_answer(sent: Sent, id: Str) -> Bool {
 // A question that may turn out to be hidden isn't required yet. But an answer to it is checked, so
 // that the respondent hears of as much as can be known.
 fn outcome_of(question: Question, shown: Truth, sent: Sent) -> Outcome {
+  claim is_right(result, question, shown, sent)
+
   if shown is :does_not_hold { return :never_asked }
   if not has_answer(sent, question.id) {
     // It has no answer whether or not it's shown, which is all that later conditions ask.
@@ -55,8 +100,16 @@ fn outcome_of(question: Question, shown: Truth, sent: Sent) -> Outcome {
   }
 }
 
+pub spec fn are_answers_of(kept: Map<Text, Answer>, sheet: Sheet) -> Bool {
+  every id: Text {
+    if sheet.get(id) is some(:answered(answer)) { kept.get(id) == answer } else { not kept.has(id) }
+  }
+}
+
 // Returns the part of a sheet that's stored.
 pub fn answers_in(sheet: Sheet) -> Map<Text, Answer> {
+  claim are_answers_of(result, sheet)
+
   var kept = Map<Text, Answer>()
   for id, outcome in sheet {
     if outcome is :answered(answer) { kept[id] = answer }

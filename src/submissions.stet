@@ -34,6 +34,13 @@ fn object_of(values: Map<Text, Answer>) -> json.Tree {
 }
 
 pub fn Accepted.answers(self) -> Answers {
+  claim sheets.are_answers_of(result.values, @sheet)
+  claim every id, stored in result.entries {
+    @entries.get(id) is some(filled)
+      and stored.size == filled.size
+      and every at in 0..stored.size { sheets.are_answers_of(stored[at], filled[at]) }
+  }
+
   var entries = Map<Text, List<Map<Text, Answer>>>()
   for id, filled in @entries {
     if not filled.is_empty() { entries[id] = filled.map(sheets.answers_in) }
@@ -44,6 +51,15 @@ pub fn Accepted.answers(self) -> Answers {
 
 // The problems are in the form's order, and then come any names that it doesn't have.
 pub fn review(edition: Edition, sent: Sent) -> Checked<Accepted> {
+  claim if result is :accepted(accepted) {
+    sheets.is_filled(accepted.sheet, edition.questions(), Sheet(), :holds, sent)
+      and every id, filled in accepted.entries {
+        any section in edition.sections() {
+          section.id == id and section.is_filled(filled, accepted.sheet, sent)
+        }
+      }
+  }
+
   // No condition outside a section refers to a question inside it, so these can go first.
   sheet = sheets.fill(edition.questions(), Sheet(), :holds, sent)
   entries = Map.of(edition.sections(), section => (Text(section.id), section.fill(sheet, sent)))
