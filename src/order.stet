@@ -55,9 +55,6 @@ pub spec fn never_look_ahead(questions: [Question]) -> Bool {
 pub proof fn ending_never_looks_ahead(start: [Question], ending: [Question]) {
   require refer_backward(start + ending)
   claim never_look_ahead(ending)
-
-  spec all = start + ending
-  prove every at in 0..ending.size { all[start.size + at] == ending[at] }
 }
 
 // A condition's truth depends only on the questions that it mentions.
