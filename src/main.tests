@@ -30,6 +30,31 @@ test "a form outlasts a crash, and any member who has its id can read it" with s
   })
 }
 
+test "the deepest condition and every type of answer outlast a crash" with scenarios {
+  var condition = answer_is("day", "date", `,"min":"2027-01-01"`)
+  for _ in 1..10 { condition = `{"all":[` + condition + `]}` }
+  answers = `{"day":"9999-12-31","n":-0.5,"ok":true,"one":"red","some":["blue"],"names":["Al"],"each":[{"why":"é"}]}`
+  with_server(() => {
+    ann = sign_up("ann")
+    path = publish(ann, [
+      question("day", "date"),
+      question("n", "number"),
+      question("ok", "yes_no"),
+      question("one", "choice", colors),
+      question("some", "choices", colors),
+      question("names", "list"),
+      section("each", "names", [question("why", "text", show_if(condition))]),
+    ])
+
+    expect submit(ann, path, answers).status() == 201
+    (shown, results) = (ann.get(path).body, ann.get("{path}/results").body)
+    kill()
+    start([])
+    expect ann.get(path).body == shown and ann.get("{path}/results").body == results
+    expect ann.get("{path}/submissions").json_at("submissions.0.answers") == answers
+  })
+}
+
 test "a draft with problems is refused" with scenarios {
   with_server(() => {
     ann = sign_up("ann")
