@@ -19,3 +19,20 @@ The spec is a short brief. Each of these says what the program does until the ow
 5. For every question outside a repeating section, answered, skipped and never asked add up to the number of submissions, across all editions.
 6. A published edition or an accepted submission is never changed or lost.
 7. Only I can change my form or read its submissions, and only I and my analysts can read its totals.
+
+## Other rules
+- Null, blank text and an empty list aren't answers. `false` and 0 are.
+- No test holds of a question that was skipped or never asked, so it's neither `yes` nor `no`, and `not` of such a test holds.
+- A `text` test compares exactly, with case and spaces.
+- If a condition hangs on an answer that's wrong, or is required and missing, its question isn't required until that's corrected. An answer that was sent to it is still checked.
+- An answer to a hidden question or section isn't checked. Elsewhere, a name that the edition doesn't have is a problem.
+- `min_items` only applies once a question is answered, so an optional one can still be skipped.
+- A section's entry that's left out or null has no answers. More entries than items is a problem.
+- A section that's hidden, or whose list is empty, adds no items to the results. It counts as `never_shown`.
+- An id keeps its type and its section, and a section keeps its list, even after an edition has left it out. Labels, options, limits and conditions may change.
+- Results use the newest labels and order. Questions and options that have been removed come last.
+- A form is refused if no answer could be within a question's limits, or a condition doesn't suit its question.
+- A request has at most 256 KiB. A label or a list's item has at most 1,000 characters, a list 100 items and a question 500 options.
+- An edition has at most 500 questions and sections, and its conditions nest at most 10 deep.
+- A form has at most 250 editions, 1,000 analysts, and 10,000 different questions, sections and options in all.
+- A member can store about 64 MiB of editions and submissions, with 1 KiB added for each. After that they get 409.

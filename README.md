@@ -1,3 +1,87 @@
 # Branching Form Builder
 
-An HTTP service for questionnaires with conditional questions and repeating sections.
+An HTTP service for an office's questionnaires. Owners build forms with typed questions, conditions and repeating sections. Respondents get back every problem with its exact place. Analysts read totals across editions, with answered, skipped and never asked counted apart.
+
+## Running it
+
+    stet build
+    tmp/main
+
+It listens on http://127.0.0.1:8080 and keeps its data in data/. `HOST`, `PORT` and `DATA` change those, and `HOSTS` lists the names that it answers to. Anyone who can reach it can sign up.
+
+This signs up, publishes [a form](examples/family.json), answers it twice and reads the totals:
+
+```sh
+URL=http://127.0.0.1:8080
+field() { python3 -c "import json, sys; print(json.load(sys.stdin)['$1'])"; }
+TOKEN=$(curl -s $URL/join --json '{"name": "ann", "password": "a long password"}' | field token)
+api() { curl -s -H "Authorization: Bearer $TOKEN" "$@"; echo; }
+FORM=$URL/forms/$(api $URL/forms --json @examples/family.json | field id)
+
+# 422, with problems at child[0].age and child[1].school
+api $FORM/submissions --json '{"edition": 1, "answers":
+  {"has_children": true, "children": ["Al", "Bea"], "child": [{"age": -1}, {"age": 7}]}}'
+
+# 201, with "dropped": ["children"], since that question is hidden
+api $FORM/submissions --json '{"edition": 1, "answers": {"has_children": false, "children": ["Al"]}}'
+
+api $FORM/results
+```
+
+## Routes
+
+| Route | Who | What |
+|-|-|-|
+| `POST /join`, `POST /login` | anyone | Takes `name` and `password`, and returns a `token` |
+| `POST /logout` | a member | Ends the session |
+| `POST /forms` | a member | Publishes edition 1 of a new form, which they own |
+| `GET /forms` | a member | The forms that they own or analyze |
+| `GET /forms/:id` | a member who has the id | The latest edition |
+| `POST /forms/:id/submissions` | a member who has the id | Takes `edition` and `answers` |
+| `GET /forms/:id/results` | owner, analysts | Totals across all editions |
+| `GET /forms/:id/editions/:number` | owner, analysts | One edition |
+| `GET /forms/:id/editions/:number/results` | owner, analysts | Its totals alone |
+| `POST /forms/:id/editions` | owner | Publishes the next edition, from a whole form |
+| `GET /forms/:id/submissions` | owner | The stored answers, oldest first |
+| `GET /forms/:id/analysts` | owner | The analysts' names |
+| `PUT` or `DELETE /forms/:id/analysts/:name` | owner | Adds or removes an analyst |
+| `GET /healthz` | anyone | Whether the server is up |
+
+The lists of forms and submissions come in pages: pass `limit`, and a page's `next` as `from`. Send an `idempotency-key` header to retry a write safely.
+
+A form or a submission that has problems gets 422, with a `path`, a `code` and a `message` for each. Positions in a path count from 0. A body that isn't in the route's shape at all gets 400, which names only its first bad field. A submission for an edition that has been replaced gets 409.
+
+## Forms
+
+A form has a `title` and `items`. Each item is `{"question": {…}}` or `{"section": {…}}`. A question has an `id` (up to 64 of a-z, 0-9 and _), a `label` and a `type`, and may have `required` and `show_if`.
+
+| `type` | Its answer | Its settings |
+|-|-|-|
+| `text` | text | `max_length`, which is 1,000 unless it's set, up to 10,000 |
+| `number` | a number within ±10¹², with up to 4 decimal places | `min`, `max`, `whole` |
+| `date` | `"2027-01-31"` | `min`, `max` |
+| `yes_no` | `true` or `false` | |
+| `choice` | an option's id | `options`, each with an `id` and a `label` |
+| `choices` | a list of options' ids | `options`, `min_items`, `max_items` |
+| `list` | a list of texts | `min_items`, `max_items` |
+
+A section has an `id`, a `label`, `questions`, and `for_each`, which names an earlier `list` or `choices` question. It may have `show_if`. It's answered with a list that has an object for each item, in the same order.
+
+A condition is `{"all": […]}`, `{"any": […]}`, `{"not": …}` or `{"test": {"question": "age", "is": "number", "min": 5}}`. A test's `is` can be `answered`, `yes`, `no`, `chosen` (with `option`), `text` (with `equals`), or `number` or `date` (with `min` and `max`, which are included). It may refer to an earlier question that's outside any section, or is in the same section, where it means the same item's answer.
+
+## Results
+
+Each question has `answered`, `skipped` and `never_asked`, with a count for each option, or the sum, minimum and maximum of its numbers. Questions are matched across editions by id. Outside a section, the three counts add up to `submissions`. Inside one they're for each item, and add up to the section's `items`.
+
+## What's proved, and what's only tested
+
+Proved:
+- In every edition, a condition refers only to earlier questions, outside any section or in its own. That legal forms are accepted is only tested.
+- A question is marked as never asked exactly when it's hidden, judged by the finished answers, and as missing exactly when it's shown, required and has no answer. The answers that an accepted submission gives to the store include none to a hidden question or section. Working out whether a condition holds or a section is shown, and turning the marks into the reply's problems, are only tested.
+- In the results, the three counts of every question outside a section add up to the number of submissions, and those of a section's questions add up to its items. Counting an outcome raises just its own count. Finding all of a form's editions and their questions is only tested.
+- No route changes or removes an edition or a submission, stores a submission without counting it once, or lets anyone but the owner change a form. These are also checked at every write.
+- The permission to read submissions is given only for the form's owner, and the one to read totals only for its owner and analysts. That each route asks on behalf of its caller is only tested.
+
+Only tested, besides those: each type's limits, problems' paths, the options' and numbers' totals, that an id keeps its meaning across editions, quotas, races, and surviving crashes and a full disk. Generated forms and answers are compared with a plain model of the spec, and test/largest.py sends the largest requests to the built server.
+
+NOTES.md has the open questions about the spec, the limits and the smaller rules.
