@@ -2,7 +2,9 @@
 import tasks
 import server/access_test { Customer }
 import server/request_search
-import server/scenarios { Reply, TestClient, anonymous, as_user, kill, start }
+import server/scenarios {
+  Reply, TestClient, anonymous, as_user, checkpoint, count_writes_containing, kill, start,
+}
 import server/two_worlds
 import ./samples { answer_is, colors, form, question, required, section, show_if }
 
@@ -108,6 +110,48 @@ test "an answer to a hidden question isn't stored" with scenarios {
     start([])
     expect submit(ann, path, `{"ill":false,"with":"measles"}`).json_at("dropped") == `["with"]`
     expect ann.get("{path}/submissions").json_at("submissions.0.answers") == `{"ill":false}`
+  })
+}
+
+// Each text that mustn't be kept has "hush" in it.
+test "what's dropped or refused reaches neither the disk nor the log" with scenarios {
+  with_server(() => {
+    ann = sign_up("ann")
+    if_ill = show_if(answer_is("ill", "yes"))
+    path = publish(ann, [
+      question("ill", "yes_no", required),
+      question("with", "text", if_ill),
+      question("pills", "list", if_ill),
+      question("kids", "list"),
+      section("kid", "kids", [question("school", "text"), question("caught", "text", if_ill)]),
+      section("nursing", "kids", [question("how", "text")], if_ill),
+      section("pill", "pills", [question("dose", "text")]),
+    ])
+
+    // The server saves more of a request that has this header, so as to know a repeat.
+    client = if each(false, true) { ann.with_header("idempotency-key", "once") } else { ann }
+    since = checkpoint()
+    rest =
+      `"with":"hush 1","pills":["hush 2"],"nursing":[{"how":"hush 3"}],"pill":[{"dose":"hush 4"}]`
+    expect submit(client, path, `{"kids":["hush 5"],` + rest + "}").status() == 422
+    expect submit(client, path, `{"ill":"hush 6","hush 7":1}`).status() == 422
+    expect submit(client, path, `"hush 8"`).status() == 400
+    expect submit(client, path, `{"with":"hush 9" "ill":true}`).status() == 400
+    expect submit(client, path, `{"ill":true,` + rest + "}", edition: 2).status() == 404
+
+    kids = `"kids":["Al"],"kid":[{"school":"Oak Lane","caught":"hush 10"}]`
+    expect submit(client, path, `{"ill":false,` + kids + "," + rest + "}").json_at("dropped")
+      == `["with","pills","kid[0].caught","nursing","pill"]`
+
+    expect ann.post("{path}/editions", form([])).status() == 201
+    expect submit(ann, path, `{"ill":true,` + rest + "}").status() == 409
+    kill()
+    start([])
+
+    expect ann.get("{path}/submissions").int_at("submissions.size") == 1
+    expect count_writes_containing("Oak Lane") > 0  // So this would find a text that was saved.
+    expect count_writes_containing("hush") == 0
+    expect since.places_reached("hush") == [] and since.places_reached("Oak Lane") == []
   })
 }
 
@@ -298,5 +342,37 @@ test "nobody else can tell that Ann's form has a submission" with scenarios {
       outsiders: [bo, anonymous()],
       () => submit(ann, path, `{"why":"milk"}`),
     )
+  })
+}
+
+// The two submissions differ in all that Ann wrote, and in which item has which answer, but their
+// totals are the same. Bo is her analyst.
+test "an analyst can't tell what a respondent wrote" with scenarios {
+  two_worlds.run(with_server, worlds => {
+    (ann, bo) = (sign_up("ann"), set_up_customer("bo").people[0])
+    inside = [
+      question("note", "text"),
+      question("age", "number"),
+      question("likes", "choice", colors),
+    ]
+    path = publish(ann, [
+      question("why", "text"),
+      question("day", "date"),
+      question("kids", "list"),
+      section("kid", "kids", inside),
+    ])
+
+    expect ann.put("{path}/analysts/bo", "").status() == 204
+    first = `{"why":"milk","day":"2027-01-06","kids":["Al","Bea"],"kid":[{"note":"shy","age":4,"likes":"red"},{"age":9,"likes":"blue"}]}`
+    second = `{"why":"a pot of tea","day":"1999-12-31","kids":["Cyrus","Di"],"kid":[{"age":9,"likes":"red"},{"note":"very loud","age":4,"likes":"blue"}]}`
+    reply = worlds.secretly_either(
+      owner: ann,
+      outsiders: [bo, anonymous()],
+      () => submit(ann, path, first),
+      () => submit(ann, path, second),
+    )
+
+    expect reply.status() == 201 and bo.get("{path}/results").int_at("submissions") == 1
+    worlds.also_get(["{path}/editions/1", "{path}/editions/1/results"])
   })
 }
