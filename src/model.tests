@@ -1,183 +1,296 @@
-// Compares the program with a slow, plain model of the spec, on generated forms and answers. The
-// model calls none of the program's code, and knows only shown and hidden.
-import json
+// A slow, plain model of the spec and NOTES.md, which says what has to come of a submission. It
+// reads the program's records, but calls none of its code.
+import json { Tree }
+import random
+import time
 import ./catalog { Catalog }
-import ./editions { Edition }
-import ./results { QuestionResult, Results }
+import ./conditions { Condition, Expected }
+import ./drawn
+import ./editions { Edition, Item }
+import ./questions { Kind, Option, Question }
+import ./results { Results }
 import ./samples
+import ./sections { Section }
 import ./sheets { Sent }
 import ./submissions
 import ./tallies { Tally }
 
-// A form has yes-or-no questions q0 to q2, then a list, then a section with questions q3 to q5. An
-// edition may leave out any of the six.
-type Slot = Int where 0 <= it < 6
+// What has come of the questions so far. `open` has those that wait for a correction.
+type Known { answers: Map<Text, Tree> = Map(), open: Set<Text> = Set() }
 
-type Rule =
-  | is_yes(Slot)
-  | is_no(Slot)
-  | is_answered(Slot)
-  | neither(List<Rule>)
-  | each_of(List<Rule>)
+// Returns whether the condition is `wanted`, without waiting for any correction.
+fn Known.surely(self, condition: Condition, wanted: Bool) -> Bool {
+  match condition {
+    :test(test) => not @open.has(test.question)
+      and (@answers.get(test.question) is some(value) and passes(value, test.expected.value))
+        == wanted
+    :all(parts) if wanted => parts.all(part => @surely(part, true))
+    :all(parts) => parts.any(part => @surely(part, false))
+    :any(parts) if wanted => parts.any(part => @surely(part, true))
+    :any(parts) => parts.all(part => @surely(part, false))
+    :opposite(inner) => @surely(inner, not wanted)
+  }
+}
 
-type Plan { is_left_out: Bool, required: Bool, rule: Rule? }
-type Design { plans: [Plan; 6], section_rule: Rule? }
-type Response { outside: [Bool?; 3], items: List<[Bool?; 3]> }
+fn Known.shows(self, show_if: Condition?) -> Bool {
+  if show_if is some(condition) { @surely(condition, true) } else { true }
+}
 
-// Makes a generated rule legal, by dropping the parts that refer to anything but `earlier`.
-fn legal(rule: Rule, earlier: [Int], depth: Int = 0) -> Rule? {
-  match rule {
-    :is_yes(slot) | :is_no(slot) | :is_answered(slot) => if earlier.has(slot) { rule } else { none }
-    :neither(parts) | :each_of(parts) => {
-      kept = parts.filter_map(part => legal(part, earlier, depth + 2))
-      if kept.is_empty() or depth >= 8 { return none }
-      if rule is :neither(_) { Rule.neither(kept) } else { Rule.each_of(kept) }
+fn Known.hides(self, show_if: Condition?) -> Bool {
+  show_if is some(condition) and @surely(condition, false)
+}
+
+fn passes(value: Tree, expected: Expected) -> Bool {
+  match expected {
+    :answered => true
+    :yes => value == :bool(true)
+    :no => value == :bool(false)
+    :chosen(wanted) =>
+      value == :text(wanted.option) or (value is :list(ids) and ids.has(:text(wanted.option)))
+    :text(wanted) => value == :text(wanted.equals)
+    :number(range) =>
+      units_of(value) is some(units) and off_limits(units, range.min?.units, range.max?.units) == []
+    :date(range) => date_of(value) is some(date) and off_limits(date, range.min, range.max) == []
+  }
+}
+
+// A float is exact enough for the numbers that are drawn.
+pub fn units_of(value: Tree) -> Int? {
+  scaled = (try value.as_float()) * 10_000.0
+  if scaled != scaled.round() or scaled.abs() > 1e16 { none } else { scaled.to_int() }
+}
+
+fn date_of(value: Tree) -> time.Date? { time.Date.read(try value.as_text()) }
+
+fn is_blank(value: Tree) -> Bool {
+  value == :null or value == :list([]) or (value is :text(text) and text.is_blank())
+}
+
+// Each of these returns the ends of lines such as "likes[1] unknown_option".
+fn when(is_wrong: Bool, problem: Str) -> List<Text> {
+  if is_wrong { [problem] } else { [] }
+}
+
+fn off_limits<T: Ordered + Copy>(value: T, low: T?, high: T?) -> List<Text> {
+  when(value < (low else value), " below_min") + when(value > (high else value), " above_max")
+}
+
+fn off_count(count: Int, low: Int, high: Int) -> List<Text> {
+  when(count < low, " too_few") + when(count > high, " too_many")
+}
+
+fn off_options(id: Str, options: [Option], place: Str) -> List<Text> {
+  when(options.all(option => option.id != id), "{place} unknown_option")
+}
+
+fn faults(kind: Kind, value: Tree) -> List<Text> {
+  match (kind, value) {
+    (:text(rules), :text(text)) => when(text.char_count() > rules.max_length, " too_long")
+    (:number(rules), _) if units_of(value) is some(units) => off_limits(
+      units,
+      rules.min?.units,
+      rules.max?.units,
+    ) + when(rules.whole and units % 10_000 != 0, " not_whole")
+    (:date(rules), _) if date_of(value) is some(date) => off_limits(date, rules.min, rules.max)
+    (:yes_no, :bool(_)) => []
+    (:choice(rules), :text(id)) => off_options(id, rules.options, "")
+    (:choices(rules), :list(items)) => {
+      var found = off_count(items.size, rules.min_items, rules.max_items)
+      for at, item in items {
+        found += match item {
+          :text(_) if items[..at].has(item) => ["[{at}] duplicate_choice"]
+          :text(id) => off_options(id, rules.options, "[{at}]")
+          else => ["[{at}] wrong_type"]
+        }
+      }
+
+      found
     }
+    (:list(rules), :list(items)) => {
+      var found = off_count(items.size, rules.min_items, rules.max_items)
+      for at, item in items {
+        found += when(item is not :text(_) or is_blank(item), "[{at}] wrong_type")
+      }
+
+      found
+    }
+    else => [" wrong_type"]
   }
 }
 
-fn Design.slots(self, low: Int, high: Int) -> List<Int> {
-  List.filled_by(high - low, i => low + i).filter(slot => not @plans[slot].is_left_out)
+// `stored` has a line such as "kid[0].age 7" for each answer. `events` has one such as "age
+// skipped" for each question, and for each item in a section.
+pub data Modeled {
+  problems: List<Text> = [],
+  dropped: List<Text> = [],
+  stored: List<Text> = [],
+  events: List<Text> = [],
 }
 
-fn Design.made_legal(self) -> Design {
-  var design = copy self
-  for slot, edit plan in design.plans {
-    plan.rule = if plan.rule is some(rule) { legal(rule, @slots(0, slot)) } else { none }
-  }
-
-  design.section_rule = if @section_rule is some(rule) { legal(rule, @slots(0, 3)) } else { none }
-  design
-}
-
-fn Rule.written(self) -> Text {
-  match self {
-    :is_yes(slot) => samples.answer_is("q{slot}", "yes")
-    :is_no(slot) => samples.answer_is("q{slot}", "no")
-    :is_answered(slot) => samples.answer_is("q{slot}", "answered")
-    :neither(parts) =>
-      samples.opposite_of(`{"any":[` + parts.map(part => part.written()).join(",") + `]}`)
-    :each_of(parts) => `{"all":[` + parts.map(part => part.written()).join(",") + `]}`
-  }
-}
-
-fn show_if(rule: Rule?) -> Text {
-  if rule is some(given) { samples.show_if(given.written()) } else { "" }
-}
-
-fn Design.questions(self, low: Int, high: Int) -> List<Text> {
-  @slots(low, high).map(slot => {
-    samples.question(
-      "q{slot}",
-      "yes_no",
-      ",\"required\":{@plans[slot].required}" + show_if(@plans[slot].rule),
-    )
-  })
-}
-
-fn Design.edition(self) -> Edition {
-  // The extra question keeps the section from being empty.
-  inside = @questions(3, 6) + [samples.question("note", "text")]
-  section = samples.section("each", "list", inside, show_if(@section_rule))
-  samples.edition(@questions(0, 3) + [samples.question("list", "list"), section])
-}
-
-fn Design.members(self, low: Int, given: [Bool?; 3]) -> List<Text> {
-  @slots(low, low + 3).filter_map(slot => given[slot - low].map(answer => "\"q{slot}\":{answer}"))
-}
-
-fn Design.sent(self, response: Response) -> Sent {
-  list = response.items.map(_ => Text(`"x"`)).join(",")
-  entries = response.items.map(item => "\{" + @members(3, item).join(",") + "\}").join(",")
-  members = @members(0, response.outside) + ["\"list\":[{list}]", "\"each\":[{entries}]"]
-  json.decode<Sent>("\{" + members.join(",") + "\}")
-}
-
-// The model starts here.
-
-fn holds(rule: Rule, kept: [Bool?]) -> Bool {
-  match rule {
-    :is_yes(slot) => kept[slot] == some(true)
-    :is_no(slot) => kept[slot] == some(false)
-    :is_answered(slot) => kept[slot] is not none
-    :neither(parts) => not parts.any(part => holds(part, kept))
-    :each_of(parts) => parts.all(part => holds(part, kept))
-  }
-}
-
-// `events` has a line such as "q1 skipped" for each question, and for each item in the section.
-type Modeled { stored: List<Text> = [], missing: List<Text> = [], events: List<Text> = [] }
-
-fn Modeled.ask(edit self, design: Design, prefix: Str, given: [Bool?; 3], edit kept: List<Bool?>) {
-  for answer in given {
-    (plan, id) = (design.plans[kept.size], "q{kept.size}")
-    is_asked =
-      not plan.is_left_out and (if plan.rule is some(rule) { holds(rule, kept) } else { true })
-    kept.push(if is_asked { answer } else { none })
-    if not is_asked {
-      @events.push("{id} never_asked")
-    } else if answer is some(value) {
-      @events.push("{id} answered")
-      @stored.push("{prefix}{id} {value}")
+fn Modeled.ask(
+  edit self,
+  question: Question,
+  prefix: Str,
+  sent: Tree,
+  is_sure: Bool,
+  edit known: Known,
+) {
+  (id, value) = (Text(question.id), copy sent.get(question.id) else Tree.null)
+  is_asked = is_sure and known.shows(question.show_if)
+  if known.hides(question.show_if) {
+    @events.push("{id} never_asked")
+    if not is_blank(value) { @dropped.push(prefix + id) }
+  } else if is_blank(value) and not question.required {
+    @events.push("{id} skipped")
+  } else {
+    found = if is_blank(value) {
+      when(is_asked, " required")
     } else {
-      @events.push("{id} skipped")
-      if plan.required { @missing.push("{prefix}{id} required") }
+      faults(question.kind.value, value)
     }
+
+    @problems += found.map(problem => "{prefix}{id}{problem}")
+    if not is_asked or not found.is_empty() { return known.open.add(id) }
+    @events.push("{id} answered")
+    @stored.push(stored_line(prefix + id, value))
+    known.answers[id] = value
   }
 }
 
-fn model(design: Design, response: Response) -> Modeled {
-  var modeled = Modeled {}, outside = List<Bool?>()
-  modeled.ask(design, "", response.outside, edit outside)
-  if design.section_rule is some(rule) and not holds(rule, outside) { return modeled }
-  for at, item in response.items {
-    var kept = copy outside
-    modeled.ask(design, "each[{at}].", item, edit kept)
+fn Modeled.repeat(edit self, section: Section, sent: Tree, outside: Known) {
+  (id, value) = (Text(section.id), copy sent.get(section.id) else Tree.null)
+  list = outside.answers.get(section.for_each)
+  if outside.hides(section.show_if) or (list is none and not outside.open.has(section.for_each)) {
+    if not is_blank(value) { @dropped.push(id) }
+    return
   }
 
+  if not is_blank(value) and value is not :list(_) { return @problems.push("{id} wrong_type") }
+  entries = sent.list_at(id) else []
+  count = if list is some(:list(items)) { items.size } else { entries.size }
+  @problems += when(entries.size > count, "{id} too_many")
+  @events.push("{id} shown")
+  for at in 0..count {
+    @events.push("{id} items")
+    entry = entries.get(at) else Tree.null
+    if entry is not :null | :object(_) {
+      @problems.push("{id}[{at}] wrong_type")
+      continue
+    }
+
+    var known = copy outside
+    is_sure = list is not none and outside.shows(section.show_if)
+    for question in section.questions { @ask(question, "{id}[{at}].", entry, is_sure, edit known) }
+    @find_unknown("{id}[{at}].", entry, section.questions.map(question => Text(question.id)))
+  }
+}
+
+fn Modeled.find_unknown(edit self, prefix: Str, sent: Tree, ids: [Text]) {
+  :object(fields) = sent else return
+  for name in fields.names {
+    @problems += when(not ids.has(name), "{prefix}{name} unknown_question")
+  }
+}
+
+pub fn expected(items: [Item], sent: Tree) -> Modeled {
+  var modeled = Modeled {}, known = Known {}, ids = List<Text>()
+  for item in items {
+    match item {
+      :question(question) => modeled.ask(question, "", sent, true, edit known)
+      :section(section) => modeled.repeat(section, sent, known)
+    }
+
+    ids.push(match item {
+      :question(question) => question.id
+      :section(section) => section.id
+    })
+  }
+
+  modeled.find_unknown("", sent, ids)
   modeled
 }
 
 // The model ends here.
 
-fn stored_lines(answers: submissions.Answers) -> List<Text> {
-  var lines = answers.values.filter_map((id, answer) => if answer is :yes_no(value) {
-    some("{id} {value}")
-  } else {
-    none
-  })
-
-  for at, entry in answers.entries.get("each") else [] {
-    lines += entry.map((id, answer) => "each[{at}].{id} {answer.as_sent().json()}")
-  }
-
-  lines
+// 2.0 is stored as 2.
+fn stored_line(path: Str, value: Tree) -> Text {
+  if value.as_float() is some(number) { "{path} {number}" } else { "{path} {value.json()}" }
 }
 
-test "submissions and their totals agree with the model" (history: List<(Design, List<Response>)>) {
-  var catalog = Catalog {}, tallies = List<Tally>(), events = List<Text>(), count = 0
-  for (generated, responses) in history {
-    design = generated.made_legal()
-    edition = design.edition()
-    var tally = Tally(edition)
-    for long in responses {
-      response = Response { ..long, items: copy long.items.first_items(100) }
-      modeled = model(design, response)
-      match submissions.review(edition, design.sent(response)) {
-        :refused(found) => {
-          // The model takes a missing answer as skipped, so it may go on to want ones that the
-          // program is still undecided about. They agree on the first, and on whether there's any.
-          places = samples.places(found)
-          expect places.first() == modeled.missing.first()
-          expect places.all(place => modeled.missing.has(place))
-        }
-        :accepted(accepted) => {
-          expect modeled.missing == [] and stored_lines(accepted.answers()) == modeled.stored
-          tally.add(accepted)
-          events += modeled.events
-          count += 1
-        }
+// Returns a line for each answer in a stored submission, as its owner is shown it.
+pub fn stored_lines(stored: Tree, prefix: Str = "") -> List<Text> {
+  :object(fields) = stored else panic("a submission is an object")
+  var lines = List<Text>()
+  for i, name in fields.names {
+    if fields.values[i] is :list(entries) and entries.first() is some(:object(_)) {
+      for at, entry in entries { lines += stored_lines(entry, "{name}[{at}].") }
+    } else {
+      lines.push(stored_line(prefix + name, fields.values[i]))
+    }
+  }
+
+  lines.sorted()
+}
+
+// Returns what the model expected, once the program has agreed with it.
+fn compare(edition: Edition, sent: Tree) -> Modeled {
+  modeled = expected(edition.items, sent)
+  match submissions.review(edition, json.decode<Sent>(sent.json())) {
+    :refused(found) => expect samples.places(found) == modeled.problems and found != []
+    :accepted(accepted) => {
+      expect modeled.problems == [] and accepted.dropped == modeled.dropped
+      expect stored_lines(accepted.answers().as_sent()) == modeled.stored.sorted()
+    }
+  }
+
+  modeled
+}
+
+fn compare_drawn(seed: Int) -> List<Modeled> {
+  var rng = random.new(seed), all = List<Modeled>()
+  :accepted(edition) =
+    Edition.of(drawn.draft(edit rng), Catalog {}) else panic("a legal form is refused")
+  for slips in [0.0, 0.0, 0.05, 0.05, 0.1, 0.2, 0.4] {
+    all.push(compare(edition, drawn.answers(edit rng, edition.items, slips)))
+  }
+
+  all
+}
+
+test "a submission gets the model's problems, in its order, or stores the model's answers" (
+  seed: Int,
+) {
+  _ = compare_drawn(seed)
+}
+
+test "the same goes for 300 fixed forms, which reach every kind of problem and outcome" {
+  var seen = Set<Text>()
+  for seed in 0..300 {
+    for modeled in compare_drawn(seed) {
+      for line in if modeled.problems == [] { modeled.events } else { modeled.problems } {
+        place = if line.contains("].") or line.starts_with("a_") { "inside" } else { "outside" }
+        seen.add("{line.cut(' ').1 else ""} {place}")
       }
+    }
+  }
+
+  for word in `answered skipped never_asked required unknown_question wrong_type too_long below_min above_max not_whole too_few too_many unknown_option duplicate_choice`.words() {
+    expect seen.has("{word} inside") and seen.has("{word} outside")
+  }
+}
+
+test "the three counts agree with the model, across editions" (seed: Int) {
+  var rng = random.new(seed), catalog = Catalog {}, tallies = List<Tally>(), events = List<Text>()
+  for _ in 0..3 {
+    :accepted(edition) =
+      Edition.of(drawn.draft(edit rng), catalog) else panic("a legal form is refused")
+    var tally = Tally(edition)
+    for _ in 0..rng.below(5) {
+      sent = drawn.answers(edit rng, edition.items, 0.0)
+      :accepted(accepted) = submissions.review(edition, json.decode<Sent>(sent.json()))
+        else panic("good answers are refused")
+      tally.add(accepted)
+      events += expected(edition.items, sent).events + ["submissions"]
     }
 
     catalog.add(edition.items)
@@ -185,12 +298,16 @@ test "submissions and their totals agree with the model" (history: List<(Design,
   }
 
   results = Results.of(catalog, tallies)
-  expect results.submissions == count
-  for row in results.questions + results.sections.flat_map(section => section.questions) {
-    if not row.id.starts_with("q") { continue }
-    expect [row.answered, row.skipped, row.never_asked]
-      == ["answered", "skipped", "never_asked"].map(
-        word => events.count(event => event == "{row.id} {word}")
-      )
+  expect results.submissions == events.count(event => event == "submissions")
+  groups = [(results.submissions, results.questions)] + results.sections.map(
+    section => (events.count(event => event == "{section.id} items"), section.questions)
+  )
+  for (total, rows) in groups {
+    for row in rows {
+      answered = events.count(event => event == "{row.id} answered")
+      skipped = events.count(event => event == "{row.id} skipped")
+      expect [row.answered, row.skipped, row.never_asked]
+        == [answered, skipped, total - answered - skipped]
+    }
   }
 }
