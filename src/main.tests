@@ -1,4 +1,6 @@
 // These tests run the real server on a simulated network, disk and clock.
+import json
+import random
 import tasks
 import server/access_test { Customer }
 import server/request_search
@@ -6,6 +8,11 @@ import server/scenarios {
   Reply, TestClient, anonymous, as_user, checkpoint, count_writes_containing, kill, start,
 }
 import server/two_worlds
+import ./drawn
+import ./editions { Item }
+import ./model
+import ./problems { Problem }
+import ./recount { Row }
 import ./samples { answer_is, colors, form, question, required, section, show_if }
 
 fn with_server(scenario: fn()) { scenarios.run(main, scenario) }
@@ -214,6 +221,76 @@ test "totals cover every edition, and one that lacks a question never asked it" 
     first = ann.get("{path}/editions/1/results")
     expect first.int_at("submissions") == 2 and counts(first, 1) == "gone 1 1 0"
     expect ann.get("{path}/editions/3/results").status() == 404
+  })
+}
+
+// What a test has published of one form, and what the model says is stored of each submission.
+data Published { path: Text, editions: List<List<Item>>, stored: List<List<Text>> = [] }
+
+fn Published.submit_drawn(edit self, edit rng: random.Rng, client: TestClient) {
+  items = @editions[@editions.size - 1]
+  sent = drawn.answers(edit rng, items, if rng.chance(0.7) { 0.0 } else { 0.1 })
+  modeled = model.expected(items, sent)
+  reply = submit(client, @path, sent.json(), @editions.size)
+  if modeled.problems == [] {
+    expect reply.status() == 201 and reply.json_at("dropped") == json.encode(modeled.dropped)
+    @stored.push(modeled.stored.sorted())
+  } else {
+    found = json.decode<List<Problem>>(reply.json_at("problems"))
+    expect reply.status() == 422 and samples.places(found) == modeled.problems
+  }
+}
+
+fn Published.check(self, owner: TestClient) {
+  page = json.parse(owner.get("{@path}/submissions?limit=200").body)
+  numbered =
+    page.at("submissions").list(f: row => (row.at("edition").int(), row.at("answers").tree()))
+  expect numbered.map(((_, answers)) => model.stored_lines(answers)) == @stored
+
+  var all_rows = List<Row>()
+  for at, items in @editions {
+    rows = numbered
+      .filter(((number, _)) => number == at + 1)
+      .map(((_, answers)) => Row { items, answers })
+    results = json.parse(owner.get("{@path}/editions/{at + 1}/results").body)
+    expect recount.reported(results.root()) == recount.recount([items], rows)
+    all_rows += rows
+  }
+
+  results = json.parse(owner.get("{@path}/results").body)
+  expect recount.reported(results.root()) == recount.recount(@editions, all_rows)
+}
+
+// The two forms have many of the same ids, so totals that were mixed up would show.
+test "replies match the model, and results match a recount of what's stored" (seed: Int)
+    with scenarios {
+  set_time_limit(120s)
+  with_server(() => {
+    (ann, bo) = (sign_up("ann"), sign_up("bo"))
+    var rng = random.new(seed), forms = List<Published>()
+    for _ in 0..2 {
+      draft = drawn.draft(edit rng)
+      path = "/forms/{ann.post("/forms", json.encode_deep(draft)).text_at("id")}"
+      forms.push(Published { path, editions: [draft.items] })
+    }
+
+    for _ in 0..40 {
+      edit chosen = forms[rng.below(2)]
+      if rng.chance(0.85) {
+        chosen.submit_drawn(edit rng, bo)
+      } else {
+        draft = drawn.draft(edit rng)
+        expect ann.post("{chosen.path}/editions", json.encode_deep(draft)).status() == 201
+        chosen.editions.push(draft.items)
+      }
+    }
+
+    if rng.chance(0.5) {
+      kill()
+      start([])
+    }
+
+    for published in forms { published.check(ann) }
   })
 }
 
