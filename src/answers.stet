@@ -2,6 +2,9 @@
 import json
 import time
 import unicode
+import ./faults {
+  answer_faults, are_texts_of, choice_faults, faults_in, has_text, says, text_faults,
+}
 import ./number { Number }
 import ./problems { Checked, Code, Problem }
 import ./questions { Id, Kind, NumberRules, Option }
@@ -40,6 +43,11 @@ pub fn is_blank(sent: json.Tree) -> Bool {
 
 // A problem's path is within the answer, so it's "" or a position such as "[2]".
 pub fn read(kind: Kind, sent: json.Tree) -> Checked<Answer> {
+  claim match result {
+    :accepted(answer) => answer_faults(kind, sent).is_empty() and says(answer, kind, sent)
+    :refused(found) => faults_in(found) == answer_faults(kind, sent) and not found.is_empty()
+  }
+
   var found = List<Problem>()
   answer: Answer = match kind {
     :text(rules) => {
@@ -84,8 +92,15 @@ fn wrong_type(wanted: Str) -> Checked<Answer> {
 }
 
 fn read_choices(items: [json.Tree], options: [Option], edit found: List<Problem>) -> List<Text> {
+  claim faults_in(found) == faults_in(old found) + choice_faults(items, items.size, options)
+  claim if found.is_empty() { are_texts_of(result, items) }
+
   var chosen = Set<Text>()
   for at, item in items {
+    invariant faults_in(found) == faults_in(old found) + choice_faults(items, at, options)
+    invariant every id: Text { chosen.has(id) == has_text(items[..at], id) }
+    invariant if found.is_empty() { are_texts_of(chosen.keys(), items[..at]) }
+
     if item is not :text(id) {
       found += one("[{at}]", :wrong_type, "This must be the id of an option.")
     } else if chosen.has(id) {
@@ -100,8 +115,14 @@ fn read_choices(items: [json.Tree], options: [Option], edit found: List<Problem>
 }
 
 fn read_texts(items: [json.Tree], edit found: List<Problem>) -> List<Text> {
+  claim faults_in(found) == faults_in(old found) + text_faults(items, items.size)
+  claim if found.is_empty() { are_texts_of(result, items) }
+
   var texts = List<Text>()
   for at, item in items {
+    invariant faults_in(found) == faults_in(old found) + text_faults(items, at)
+    invariant if found.is_empty() { are_texts_of(texts, items[..at]) }
+
     if item is :text(text) and not is_blank(item) {
       found += length_problems(text, max_item_length, "[{at}]")
       texts.push(text)
