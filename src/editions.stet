@@ -17,6 +17,7 @@ pub data Draft is Json { title: Label, items: List<Item> }
 
 pub type Edition { pub readonly title: Label, pub readonly items: List<Item> }
   claim refer_only_to_earlier(@items)
+  claim have_own_ids(@items)
 
 pub data StoredEdition { title: Label, items: List<Item> }
 
@@ -39,9 +40,27 @@ spec fn refer_only_to_earlier(items: [Item]) -> Bool {
 }
 
 spec fn can_follow(earlier: [Question], section: Section) -> Bool {
-  has_id(earlier, section.for_each)
+  (any list in earlier {
+    list.id == section.for_each and list.kind.value is :list(_) | :choices(_)
+  })
     and refers_only_to(section.show_if, earlier)
     and refer_backward(earlier + section.questions)
+}
+
+pub spec fn Item.uses_id(self, id: Str) -> Bool {
+  match self {
+    :question(question) => question.id == id
+    :section(section) => section.id == id or has_id(section.questions, id)
+  }
+}
+
+// No two items share an id, even one that's inside a section.
+spec fn have_own_ids(items: [Item]) -> Bool {
+  every at in 0..items.size {
+    every earlier in 0..at {
+      every id: Text { not (items[at].uses_id(id) and items[earlier].uses_id(id)) }
+    }
+  }
 }
 
 // `earlier` has what the form's earlier editions asked.
@@ -102,8 +121,17 @@ spec fn Review.only_reported(self, before: Review) -> Bool {
     and identical(@earlier, before.earlier)
 }
 
+// Since `before`, just the ids that `is_used` picks have been added, and a repeated one is a
+// problem.
+spec fn Review.took_ids(self, before: Review, is_used: fn(Text) -> Bool) -> Bool {
+  every id: Text {
+    @ids.has(id) == (before.ids.has(id) or is_used(id))
+      and not (@is_clean() and before.ids.has(id) and is_used(id))
+  }
+}
+
 fn problems_in(items: [Item]) -> List<Problem> {
-  claim if result.is_empty() { refer_only_to_earlier(items) }
+  claim if result.is_empty() { refer_only_to_earlier(items) and have_own_ids(items) }
 
   var review = Review {}
   for at, item in items {
@@ -113,6 +141,14 @@ fn problems_in(items: [Item]) -> List<Problem> {
         if items[done] is :section(section) { can_follow(questions_in(items[..done]), section) }
       }
     }
+
+    invariant every done in 0..at {
+      every id: Text {
+        if items[done].uses_id(id) { review.ids.has(id) }
+      }
+    }
+
+    invariant if review.is_clean() { have_own_ids(items[..at]) }
 
     match item {
       :question(question) => review.check_question(question, "items[{at}].question")
@@ -146,6 +182,7 @@ fn Review.check_id(edit self, id: Str, path: Str) {
 fn Review.check_question(edit self, question: Question, path: Str) {
   claim if (old self).is_sound() { @is_sound() }
   claim @earlier == old @earlier + [question] and @problems.size >= old @problems.size
+  claim @took_ids(old self, id => id == question.id)
 
   @check_id(question.id, path)
   if not question.kind.value.can_be_answered() { @problems.push(empty_range(path)) }
@@ -167,6 +204,7 @@ fn Review.check_section(edit self, section: Section, path: Str) {
   claim if (old self).is_sound() { @is_sound() }
   claim @earlier == old @earlier and @problems.size >= old @problems.size
   claim if (old self).is_sound() and @is_clean() { can_follow(@earlier, section) }
+  claim @took_ids(old self, id => id == section.id or has_id(section.questions, id))
 
   @check_id(section.id, path)
   match @earlier.first_where(question => question.id == section.for_each) {
@@ -187,6 +225,7 @@ fn Review.check_section(edit self, section: Section, path: Str) {
   for at, question in section.questions {
     invariant @earlier == before.earlier + section.questions[..at]
     invariant @problems.size >= before.problems.size and (not before.is_sound() or @is_sound())
+    invariant @took_ids(before, id => has_id(section.questions[..at], id))
 
     @check_question(question, "{path}.questions[{at}]")
   }
