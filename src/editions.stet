@@ -47,6 +47,13 @@ spec fn can_follow(earlier: [Question], section: Section) -> Bool {
     and refer_backward(earlier + section.questions)
 }
 
+pub spec fn Item.id(self) -> Str {
+  match self {
+    :question(question) => question.id
+    :section(section) => section.id
+  }
+}
+
 pub spec fn Item.uses_id(self, id: Str) -> Bool {
   match self {
     :question(question) => question.id == id
@@ -88,6 +95,9 @@ fn questions_in(items: [Item]) -> List<Question> {
 
 pub fn Edition.sections(self) -> List<Section> {
   claim every section in result { order.never_look_ahead(section.questions) }
+  claim every first in result {
+    every second in result { first.id != second.id or identical(first, second) }
+  }
 
   prove every at in 0..@items.size {
     if @items[at] is :section(section) { order.never_look_ahead(section.questions) }
@@ -95,6 +105,18 @@ pub fn Edition.sections(self) -> List<Section> {
     if @items[at] is :section(section) {
       order.ending_never_looks_ahead(questions_in(@items[..at]), section.questions)
     }
+  }
+
+  prove every at in 0..@items.size {
+    every other in 0..@items.size {
+      if @items[at] is :section(first)
+          and @items[other] is :section(second)
+          and first.id == second.id {
+        at == other
+      }
+    }
+  } by {
+    if @items[at] is :section(first) { prove @items[at].uses_id(first.id) }
   }
 
   @items.filter_map(item => if item is :section(section) { some(section) } else { none })

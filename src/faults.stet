@@ -1,12 +1,18 @@
-// What NOTES.md and README.md say is wrong with an answer, and what a good one means. These are
-// only for proofs. They leave it to the code just to parse a number or a date, and to say what's
-// blank.
+// What NOTES.md and README.md say is wrong with a submission, and what a good answer means. These
+// are only for proofs. They leave it to the code just to parse a number or a date, and to say
+// what's blank.
 import json { Tree }
 import time
 import ./answers { Answer, is_blank }
+import ./conditions { Truth }
+import ./editions { Item }
 import ./number
+import ./order { has_id }
 import ./problems { Code, Problem }
-import ./questions { Kind, Option }
+import ./questions { Kind, Option, Question }
+import ./sections { Section }
+import ./sheets { Sent, Sheet }
+import ./submissions { Filled }
 
 // A problem, without its message.
 pub spec data Fault { path: [u8], code: Code }
@@ -23,6 +29,8 @@ pub spec fn position(at: Int) -> [u8] { ['['] + signed_decimal(at) + [']'] }
 
 // The paths are within the answer.
 pub spec fn answer_faults(kind: Kind, sent: Tree) -> [Fault] {
+  opaque
+
   wrong_type = fault_if(true, [], :wrong_type)
   match kind {
     :text(rules) => {
@@ -100,6 +108,8 @@ pub spec fn text_faults(items: [Tree], count: Int) -> [Fault] {
 
 // The answer is of the question's type, and says just what was sent.
 pub spec fn says(answer: Answer, kind: Kind, sent: Tree) -> Bool {
+  opaque
+
   match answer {
     :text(text) => kind is :text(_) and sent is :text(written) and text == written
     :number(value) => kind is :number(_) and number.read(sent) == value
@@ -114,4 +124,75 @@ pub spec fn says(answer: Answer, kind: Kind, sent: Tree) -> Bool {
 pub spec fn are_texts_of(texts: [Text], items: [Tree]) -> Bool {
   texts.size == items.size
     and every at in 0..items.size { items[at] is :text(text) and text == texts[at] }
+}
+
+// Every problem of a submission, in the form's order. `filled` is only used to say
+// what's shown, and how many items each section has.
+pub spec fn submission_faults(items: [Item], filled: Filled, sent: Sent) -> [Fault] {
+  items.flat_map(item => item_faults(item, filled, sent))
+    + unknown_faults([], sent.keys(), name => any item in items { item.id() == name })
+}
+
+pub spec fn item_faults(item: Item, filled: Filled, sent: Sent) -> [Fault] {
+  match item {
+    :question(question) =>
+      question_faults([], question, sheets.is_shown(question.show_if, Sheet(), filled.sheet), sent)
+    :section(section) =>
+      section_faults(section, filled.entries.get(section.id) else [], filled.sheet, sent)
+  }
+}
+
+pub spec fn question_faults(prefix: [u8], question: Question, shown: Truth, sent: Sent) -> [Fault] {
+  path = prefix + question.id
+  if shown is :does_not_hold { return [] }
+  if not sheets.has_answer(sent, question.id) {
+    return fault_if(question.required and shown is :holds, path, :required)
+  }
+
+  under(path, answer_faults(question.kind.value, sent[question.id]))
+}
+
+pub spec fn under(path: [u8], faults: [Fault]) -> [Fault] {
+  faults.map(fault => Fault { path: path + fault.path, code: fault.code })
+}
+
+pub spec fn unknown_faults(prefix: [u8], names: [Text], is_known: fn(Text) -> Bool) -> [Fault] {
+  names.flat_map(name => fault_if(not is_known(name), prefix + name, :unknown_question))
+}
+
+pub spec fn section_faults(section: Section, filled: [Sheet], outer: Sheet, sent: Sent) -> [Fault] {
+  opaque
+
+  if section.is_shown(outer) is :does_not_hold { return [] }
+  entries = section.entries_in(sent) else return fault_if(true, section.id, :wrong_type)
+  fault_if(entries.size > (section.item_count(outer) else 100), section.id, :too_many)
+    + range_list(0, filled.size).flat_map(at => entry_faults(section, at, filled, outer, entries))
+}
+
+pub spec fn entry_faults(
+  section: Section,
+  at: Int,
+  filled: [Sheet],
+  outer: Sheet,
+  entries: [Tree],
+) -> [Fault] {
+  if not (0 <= at < filled.size) { return [] }
+  path = section.id + position(at)
+  entry = sections.entry_at(entries, at) else return fault_if(true, path, :wrong_type)
+  sheet_faults(path + ['.'], section.questions, filled[at], outer, section.is_shown(outer), entry)
+    + unknown_faults(path + ['.'], entry.keys(), name => has_id(section.questions, name))
+}
+
+pub spec fn sheet_faults(
+  prefix: [u8],
+  questions: [Question],
+  sheet: Sheet,
+  outer: Sheet,
+  within: Truth,
+  sent: Sent,
+) -> [Fault] {
+  questions.flat_map(question => {
+    shown = conditions.both(within, sheets.is_shown(question.show_if, outer, sheet))
+    question_faults(prefix, question, shown, sent)
+  })
 }

@@ -32,17 +32,18 @@ pub fn Section.item_count(self, outer: Sheet) -> Size? {
 // A hidden section has no sheets, and any other's are filled from their own entries. One whose
 // entry is malformed is filled as if it might be hidden.
 pub spec fn Section.is_filled(self, filled: [Sheet], outer: Sheet, sent: Sent) -> Bool {
+  opaque
+
   shown = @is_shown(outer)
   if shown is :does_not_hold { return filled.is_empty() }
   entries = @entries_in(sent) else return filled.is_empty()
-  (if @item_count(outer) is some(count) { filled.size == count } else { true })
-    and every at in 0..filled.size {
-      if entry_at(entries, at) is some(entry) {
-        sheets.is_filled(filled[at], @questions, outer, shown, entry)
-      } else {
-        sheets.is_filled(filled[at], @questions, outer, :unknown, Sent())
-      }
+  filled.size == (@item_count(outer) else min(entries.size, 100)) and every at in 0..filled.size {
+    if entry_at(entries, at) is some(entry) {
+      sheets.is_filled(filled[at], @questions, outer, shown, entry)
+    } else {
+      sheets.is_filled(filled[at], @questions, outer, :unknown, Sent())
     }
+  }
 }
 
 // Returns a sheet for each item, or none at all if the section is hidden.
@@ -70,6 +71,16 @@ pub fn Section.entries_in(self, sent: Sent) -> [json.Tree]? {
 
 // An entry that's left out or null has no answers. Returns none for one that isn't an object.
 pub fn entry_at(entries: [json.Tree], at: Size) -> Sent? {
+  claim if at < entries.size and entries[at] is :object(fields) {
+    result is some(entry)
+      and entry.keys() == fields.names
+      and identical(entry.values(), fields.values)
+  } else if at >= entries.size or entries[at] is :null {
+    result is some(entry) and entry.is_empty()
+  } else {
+    result is none
+  }
+
   if at >= entries.size or entries[at] is :null { return Sent() }
   :object(fields) = entries[at] else return none
   var entry = Sent()

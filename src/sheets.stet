@@ -3,9 +3,10 @@
 import json
 import ./answers { Answer }
 import ./conditions { Condition, Truth }
+import ./faults { answer_faults, faults_in, says }
 import ./order { has_id, never_look_ahead }
 import ./problems { Problem }
-import ./questions { Question }
+import ./questions { Kind, Question }
 
 // What a respondent sent, by the questions' ids.
 pub type Sent = Map<Text, json.Tree>
@@ -30,6 +31,16 @@ pub spec fn is_right(outcome: Outcome, question: Question, shown: Truth, sent: S
       == (shown is not :does_not_hold and not question.required and not is_given)
     and (outcome is not :answered(_) or shown is :holds)
     and (outcome is not :undecided or shown is :unknown)
+    and (shown is :does_not_hold
+      or not is_given
+      or is_read(outcome, question.kind.value, sent[question.id]))
+    and (is_given or outcome is not :answered(_) | :invalid(_))
+}
+
+spec fn is_read(outcome: Outcome, kind: Kind, value: json.Tree) -> Bool {
+  wrong = answer_faults(kind, value)
+  if outcome is :invalid(found) { return faults_in(found) == wrong and not wrong.is_empty() }
+  wrong.is_empty() and (if outcome is :answered(answer) { says(answer, kind, value) } else { true })
 }
 
 // This judges each condition by the finished sheet, and not by the part that `fill` had at the
@@ -41,6 +52,8 @@ pub spec fn is_filled(
   within: Truth,
   sent: Sent,
 ) -> Bool {
+  opaque
+
   (every id, _ in sheet { has_id(questions, id) }) and every question in questions {
     shown = conditions.both(within, is_shown(question.show_if, outer, sheet))
     sheet.get(question.id) is some(outcome) and is_right(outcome, question, shown, sent)

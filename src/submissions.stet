@@ -2,9 +2,9 @@
 import json
 import ./answers { Answer }
 import ./editions { Edition }
-import ./problems { Checked, Code, Problem }
-import ./questions { max_items }
-import ./sections { Section }
+import ./faults { faults_in, submission_faults }
+import ./findings { Findings }
+import ./problems { Checked }
 import ./sheets { Sent, Sheet }
 
 // A submission that has no problems. Only `review` makes one.
@@ -49,6 +49,41 @@ pub fn Accepted.answers(self) -> Answers {
   Answers { values: sheets.answers_in(@sheet), entries }
 }
 
+// What came of every question in a submission, whether or not it has problems.
+pub data Filled { sheet: Sheet, entries: Map<Text, List<Sheet>> }
+
+pub spec fn Filled.is_right(self, edition: Edition, sent: Sent) -> Bool {
+  sheets.is_filled(@sheet, edition.questions(), Sheet(), :holds, sent)
+    and (every id, _ in @entries {
+      any section in edition.sections() { section.id == id }
+    })
+    and every section in edition.sections() {
+      @entries.get(section.id) is some(filled) and section.is_filled(filled, @sheet, sent)
+    }
+}
+
+fn Filled.of(edition: Edition, sent: Sent) -> Filled {
+  claim result.is_right(edition, sent)
+
+  // No condition outside a section refers to a question inside it, so these can go first.
+  sheet = sheets.fill(edition.questions(), Sheet(), :holds, sent)
+  all_sections = edition.sections()
+  var entries = Map<Text, List<Sheet>>()
+  for at, section in all_sections {
+    invariant every id, _ in entries {
+      any done in all_sections[..at] { done.id == id }
+    }
+
+    invariant every done in all_sections[..at] {
+      entries.get(done.id) is some(filled) and done.is_filled(filled, sheet, sent)
+    }
+
+    entries[section.id] = section.fill(sheet, sent)
+  }
+
+  Filled { sheet, entries }
+}
+
 // The problems are in the form's order, and then come any names that it doesn't have.
 pub fn review(edition: Edition, sent: Sent) -> Checked<Accepted> {
   claim if result is :accepted(accepted) {
@@ -60,71 +95,15 @@ pub fn review(edition: Edition, sent: Sent) -> Checked<Accepted> {
       }
   }
 
-  // No condition outside a section refers to a question inside it, so these can go first.
-  sheet = sheets.fill(edition.questions(), Sheet(), :holds, sent)
-  entries = Map.of(edition.sections(), section => (Text(section.id), section.fill(sheet, sent)))
-
-  var findings = Findings {}
-  for item in edition.items {
-    match item {
-      :question(question) => findings.add_question("", question.id, sheet, sent)
-      :section(section) => findings.add_section(section, entries[section.id], sheet, sent)
-    }
+  // It's refused exactly when it has a problem, and then each one is given, with its place.
+  spec wrong = submission_faults(edition.items, Filled.of(edition, sent), sent)
+  claim match result {
+    :accepted(_) => wrong.is_empty()
+    :refused(found) => faults_in(found) == wrong and not wrong.is_empty()
   }
 
-  for name, _ in sent {
-    if not sheet.has(name) and not entries.has(name) { findings.add_unknown(name) }
-  }
-
-  if not findings.problems.is_empty() { return :refused(findings.problems) }
-  :accepted(Accepted { sheet, entries, dropped: findings.dropped })
-}
-
-type Findings { problems: List<Problem> = [], dropped: List<Text> = [] }
-
-fn Findings.report(edit self, path: Str, code: Code, message: Str) {
-  @problems.push(Problem { path, code, message })
-}
-
-fn Findings.add_unknown(edit self, path: Str) {
-  @report(path, :unknown_question, "There's no such question here.")
-}
-
-fn Findings.add_question(edit self, prefix: Str, id: Str, sheet: Sheet, sent: Sent) {
-  match sheet[id] {
-    :answered(_) | :skipped | :undecided => {}
-    :never_asked => if sheets.has_answer(sent, id) { @dropped.push("{prefix}{id}") }
-    :missing => @report("{prefix}{id}", :required, "This needs an answer.")
-    :invalid(found) => for problem in found {
-      @report("{prefix}{id}{problem.path}", problem.code, problem.message)
-    }
-  }
-}
-
-fn Findings.add_section(edit self, section: Section, filled: [Sheet], outer: Sheet, sent: Sent) {
-  if section.is_shown(outer) is :does_not_hold {
-    if sheets.has_answer(sent, section.id) { @dropped.push(section.id) }
-    return
-  }
-
-  entries = section.entries_in(sent)
-    else return @report(section.id, :wrong_type, "This must be a list of objects.")
-
-  if entries.size > (section.item_count(outer) else max_items) {
-    @report(section.id, :too_many, "This has more entries than {section.for_each} has items.")
-  }
-
-  for at, sheet in filled {
-    path = "{section.id}[{at}]"
-    entry = sections.entry_at(entries, at) else {
-      @report(path, :wrong_type, "This must be an object.")
-      continue
-    }
-
-    prefix = "{path}."
-    for question in section.questions { @add_question(prefix, question.id, sheet, entry) }
-    for name, _ in entry {
-      if not sheet.has(name) { @add_unknown("{prefix}{name}") }
-    }
-  }
+  filled = Filled.of(edition, sent)
+  found = Findings.of(edition, filled, sent)
+  if not found.problems.is_empty() { return :refused(found.problems) }
+  :accepted(Accepted { sheet: filled.sheet, entries: filled.entries, dropped: found.dropped })
 }
