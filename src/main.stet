@@ -13,6 +13,7 @@ import ./accounts
 import ./analyst_routes
 import ./form_routes
 import ./result_routes
+import ./soundness
 import ./state { database }
 import ./submission_routes
 
