@@ -95,6 +95,13 @@ fn questions_in(items: [Item]) -> List<Question> {
 
 pub fn Edition.sections(self) -> List<Section> {
   claim every section in result { order.never_look_ahead(section.questions) }
+  claim every section in result {
+    (every question in section.questions { not has_id(@questions(), question.id) })
+      and any list in @questions() {
+        list.id == section.for_each and list.kind.value is :list(_) | :choices(_)
+      }
+  }
+
   claim every first in result {
     every second in result { first.id != second.id or identical(first, second) }
   }
@@ -117,6 +124,16 @@ pub fn Edition.sections(self) -> List<Section> {
     }
   } by {
     if @items[at] is :section(first) { prove @items[at].uses_id(first.id) }
+  }
+
+  prove every at in 0..@items.size {
+    every other in 0..@items.size {
+      if @items[at] is :section(section) and @items[other] is :question(question) {
+        not has_id(section.questions, question.id)
+      }
+    }
+  } by {
+    if @items[other] is :question(question) { prove @items[other].uses_id(question.id) }
   }
 
   @items.filter_map(item => if item is :section(section) { some(section) } else { none })

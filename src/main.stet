@@ -13,7 +13,6 @@ import ./accounts
 import ./analyst_routes
 import ./form_routes
 import ./result_routes
-import ./soundness
 import ./state { database }
 import ./submission_routes
 

@@ -2,6 +2,13 @@
 // none of the code that evaluates a condition, so a slip there can't change them too.
 import ./answers { Answer }
 import ./conditions { Condition, Expected }
+import ./editions { Edition }
+import ./faults { answer_faults, says }
+import ./order { has_id }
+import ./questions { Question }
+import ./sections { Section }
+import ./sheets { Sent, has_answer }
+import ./submissions { Answers }
 
 // The stored answers outside any section, or a section's for one item.
 pub type Kept = Map<Text, Answer>
@@ -46,5 +53,80 @@ spec fn passes(answer: Answer, expected: Expected) -> Bool {
     (:date(date), :date(range)) =>
       not (range.min is some(low) and date < low) and not (range.max is some(high) and date > high)
     else => false
+  }
+}
+
+// How many times a section is asked, which is 0 if it's hidden.
+pub spec fn item_count(section: Section, outer: Kept) -> Int {
+  if not is_shown(section.show_if, Kept(), outer) { return 0 }
+  if outer.get(section.for_each) is some(:list(items) | :choices(items)) { items.size } else { 0 }
+}
+
+pub spec fn entries_of(answers: Answers, id: Str) -> [Kept] { answers.entries.get(id) else [] }
+
+// Rule 2, and the other half of rule 1. No hidden question or section has an answer, nor does
+// anything that the edition lacks, and every question that's shown and required has one.
+pub spec fn obey_edition(answers: Answers, edition: Edition) -> Bool {
+  obey(answers.values, edition.questions(), Kept())
+    and (every id, entries in answers.entries {
+      not entries.is_empty() and any section in edition.sections() { section.id == id }
+    })
+    and every section in edition.sections() {
+      obey_section(entries_of(answers, section.id), section, answers.values)
+    }
+}
+
+pub spec fn obey_section(entries: [Kept], section: Section, outer: Kept) -> Bool {
+  entries.size == item_count(section, outer)
+    and every kept in entries { obey(kept, section.questions, outer) }
+}
+
+pub spec fn obey(kept: Kept, questions: [Question], outer: Kept) -> Bool {
+  opaque
+
+  (every id, _ in kept { has_id(questions, id) }) and every question in questions {
+    if is_shown(question.show_if, outer, kept) {
+      kept.has(question.id) or not question.required
+    } else {
+      not kept.has(question.id)
+    }
+  }
+}
+
+// These are just the answers that were sent to shown questions, each of which is within its limits.
+// Nothing else was sent, except to what's hidden.
+pub spec fn are_what_was_sent(answers: Answers, edition: Edition, sent: Sent) -> Bool {
+  come_from(answers.values, edition.questions(), Kept(), sent)
+    and (every name, _ in sent {
+      any item in edition.items { item.id() == name }
+    })
+    and every section in edition.sections() {
+      entries_come_from(entries_of(answers, section.id), section, answers.values, sent)
+    }
+}
+
+pub spec fn entries_come_from(entries: [Kept], section: Section, outer: Kept, sent: Sent) -> Bool {
+  opaque
+
+  if entries.is_empty() { return true }
+  given = section.entries_in(sent) else return false
+  given.size <= entries.size and every at in 0..entries.size {
+    sections.entry_at(given, at) is some(entry)
+      and come_from(entries[at], section.questions, outer, entry)
+      and every name, _ in entry { has_id(section.questions, name) }
+  }
+}
+
+pub spec fn come_from(kept: Kept, questions: [Question], outer: Kept, sent: Sent) -> Bool {
+  opaque
+
+  every question in questions {
+    if is_shown(question.show_if, outer, kept) and has_answer(sent, question.id) {
+      answer_faults(question.kind.value, sent[question.id]).is_empty()
+        and kept.get(question.id) is some(answer)
+        and says(answer, question.kind.value, sent[question.id])
+    } else {
+      not kept.has(question.id)
+    }
   }
 }

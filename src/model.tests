@@ -237,7 +237,7 @@ fn compare(edition: Edition, sent: Tree) -> Modeled {
     :refused(found) => expect samples.places(found) == modeled.problems and found != []
     :accepted(accepted) => {
       expect modeled.problems == [] and accepted.dropped == modeled.dropped
-      expect stored_lines(accepted.answers().as_sent()) == modeled.stored.sorted()
+      expect stored_lines(accepted.answers.as_sent()) == modeled.stored.sorted()
     }
   }
 

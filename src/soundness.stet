@@ -1,10 +1,16 @@
 // Proves that the code's three-valued conditions agree with meaning.stet.
 import ./answers { Answer }
 import ./conditions { Condition, Truth }
-import ./meaning { Kept, answer_to }
+import ./editions { Edition }
+import ./faults {
+  entry_faults, item_faults, question_faults, section_faults, sheet_faults, submission_faults,
+}
+import ./meaning { Kept, answer_to, come_from, entries_come_from, entries_of, obey, obey_section }
+import ./sections { Section }
+import ./submissions { Answers, Filled }
 import ./order { has_id, mentions, never_look_ahead, refers_to }
-import ./questions { Question }
-import ./sheets { Outcome, Sent, Sheet }
+import ./questions { Kind, Question }
+import ./sheets { Outcome, Sent, Sheet, are_answers_of }
 
 // The respondent still has to correct this question, or one that it hangs on.
 pub spec fn is_open(outcome: Outcome?) -> Bool {
@@ -102,5 +108,130 @@ pub proof fn required_is_shown(
     if question.show_if is some(condition) {
       truth_is_final(condition, outer, sheet, outer_kept, kept)
     }
+  }
+}
+
+// Nothing on the sheet is open, and these are its answers.
+pub spec fn is_settled(sheet: Sheet, kept: Kept) -> Bool {
+  are_answers_of(kept, sheet) and every id: Text { not is_open(sheet.get(id)) }
+}
+
+// The sheet was filled for questions that are surely being asked, inside a settled one.
+pub spec fn is_asked(
+  sheet: Sheet,
+  questions: [Question],
+  outer: Sheet,
+  outer_kept: Kept,
+  sent: Sent,
+) -> Bool {
+  sheets.is_filled(sheet, questions, outer, :holds, sent)
+    and never_look_ahead(questions)
+    and is_settled(outer, outer_kept)
+    and every question in questions { not outer.has(question.id) }
+}
+
+pub spec fn has_no_faults(sheet: Sheet, questions: [Question]) -> Bool {
+  every question in questions { sheet.get(question.id) is not some(:missing | :invalid(_)) }
+}
+
+// A question is only undecided if an earlier one has a problem.
+proof fn none_is_undecided(
+  count: Int,
+  sheet: Sheet,
+  questions: [Question],
+  outer: Sheet,
+  outer_kept: Kept,
+  sent: Sent,
+) {
+  require 0 <= count <= questions.size,
+    is_asked(sheet, questions, outer, outer_kept, sent),
+    has_no_faults(sheet, questions)
+  claim every at in 0..count { not is_open(sheet.get(questions[at].id)) }
+
+  if count == 0 { return }
+  none_is_undecided(count - 1, sheet, questions, outer, outer_kept, sent)
+  if questions[count - 1].show_if is some(condition) { truth_is_known(condition, outer, sheet) }
+}
+
+// The sheet says which of the questions were skipped, and which were never asked.
+pub spec fn tells_apart(sheet: Sheet, kept: Kept, questions: [Question], outer: Kept) -> Bool {
+  opaque
+
+  is_settled(sheet, kept) and every question in questions {
+    sheet.get(question.id) is some(outcome)
+      and (outcome is :never_asked) != meaning.is_shown(question.show_if, outer, kept)
+  }
+}
+
+pub proof fn is_shown_alike(
+  show_if: Condition?,
+  outer: Sheet,
+  sheet: Sheet,
+  outer_kept: Kept,
+  kept: Kept,
+) {
+  require every id: Text {
+    if refers_to(show_if, id) {
+      not is_open(outcome_of(id, outer, sheet))
+        and could_become(outcome_of(id, outer, sheet), answer_to(id, outer_kept, kept))
+    }
+  }
+
+  claim sheets.is_shown(show_if, outer, sheet)
+    == if meaning.is_shown(show_if, outer_kept, kept) { Truth.holds } else { Truth.does_not_hold }
+
+  if show_if is some(condition) {
+    truth_is_known(condition, outer, sheet)
+    truth_is_final(condition, outer, sheet, outer_kept, kept)
+  }
+}
+
+pub proof fn clean_sheet_obeys(
+  sheet: Sheet,
+  kept: Kept,
+  questions: [Question],
+  outer: Sheet,
+  outer_kept: Kept,
+  sent: Sent,
+) {
+  require is_asked(sheet, questions, outer, outer_kept, sent),
+    has_no_faults(sheet, questions),
+    are_answers_of(kept, sheet)
+  claim obey(kept, questions, outer_kept), come_from(kept, questions, outer_kept, sent)
+  claim tells_apart(sheet, kept, questions, outer_kept)
+
+  none_is_undecided(questions.size, sheet, questions, outer, outer_kept, sent)
+  prove is_settled(sheet, kept)
+  prove every id: Text {
+    could_become(outcome_of(id, outer, sheet), answer_to(id, outer_kept, kept))
+  }
+
+  prove every question in questions {
+    sheets.is_shown(question.show_if, outer, sheet)
+      == if meaning.is_shown(question.show_if, outer_kept, kept) {
+        Truth.holds
+      } else {
+        Truth.does_not_hold
+      }
+  } by {
+    is_shown_alike(question.show_if, outer, sheet, outer_kept, kept)
+  }
+}
+
+pub proof fn faults_are_marked(
+  prefix: [u8],
+  sheet: Sheet,
+  questions: [Question],
+  outer: Sheet,
+  sent: Sent,
+) {
+  require sheets.is_filled(sheet, questions, outer, :holds, sent)
+  claim sheet_faults(prefix, questions, sheet, outer, :holds, sent).is_empty()
+    == has_no_faults(sheet, questions)
+
+  prove every question in questions {
+    question_faults(prefix, question, sheets.is_shown(question.show_if, outer, sheet), sent)
+        .is_empty()
+      == (sheet.get(question.id) is not some(:missing | :invalid(_)))
   }
 }

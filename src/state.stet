@@ -128,7 +128,7 @@ pub fn State.add_submission(
   accepted: Accepted,
 ) -> Text {
   @check_is_latest(form, edition)
-  answers = accepted.answers()
+  answers = accepted.answers
   @charge(tx.user_id, answers.size())
   id = tx.new_id()
   @submissions.insert(id, Submission { form, edition, at: tx.now, answers })

@@ -63,7 +63,7 @@ test "each submission is counted once, for its own edition" {
       form: id,
       edition: 1,
       at: Moment.epoch(),
-      answers: blank().answers(),
+      answers: blank().answers,
     })
   })
 }

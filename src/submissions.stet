@@ -1,18 +1,24 @@
 // Checking a whole submission against an edition.
 import json
+import ./acceptance
 import ./answers { Answer }
 import ./editions { Edition }
 import ./faults { faults_in, submission_faults }
 import ./findings { Findings }
+import ./meaning
 import ./problems { Checked }
 import ./sheets { Sent, Sheet }
+import ./soundness
 
 // A submission that has no problems. Only `review` makes one.
 pub type Accepted {
-  pub readonly sheet: Sheet,                     // The questions that are outside any section.
-  pub readonly entries: Map<Text, List<Sheet>>,  // For each section, a sheet for each item.
-  pub readonly dropped: List<Text>,              // The paths of what was answered though hidden.
+  pub readonly edition: Edition,
+  pub readonly answers: Answers,
+  pub readonly filled: Filled,
+  pub readonly dropped: List<Text>,  // The paths of what was answered though hidden.
 }
+  claim meaning.obey_edition(@answers, @edition)
+  claim @filled.tells_apart(@answers, @edition)
 
 // What's stored of a submission. `entries` has just the sections that were shown.
 pub data Answers { values: Map<Text, Answer>, entries: Map<Text, List<Map<Text, Answer>>> }
@@ -33,24 +39,11 @@ fn object_of(values: Map<Text, Answer>) -> json.Tree {
   json.from_members(values.map((id, answer) => (id, answer.as_sent())))
 }
 
-pub fn Accepted.answers(self) -> Answers {
-  claim sheets.are_answers_of(result.values, @sheet)
-  claim every id, stored in result.entries {
-    @entries.get(id) is some(filled)
-      and stored.size == filled.size
-      and every at in 0..stored.size { sheets.are_answers_of(stored[at], filled[at]) }
-  }
-
-  var entries = Map<Text, List<Map<Text, Answer>>>()
-  for id, filled in @entries {
-    if not filled.is_empty() { entries[id] = filled.map(sheets.answers_in) }
-  }
-
-  Answers { values: sheets.answers_in(@sheet), entries }
-}
-
 // What came of every question in a submission, whether or not it has problems.
-pub data Filled { sheet: Sheet, entries: Map<Text, List<Sheet>> }
+pub data Filled {
+  sheet: Sheet,                     // The questions that are outside any section.
+  entries: Map<Text, List<Sheet>>,  // For each section, a sheet for each item.
+}
 
 pub spec fn Filled.is_right(self, edition: Edition, sent: Sent) -> Bool {
   sheets.is_filled(@sheet, edition.questions(), Sheet(), :holds, sent)
@@ -84,15 +77,44 @@ fn Filled.of(edition: Edition, sent: Sent) -> Filled {
   Filled { sheet, entries }
 }
 
+pub spec fn Filled.has_answers(self, answers: Answers) -> Bool {
+  sheets.are_answers_of(answers.values, @sheet)
+    and (every id, stored in answers.entries { @entries.has(id) and not stored.is_empty() })
+    and every id, filled in @entries {
+      acceptance.are_entries_of(meaning.entries_of(answers, id), filled)
+    }
+}
+
+// The sheets have these answers, and say of every other question whether it was hidden.
+pub spec fn Filled.tells_apart(self, answers: Answers, edition: Edition) -> Bool {
+  soundness.tells_apart(@sheet, answers.values, edition.questions(), Map())
+    and every section in edition.sections() {
+      @entries.get(section.id) is some(filled)
+        and acceptance.all_tell_apart(
+          filled,
+          meaning.entries_of(answers, section.id),
+          section,
+          answers.values,
+        )
+    }
+}
+
+fn Filled.answers(self) -> Answers {
+  claim @has_answers(result)
+
+  var entries = Map<Text, List<Map<Text, Answer>>>()
+  for id, filled in @entries {
+    if not filled.is_empty() { entries[id] = filled.map(sheets.answers_in) }
+  }
+
+  Answers { values: sheets.answers_in(@sheet), entries }
+}
+
 // The problems are in the form's order, and then come any names that it doesn't have.
 pub fn review(edition: Edition, sent: Sent) -> Checked<Accepted> {
   claim if result is :accepted(accepted) {
-    sheets.is_filled(accepted.sheet, edition.questions(), Sheet(), :holds, sent)
-      and every id, filled in accepted.entries {
-        any section in edition.sections() {
-          section.id == id and section.is_filled(filled, accepted.sheet, sent)
-        }
-      }
+    identical(accepted.edition, edition)
+      and meaning.are_what_was_sent(accepted.answers, edition, sent)
   }
 
   // It's refused exactly when it has a problem, and then each one is given, with its place.
@@ -105,5 +127,7 @@ pub fn review(edition: Edition, sent: Sent) -> Checked<Accepted> {
   filled = Filled.of(edition, sent)
   found = Findings.of(edition, filled, sent)
   if not found.problems.is_empty() { return :refused(found.problems) }
-  :accepted(Accepted { sheet: filled.sheet, entries: filled.entries, dropped: found.dropped })
+  answers = filled.answers()
+  proof acceptance.clean_submission_obeys(edition, filled, answers, sent)
+  :accepted(Accepted { edition, answers, filled, dropped: found.dropped })
 }

@@ -31,7 +31,7 @@ test "a blank doesn't answer a required question, and skips an optional one" {
   expect wrong([question("a", "text", required)], sent) == ["a required"]
 
   submission = accepted([question("a", "text")], sent)
-  expect submission.sheet["a"] == :skipped and submission.answers().values.is_empty()
+  expect submission.filled.sheet["a"] == :skipped and submission.answers.values.is_empty()
 }
 
 fn driving() -> List<Text> {
@@ -52,9 +52,10 @@ test "a question is required only if it's shown" {
 
 test "an answer to a hidden question is dropped, and can't show another" {
   submission = accepted(driving(), `{"drives":false,"parks":true,"plate":7,"route":"bus"}`)
-  expect submission.answers().as_sent().json() == `{"drives":false,"route":"bus"}`
+  expect submission.answers.as_sent().json() == `{"drives":false,"route":"bus"}`
   expect submission.dropped == ["parks", "plate"]
-  expect submission.sheet["parks"] == :never_asked and submission.sheet["plate"] == :never_asked
+  expect submission.filled.sheet["parks"] == :never_asked
+    and submission.filled.sheet["plate"] == :never_asked
 }
 
 test "a question that hangs on a wrong answer isn't required yet, but its answer is checked" {
@@ -92,14 +93,14 @@ test "each item has its own answers, conditions and problems" {
     `{"kids":["Al","Bea"],"kid":[{"age":6,"school":"Oak"},{"age":2,"school":"Elm"}]}`,
   )
   expect submission.dropped == ["kid[1].school"]
-  expect submission.answers().as_sent().json()
+  expect submission.answers.as_sent().json()
     == `{"kids":["Al","Bea"],"kid":[{"age":6,"school":"Oak"},{"age":2}]}`
 }
 
 test "a section is hidden by its condition, or by an empty list" {
   start = each(`{"private":true,"kids":["Al"]`, `{"private":false`)
   submission = accepted(family(), start + `,"kid":[{"age":"x"},{"age":3}]}`)
-  expect submission.dropped == ["kid"] and submission.answers().as_sent().json() == start + "}"
+  expect submission.dropped == ["kid"] and submission.answers.as_sent().json() == start + "}"
 }
 
 test "a section takes one object for each item" {

@@ -107,9 +107,9 @@ pub fn Tally.submissions(self) -> Size { @outer.sheets }
 pub fn Tally.add(edit self, accepted: Accepted) {
   claim @submissions() == (old self).submissions() + 1
 
-  @outer.add(accepted.sheet)
+  @outer.add(accepted.filled.sheet)
   for id, edit section in @sections {
-    filled = accepted.entries[id]
+    filled = accepted.filled.entries[id]
     if not filled.is_empty() { section.shown += 1 }
     for sheet in filled { section.items.add(sheet) }
   }
