@@ -147,3 +147,82 @@ pub proof fn clean_submission_obeys(
     )
   }
 }
+
+proof fn good_section_is_clean(
+  section: Section,
+  filled: [Sheet],
+  entries: [Kept],
+  outer: Sheet,
+  outer_kept: Kept,
+  sent: Sent,
+) {
+  require is_ready(section, outer, outer_kept), section.is_filled(filled, outer, sent)
+  require obey_section(entries, section, outer_kept),
+    entries_come_from(entries, section, outer_kept, sent)
+  claim section_faults(section, filled, outer, sent).is_empty()
+
+  counts_agree(section, outer, outer_kept)
+  if entries.is_empty() { return }
+  given = section.entries_in(sent) else return
+  prove filled.size == entries.size
+  prove every at in 0..filled.size {
+    entry_faults(section, at, filled, outer, given).is_empty()
+  } by {
+    if sections.entry_at(given, at) is some(entry) {
+      soundness.good_sheet_is_clean(
+        filled[at],
+        entries[at],
+        section.questions,
+        outer,
+        outer_kept,
+        entry,
+      )
+      soundness.faults_are_marked(
+        section.id + faults.position(at) + ['.'],
+        filled[at],
+        section.questions,
+        outer,
+        entry,
+      )
+    }
+  }
+}
+
+pub proof fn good_submission_is_clean(
+  edition: Edition,
+  filled: Filled,
+  answers: Answers,
+  sent: Sent,
+) {
+  require filled.is_right(edition, sent)
+  require meaning.obey_edition(answers, edition), meaning.are_what_was_sent(answers, edition, sent)
+  claim submission_faults(edition.items, filled, sent).is_empty()
+
+  soundness.good_sheet_is_clean(
+    filled.sheet,
+    answers.values,
+    edition.questions(),
+    Sheet(),
+    Kept(),
+    sent,
+  )
+  sections_are_ready(edition, filled, answers.values, sent)
+  prove every question in edition.questions() {
+    item_faults(:question(question), filled, sent).is_empty()
+  }
+
+  prove every section in edition.sections() {
+    item_faults(:section(section), filled, sent).is_empty()
+  } by {
+    good_section_is_clean(
+      section,
+      filled.entries[section.id],
+      entries_of(answers, section.id),
+      filled.sheet,
+      answers.values,
+      sent,
+    )
+  }
+
+  prove every item in edition.items { item_faults(item, filled, sent).is_empty() }
+}

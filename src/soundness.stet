@@ -1,4 +1,5 @@
 // Proves that the code's three-valued conditions agree with meaning.stet.
+import json
 import ./answers { Answer }
 import ./conditions { Condition, Truth }
 import ./editions { Edition }
@@ -215,6 +216,56 @@ pub proof fn clean_sheet_obeys(
       }
   } by {
     is_shown_alike(question.show_if, outer, sheet, outer_kept, kept)
+  }
+}
+
+proof fn good_answers_settle(
+  count: Int,
+  sheet: Sheet,
+  kept: Kept,
+  questions: [Question],
+  outer: Sheet,
+  outer_kept: Kept,
+  sent: Sent,
+) {
+  require 0 <= count <= questions.size, is_asked(sheet, questions, outer, outer_kept, sent)
+  require obey(kept, questions, outer_kept), come_from(kept, questions, outer_kept, sent)
+  claim every at in 0..count {
+    not is_open(sheet.get(questions[at].id))
+      and could_become(sheet.get(questions[at].id), kept.get(questions[at].id))
+  }
+
+  if count == 0 { return }
+  good_answers_settle(count - 1, sheet, kept, questions, outer, outer_kept, sent)
+  question = questions[count - 1]
+  is_shown_alike(question.show_if, outer, sheet, outer_kept, kept)
+  if sheet.get(question.id) is some(:answered(first)) and kept.get(question.id) is some(second) {
+    says_one_thing(first, second, question.kind.value, sent[question.id])
+  }
+}
+
+proof fn says_one_thing(first: Answer, second: Answer, kind: Kind, sent: json.Tree) {
+  require faults.says(first, kind, sent), faults.says(second, kind, sent)
+  claim first == second
+}
+
+pub proof fn good_sheet_is_clean(
+  sheet: Sheet,
+  kept: Kept,
+  questions: [Question],
+  outer: Sheet,
+  outer_kept: Kept,
+  sent: Sent,
+) {
+  require is_asked(sheet, questions, outer, outer_kept, sent)
+  require obey(kept, questions, outer_kept), come_from(kept, questions, outer_kept, sent)
+  claim has_no_faults(sheet, questions), is_settled(sheet, kept)
+
+  good_answers_settle(questions.size, sheet, kept, questions, outer, outer_kept, sent)
+  prove every id: Text {
+    not is_open(sheet.get(id)) and could_become(sheet.get(id), kept.get(id))
+  } by {
+    cases has_id(questions, id)
   }
 }
 

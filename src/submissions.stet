@@ -117,6 +117,16 @@ pub fn review(edition: Edition, sent: Sent) -> Checked<Accepted> {
       and meaning.are_what_was_sent(accepted.answers, edition, sent)
   }
 
+  // Nobody is turned away who has answered all that they were asked, and within its limits.
+  claim every answers: Answers {
+    if meaning.obey_edition(answers, edition)
+        and meaning.are_what_was_sent(answers, edition, sent) {
+      result is :accepted(_)
+    }
+  } by {
+    acceptance.good_submission_is_clean(edition, Filled.of(edition, sent), answers, sent)
+  }
+
   // It's refused exactly when it has a problem, and then each one is given, with its place.
   spec wrong = submission_faults(edition.items, Filled.of(edition, sent), sent)
   claim match result {
