@@ -1,6 +1,7 @@
 // The totals that an analyst reads, added up from the tallies of some editions.
 import json { Json }
-import ./catalog { Catalog, KnownQuestion }
+import ./catalog { Catalog, KnownQuestion, KnownSection }
+import ./figures { Count, Figure }
 import ./number
 import ./questions { Type }
 import ./tallies { QuestionTally, SheetTally, Spread, Tally }
@@ -40,7 +41,39 @@ pub data Results is Json {
 
 spec fn QuestionResult.total(self) -> Int { @answered + @skipped + @never_asked }
 
+// Each of the row's counts is the one that `expected` gives.
+spec fn QuestionResult.reports(self, expected: fn(Count) -> Int) -> Bool {
+  @answered == expected(:answered)
+    and @skipped == expected(:skipped)
+    and @never_asked == expected(:never_asked)
+    and (every option in @options else [] { option.count == expected(:picked(option.id)) })
+    and if @numbers is some(numbers) {
+      numbers.has_sum(expected(:sum))
+    } else {
+      expected(:sum) == 0
+    }
+}
+
+spec fn NumberResult.has_sum(self, sum: Int) -> Bool {
+  any units: i128 { units == sum and @sum == number.to_json(units) }
+}
+
+// Each number in the results, apart from minimums and maximums, is the one that `expected` gives.
+pub spec fn Results.report(self, expected: fn(Figure) -> Int) -> Bool {
+  @submissions == expected(:submissions)
+    and (every row in @questions { row.reports(count => expected(:question(row.id, count))) })
+    and every section in @sections { section.reports(expected) }
+}
+
+spec fn SectionResult.reports(self, expected: fn(Figure) -> Int) -> Bool {
+  @shown == expected(:shown(@id))
+    and @never_shown == expected(:submissions) - @shown
+    and @items == expected(:items(@id))
+    and every row in @questions { row.reports(count => expected(:inside(@id, row.id, count))) }
+}
+
 pub fn Results.of(catalog: Catalog, tallies: [Tally]) -> Results {
+  claim result.report(figure => tallies.sum(tally => tally.figure(figure)))
   claim result.submissions == tallies.sum(tally => tally.outer.sheets)
   claim every row in result.questions { row.total() == result.submissions }
   claim every id, known in catalog.questions {
@@ -53,22 +86,46 @@ pub fn Results.of(catalog: Catalog, tallies: [Tally]) -> Results {
 
   outer = tallies.map(tally => tally.outer)
   submissions = outer.sum(tally => tally.sheets)
-  sections = catalog.sections.map((id, known) => {
-    present = tallies.filter_map(tally => tally.sections.get(id))
-    shown = present.sum(tally => tally.shown)
-    items = present.map(tally => tally.items)
-    SectionResult {
-      id,
-      label: known.label,
-      for_each: known.for_each,
-      shown,
-      never_shown: submissions - shown,
-      items: items.sum(tally => tally.sheets),
-      questions: question_results(catalog, id, items),
+  prove every id: Text {
+    every count: Count {
+      outer.sum(tally => tally.count(id, count))
+        == tallies.sum(tally => tally.figure(:question(id, count)))
     }
-  })
+  }
 
+  var sections = List<SectionResult>()
+  for id, known in catalog.sections { sections.push(section_result(catalog, id, known, tallies)) }
   Results { submissions, questions: question_results(catalog, none, outer), sections }
+}
+
+fn section_result(
+  catalog: Catalog,
+  id: Text,
+  known: KnownSection,
+  tallies: [Tally],
+) -> SectionResult {
+  claim result.id == id and result.reports(figure => tallies.sum(tally => tally.figure(figure)))
+  claim every row in result.questions { row.total() == result.items }
+
+  parts = tallies.map(tally => tally.section(id))
+  shown = parts.sum(part => part.shown)
+  items = parts.map(part => part.items)
+  prove every question: Text {
+    every count: Count {
+      items.sum(tally => tally.count(question, count))
+        == tallies.sum(tally => tally.figure(:inside(id, question, count)))
+    }
+  }
+
+  SectionResult {
+    id,
+    label: known.label,
+    for_each: known.for_each,
+    shown,
+    never_shown: tallies.sum(tally => tally.outer.sheets) - shown,
+    items: items.sum(tally => tally.sheets),
+    questions: question_results(catalog, id, items),
+  }
 }
 
 fn question_results(
@@ -77,6 +134,10 @@ fn question_results(
   tallies: [SheetTally],
 ) -> List<QuestionResult> {
   claim every row in result { row.total() == tallies.sum(tally => tally.sheets) }
+  claim every row in result {
+    row.reports(count => tallies.sum(tally => tally.count(row.id, count)))
+  }
+
   claim every id, known in catalog.questions {
     if known.section == section { result.any(row => row.id == id) }
   }
@@ -91,6 +152,7 @@ fn question_results(
 
 fn question_result(id: Str, known: KnownQuestion, tallies: [SheetTally]) -> QuestionResult {
   claim result.id == id and result.total() == tallies.sum(tally => tally.sheets)
+  claim result.reports(count => tallies.sum(tally => tally.count(id, count)))
 
   parts = tallies.map(tally => tally.of(id))
   QuestionResult {
@@ -121,8 +183,13 @@ fn option_results(known: KnownQuestion, parts: [QuestionTally]) -> List<OptionRe
 
 // Returns none unless someone has answered with a number.
 fn number_result(parts: [QuestionTally]) -> NumberResult? {
+  spec sum = parts.sum(part => part.count(:sum))
+  claim if result is some(numbers) { numbers.has_sum(sum) } else { sum == 0 }
+
   var joined: Spread? = none
-  for part in parts {
+  for at, part in parts {
+    invariant (joined?.sum else 0) == parts[..at].sum(done => done.count(:sum))
+
     if part.numbers is some(spread) { joined = spread.joined(joined) }
   }
 

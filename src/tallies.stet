@@ -2,6 +2,7 @@
 import server/store
 import ./answers { Answer }
 import ./editions { Edition }
+import ./figures { Count, Figure }
 import ./number { Number }
 import ./questions { Question }
 import ./sheets { Outcome, Sheet }
@@ -24,6 +25,16 @@ pub data QuestionTally {
 }
 
 pub spec fn QuestionTally.total(self) -> Int { @answered + @skipped + @never_asked }
+
+pub spec fn QuestionTally.count(self, count: Count) -> Int {
+  match count {
+    :answered => @answered
+    :skipped => @skipped
+    :never_asked => @never_asked
+    :picked(option) => @picks.get(option) else 0
+    :sum => if @numbers is some(spread) { spread.sum } else { 0 }
+  }
+}
 
 // Exactly one count goes up, and it's the one for this outcome.
 spec fn is_counted(outcome: Outcome, before: QuestionTally, after: QuestionTally) -> Bool {
@@ -81,8 +92,14 @@ fn SheetTally.add(edit self, sheet: Sheet) {
 }
 
 // A question that these sheets don't have was never asked on any of them.
+pub spec fn SheetTally.count(self, id: Str, count: Count) -> Int {
+  if @questions.get(id) is some(tally) { return tally.count(count) }
+  if count is :never_asked { @sheets } else { 0 }
+}
+
 pub fn SheetTally.of(self, id: Str) -> QuestionTally {
   claim result.total() == @sheets
+  claim every count: Count { result.count(count) == @count(id, count) }
 
   @questions.get(id) else QuestionTally { never_asked: @sheets }
 }
@@ -90,6 +107,20 @@ pub fn SheetTally.of(self, id: Str) -> QuestionTally {
 // `shown` counts submissions, and `items` has a sheet for each item in them.
 pub data SectionTally { shown: Size = 0, items: SheetTally }
 pub data Tally { outer: SheetTally, sections: Map<Text, SectionTally> }
+
+pub spec fn Tally.figure(self, figure: Figure) -> Int {
+  match figure {
+    :submissions => @outer.sheets
+    :question(id, count) => @outer.count(id, count)
+    :shown(section) => if @sections.get(section) is some(tally) { tally.shown } else { 0 }
+    :items(section) => if @sections.get(section) is some(tally) { tally.items.sheets } else { 0 }
+    :inside(section, id, count) => if @sections.get(section) is some(tally) {
+      tally.items.count(id, count)
+    } else {
+      0
+    }
+  }
+}
 
 pub fn Tally.new(edition: Edition) -> Tally {
   claim result.submissions() == 0
@@ -102,6 +133,11 @@ pub fn Tally.new(edition: Edition) -> Tally {
 }
 
 pub fn Tally.submissions(self) -> Size { @outer.sheets }
+
+// A section that this edition doesn't have was never shown.
+pub fn Tally.section(self, id: Str) -> SectionTally {
+  @sections.get(id) else SectionTally { items: SheetTally { questions: Map() } }
+}
 
 // The submission has to be for the edition that this was made from.
 pub fn Tally.add(edit self, accepted: Accepted) {
