@@ -2,10 +2,13 @@
 import server/store
 import ./answers { Answer }
 import ./editions { Edition }
-import ./figures { Count, Figure }
+import ./figures { Count, Figure, answer_share, one_if, question_share, share }
+import ./meaning { Kept, entries_of }
 import ./number { Number }
+import ./order { has_id }
 import ./questions { Question }
 import ./sheets { Outcome, Sheet }
+import ./soundness
 import ./submissions { Accepted }
 
 // `sum` is in a Number's units.
@@ -44,8 +47,21 @@ spec fn is_counted(outcome: Outcome, before: QuestionTally, after: QuestionTally
     and after.total() == before.total() + 1
 }
 
+spec fn outcome_share(count: Count, outcome: Outcome?) -> Int {
+  opaque
+
+  match outcome {
+    some(:answered(answer)) => answer_share(count, answer)
+    some(:skipped) => one_if(count is :skipped)
+    else => one_if(count is :never_asked)
+  }
+}
+
 fn QuestionTally.add(edit self, outcome: Outcome) {
   claim is_counted(outcome, old self, self)
+  claim every count: Count {
+    @count(count) == (old self).count(count) + outcome_share(count, outcome)
+  }
 
   match outcome {
     :answered(answer) => {
@@ -58,11 +74,13 @@ fn QuestionTally.add(edit self, outcome: Outcome) {
   }
 }
 
+fn QuestionTally.pick(edit self, option: Str) { @picks.get_or_insert(option, 0) += 1 }
+
 fn QuestionTally.summarize(edit self, answer: Answer) {
   match answer {
-    :yes_no(is_yes) => @picks.increment(if is_yes { "yes" } else { "no" })
-    :choice(option) => @picks.increment(option)
-    :choices(options) => for option in options { @picks.increment(option) }
+    :yes_no(is_yes) => @pick(if is_yes { "yes" } else { "no" })
+    :choice(option) => @pick(option)
+    :choices(options) => for option in options { @pick(option) }
     :number(value) =>
       @numbers = Spread { sum: value.units, min: value, max: value }.joined(@numbers)
     :text(_) | :date(_) | :list(_) => {}
@@ -77,7 +95,19 @@ pub type SheetTally { pub readonly sheets: Size = 0, questions: Map<Text, Questi
 
 pub SheetTally is store.Row
 
+spec fn SheetTally.is_for(self, questions: [Question]) -> Bool {
+  every id: Text { @questions.has(id) == has_id(questions, id) }
+}
+
+spec fn SheetTally.is_blank(self) -> Bool {
+  @sheets == 0 and every id: Text {
+    every count: Count { @count(id, count) == 0 }
+  }
+}
+
 fn SheetTally.new(questions: [Question]) -> SheetTally {
+  claim result.is_for(questions) and result.is_blank()
+
   SheetTally { questions: Map.of(questions, question => (Text(question.id), QuestionTally {})) }
 }
 
@@ -85,6 +115,15 @@ fn SheetTally.add(edit self, sheet: Sheet) {
   claim @sheets == old @sheets + 1
   claim every id, before in old @questions {
     @questions.has(id) and is_counted(sheet[id], before, @questions[id])
+  }
+
+  claim every id: Text { @questions.has(id) == (old @questions).has(id) }
+  claim every id: Text {
+    every count: Count {
+      @count(id, count)
+        == (old self).count(id, count)
+          + outcome_share(count, if @questions.has(id) { sheet.get(id) } else { none })
+    }
   }
 
   for id, edit tally in @questions { tally.add(sheet[id]) }
@@ -122,12 +161,38 @@ pub spec fn Tally.figure(self, figure: Figure) -> Int {
   }
 }
 
+// It has just the edition's questions and sections.
+pub spec fn Tally.is_for(self, edition: Edition) -> Bool {
+  opaque
+
+  @outer.is_for(edition.questions())
+    and (every id, _ in @sections {
+      any section in edition.sections() { section.id == id }
+    })
+    and every section in edition.sections() {
+      @sections.get(section.id) is some(tally) and tally.items.is_for(section.questions)
+    }
+}
+
 pub fn Tally.new(edition: Edition) -> Tally {
   claim result.submissions() == 0
+  claim result.is_for(edition) and every figure: Figure { result.figure(figure) == 0 }
 
-  sections = Map.of(edition.sections(), section => {
-    (Text(section.id), SectionTally { items: SheetTally(section.questions) })
-  })
+  all_sections = edition.sections()
+  var sections = Map<Text, SectionTally>()
+  for at, section in all_sections {
+    invariant every id, tally in sections {
+      tally.shown == 0
+        and tally.items.is_blank()
+        and any done in all_sections[..at] { done.id == id }
+    }
+
+    invariant every done in all_sections[..at] {
+      sections.get(done.id) is some(tally) and tally.items.is_for(done.questions)
+    }
+
+    sections[section.id] = SectionTally { items: SheetTally(section.questions) }
+  }
 
   Tally { outer: SheetTally(edition.questions()), sections }
 }
@@ -142,11 +207,109 @@ pub fn Tally.section(self, id: Str) -> SectionTally {
 // The submission has to be for the edition that this was made from.
 pub fn Tally.add(edit self, accepted: Accepted) {
   claim @submissions() == (old self).submissions() + 1
+  claim if (old self).is_for(accepted.edition) {
+    @is_for(accepted.edition) and every figure: Figure {
+      @figure(figure)
+        == (old self).figure(figure) + share(figure, accepted.edition, accepted.answers)
+    }
+  }
 
   @outer.add(accepted.filled.sheet)
-  for id, edit section in @sections {
-    filled = accepted.filled.entries[id]
-    if not filled.is_empty() { section.shown += 1 }
-    for sheet in filled { section.items.add(sheet) }
+  for id, edit section in @sections { section.add(accepted.filled.entries[id]) }
+  prove @outer.has_added(old @outer, [accepted.filled.sheet])
+  prove every id: Text { @sections.has(id) == (old @sections).has(id) }
+  prove every id, section in old @sections {
+    @sections[id].has_added(section, accepted.filled.entries.get(id) else [])
+  }
+
+  prove every figure: Figure {
+    if (old self).is_for(accepted.edition) {
+      @figure(figure)
+        == (old self).figure(figure) + share(figure, accepted.edition, accepted.answers)
+    }
+  } by {
+    figure_rises(figure, old self, self, accepted)
+  }
+}
+
+spec fn SectionTally.has_added(self, before: SectionTally, filled: [Sheet]) -> Bool {
+  @shown == before.shown + one_if(not filled.is_empty()) and @items.has_added(before.items, filled)
+}
+
+spec fn SheetTally.has_added(self, before: SheetTally, filled: [Sheet]) -> Bool {
+  opaque
+
+  @sheets == before.sheets + filled.size and every id: Text {
+    @questions.has(id) == before.questions.has(id) and every count: Count {
+      @count(id, count)
+        == before.count(id, count) + sheets_share(id, count, before.questions.has(id), filled)
+    }
+  }
+}
+
+spec fn sheets_share(id: Str, count: Count, is_in_edition: Bool, filled: [Sheet]) -> Int {
+  filled.sum(sheet => outcome_share(count, if is_in_edition { sheet.get(id) } else { none }))
+}
+
+fn SectionTally.add(edit self, filled: [Sheet]) {
+  claim @has_added(old self, filled)
+
+  if not filled.is_empty() { @shown += 1 }
+  for at, sheet in filled {
+    invariant @items.has_added(old @items, filled[..at])
+
+    @items.add(sheet)
+  }
+}
+
+// What a sheet adds to a count is what its stored answers add.
+proof fn shares_agree(
+  id: Text,
+  count: Count,
+  sheet: Sheet,
+  kept: Kept,
+  questions: [Question],
+  outer: Kept,
+) {
+  require soundness.tells_apart(sheet, kept, questions, outer)
+  claim outcome_share(count, if has_id(questions, id) { sheet.get(id) } else { none })
+    == question_share(id, count, questions, outer, kept)
+}
+
+proof fn figure_rises(figure: Figure, before: Tally, after: Tally, accepted: Accepted) {
+  require before.is_for(accepted.edition)
+  require after.outer.has_added(before.outer, [accepted.filled.sheet])
+  require every id: Text { after.sections.has(id) == before.sections.has(id) }
+  require every id, section in before.sections {
+    after.sections[id].has_added(section, accepted.filled.entries.get(id) else [])
+  }
+
+  claim after.figure(figure)
+    == before.figure(figure) + share(figure, accepted.edition, accepted.answers)
+
+  Accepted { edition, answers, filled, .. } = accepted
+  match figure {
+    :submissions | :shown(_) | :items(_) => {}
+    :question(id, count) =>
+      shares_agree(id, count, filled.sheet, answers.values, edition.questions(), Kept())
+    :inside(section, id, count) => if edition.sections()
+          .first_where(each_section => each_section.id == section)
+        is some(found) {
+      all_sheets = filled.entries[section]
+      entries = entries_of(answers, section)
+      prove every at in 0..entries.size {
+        outcome_share(
+          count,
+          if has_id(found.questions, id) { all_sheets[at].get(id) } else { none },
+        ) == question_share(id, count, found.questions, answers.values, entries[at])
+      } by {
+        shares_agree(id, count, all_sheets[at], entries[at], found.questions, answers.values)
+      }
+
+      prove sheets_share(id, count, has_id(found.questions, id), all_sheets)
+        == entries.sum(kept => question_share(id, count, found.questions, answers.values, kept))
+      prove before.sections[section].items.questions.has(id) == has_id(found.questions, id)
+      prove after.sections[section].items.has_added(before.sections[section].items, all_sheets)
+    }
   }
 }
