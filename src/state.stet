@@ -6,6 +6,8 @@ import server/store
 import ./access { Analyzing, Owning }
 import ./catalog { Catalog }
 import ./editions { Edition }
+import ./figures { Figure, share }
+import ./meaning { obey_edition }
 import ./results { Results }
 import ./submissions { Accepted, Answers }
 import ./tallies { Tally }
@@ -51,6 +53,40 @@ pub State is store.Tables
 
 pub const database = saved_state.Database<State>.new()
 
+// Every stored submission keeps to its own edition, so none has an answer to a hidden question.
+spec fn State.has_no_hidden_answers(self) -> Bool {
+  every id: Text {
+    if @submissions.row(id) is some(row) {
+      @editions.row((row.form, row.edition)) is some(edition) and obey_edition(row.answers, edition)
+    }
+  }
+}
+
+// A figure of one edition's results, worked out from the stored submissions.
+spec fn State.recount(self, form: Text, number: Int, figure: Figure) -> Int {
+  edition = @editions.row((form, number)) else return 0
+  @submissions.sum(row => {
+    if row.form == form and row.edition == number { share(figure, edition, row.answers) } else { 0 }
+  })
+}
+
+spec fn State.has_true_tallies(self) -> Bool {
+  every form: Text {
+    every number: Int {
+      if @editions.row((form, number)) is some(edition) {
+        @tallies.row((form, number)) is some(tally)
+          and tally.is_for(edition)
+          and every figure: Figure { tally.figure(figure) == @recount(form, number, figure) }
+      }
+    }
+  }
+}
+
+// `rules` proves that every change keeps this true. Nothing checks it as the server runs.
+spec fn State.is_valid(self) -> Bool { @has_no_hidden_answers() and @has_true_tallies() }
+
+pub proof fn new_state_is_valid() { claim State {}.is_valid() }
+
 fn State.charge(edit self, member: Str, size: Int) {
   used = (@bytes_used.get(member) else 0) + size + row_overhead
   if used > member_quota {
@@ -60,13 +96,30 @@ fn State.charge(edit self, member: Str, size: Int) {
   @bytes_used.put(member, used)
 }
 
+fn State.insert_edition(edit self, form: Text, number: Int, take edition: Edition) {
+  claim if (old self).is_valid() { @is_valid() }
+
+  @tallies.insert((form, number), Tally(edition))
+  @editions.insert((form, number), edition)
+
+  // No submission can be for it yet.
+  prove if (old self).is_valid() {
+    every entry in @submissions.contents().entry_list() {
+      entry.value.form != form or entry.value.edition != number
+    }
+  }
+
+  prove if (old self).is_valid() {
+    every figure: Figure { @recount(form, number, figure) == 0 }
+  }
+}
+
 // Returns the id of the new form, which belongs to whoever the change is for.
 pub fn State.add_form(edit self, edit tx: Tx, take first: Edition) -> Text {
   @charge(tx.user_id, first.size())
   id = tx.new_id()
   @forms.insert(id, Form { owner: tx.user_id, latest: 1 })
-  @tallies.insert((id, 1), Tally(first))
-  @editions.insert((id, 1), first)
+  @insert_edition(id, 1, first)
   id
 }
 
@@ -100,8 +153,7 @@ pub fn State.add_edition(edit self, owning: Owning, take edition: Edition) -> In
   @charge(form.owner, edition.size())
   latest = form.latest + 1
   @forms.put(owning.form, Form { ..form, latest })
-  @tallies.insert((owning.form, latest), Tally(edition))
-  @editions.insert((owning.form, latest), edition)
+  @insert_edition(owning.form, latest, edition)
   latest
 }
 
@@ -127,7 +179,22 @@ pub fn State.add_submission(
   edition: Int,
   accepted: Accepted,
 ) -> Text {
+  // The new row has the accepted answers and nothing more, and no other row changes.
+  claim if succeeds {
+    @submissions.differs_only_at(old @submissions, result)
+      and @submissions.row(result) is some(row)
+      and row.form == form
+      and row.edition == edition
+      and identical(row.answers, accepted.answers)
+  }
+
+  claim if succeeds and (old self).is_valid() { @is_valid() }
+
   @check_is_latest(form, edition)
+  if @editions.read((form, edition), stored => stored == accepted.edition) != true {
+    panic("a submission is stored under the edition that it was reviewed against")
+  }
+
   answers = accepted.answers
   @charge(tx.user_id, answers.size())
   id = tx.new_id()
@@ -153,6 +220,10 @@ pub fn State.results(self, analyzing: Analyzing) -> Results {
 }
 
 pub fn State.edition_results(self, analyzing: Analyzing, number: Int) -> Results {
+  claim if succeeds and @is_valid() {
+    result.report(figure => @recount(analyzing.form, number, figure))
+  }
+
   edition = error.found(@editions.get((analyzing.form, number)))
   tally = @tallies.get((analyzing.form, number)) else panic("every edition has a tally")
   Results.of(Catalog.of(edition.items), [tally])
@@ -205,5 +276,9 @@ pub State is saved_state.Stored {
     kept_counted_once =
       tx.keeps_rule("each submission is counted once, for its own edition", counted_once)
     proved require kept_counted_once
+
+    if not tx.skips_proof {
+      proved require if before.is_valid() { after.is_valid() }
+    }
   }
 }

@@ -1,5 +1,7 @@
 // These tests break each rule in `State.rules` on purpose. The routes never do, so nothing else
 // would notice if a rule were weakened or removed.
+import sim
+import tasks
 import ./samples { edition, question }
 
 fn blank() -> Accepted {
@@ -96,4 +98,22 @@ test "a member who has used their storage can't add more, and others still can" 
   owning = access.as_owner(state, "ann", id)
   expect state.add_edition(owning, edition([])) fails error.Error { status: 409, .. }
   _ = state.add_submission(edit bo, id, 1, blank())
+}
+
+// Returns whether `blank()` is stored in a form that has just this item.
+fn takes_blank(item: Text) -> Bool {
+  tasks.isolated(() => {
+    var state = State {}, tx = saved_state.fake_tx("ann", Moment.epoch())
+    id = state.add_form(edit tx, edition([item]))
+    _ = state.add_submission(edit tx, id, 1, blank())
+    true
+  }) catch tasks.StopReport(_) {
+    false
+  }
+}
+
+test "answers are only stored under the edition that they were reviewed against" {
+  expect takes_blank(question("a", "text"))
+  sim.allow_panics(1)
+  expect not takes_blank(question("a", "text", samples.required))
 }
