@@ -63,10 +63,12 @@ spec fn State.has_no_hidden_answers(self) -> Bool {
 }
 
 // A figure of one edition's results, worked out from the stored submissions.
-spec fn State.recount(self, form: Text, number: Int, figure: Figure) -> Int {
-  edition = @editions.row((form, number)) else return 0
+spec fn State.recount(self, key: (Text, Int), figure: Figure) -> Int {
+  // It's not a key.
+  if key.0.size > Size.max_items() or not (Int.min_value() <= key.1 <= Int.max_value()) { return 0 }
+  edition = @editions.row(key) else return 0
   @submissions.sum(row => {
-    if row.form == form and row.edition == number { share(figure, edition, row.answers) } else { 0 }
+    if (row.form, row.edition) == key { share(figure, edition, row.answers) } else { 0 }
   })
 }
 
@@ -76,14 +78,26 @@ spec fn State.has_true_tallies(self) -> Bool {
       if @editions.row((form, number)) is some(edition) {
         @tallies.row((form, number)) is some(tally)
           and tally.is_for(edition)
-          and every figure: Figure { tally.figure(figure) == @recount(form, number, figure) }
+          and every figure: Figure { tally.figure(figure) == @recount((form, number), figure) }
       }
     }
   }
 }
 
+// A form has just the editions from 1 to its latest.
+spec fn State.has_no_gaps(self) -> Bool {
+  every form: Text {
+    every number: Int {
+      (@editions.row((form, number)) is not none)
+        == (1 <= number <= (@forms.row(form)?.latest else 0))
+    } and (@forms.row(form)?.latest else 1) >= 1
+  }
+}
+
 // `rules` proves that every change keeps this true. Nothing checks it as the server runs.
-spec fn State.is_valid(self) -> Bool { @has_no_hidden_answers() and @has_true_tallies() }
+spec fn State.is_valid(self) -> Bool { @has_true_rows() and @has_no_gaps() }
+
+spec fn State.has_true_rows(self) -> Bool { @has_no_hidden_answers() and @has_true_tallies() }
 
 pub proof fn new_state_is_valid() { claim State {}.is_valid() }
 
@@ -97,20 +111,22 @@ fn State.charge(edit self, member: Str, size: Int) {
 }
 
 fn State.insert_edition(edit self, form: Text, number: Int, take edition: Edition) {
-  claim if (old self).is_valid() { @is_valid() }
+  claim if (old self).has_true_rows() { @has_true_rows() }
+  claim @editions.differs_only_at(old @editions, (form, number))
+    and @editions.row((form, number)) is not none
 
   @tallies.insert((form, number), Tally(edition))
   @editions.insert((form, number), edition)
 
   // No submission can be for it yet.
-  prove if (old self).is_valid() {
+  prove if (old self).has_true_rows() {
     every entry in @submissions.contents().entry_list() {
       entry.value.form != form or entry.value.edition != number
     }
   }
 
-  prove if (old self).is_valid() {
-    every figure: Figure { @recount(form, number, figure) == 0 }
+  prove if (old self).has_true_rows() {
+    every figure: Figure { @recount((form, number), figure) == 0 }
   }
 }
 
@@ -216,17 +232,40 @@ pub fn State.submissions_of(
 
 // Returns the totals across all of a form's editions.
 pub fn State.results(self, analyzing: Analyzing) -> Results {
-  Results.of(@catalog(analyzing.form), @tallies.all().under(analyzing.form).values())
+  spec count = @forms.row(analyzing.form)?.latest else 0
+  claim if @is_valid() {
+    result.report(
+      figure => range_list(0, count).sum(at => @recount((analyzing.form, at + 1), figure))
+    )
+  }
+
+  form = @forms.get(analyzing.form) else panic("a form is never removed")
+  tallies = List.filled_by(form.latest, at => @tally(analyzing.form, at + 1))
+  prove every figure: Figure {
+    if @is_valid() {
+      tallies.sum(tally => tally.figure(figure))
+        == range_list(0, count).sum(at => @recount((analyzing.form, at + 1), figure))
+    }
+  } by {
+    prove every at in 0..count {
+      tallies[at].figure(figure) == @recount((analyzing.form, at + 1), figure)
+    }
+  }
+
+  Results.of(@catalog(analyzing.form), tallies)
 }
 
 pub fn State.edition_results(self, analyzing: Analyzing, number: Int) -> Results {
   claim if succeeds and @is_valid() {
-    result.report(figure => @recount(analyzing.form, number, figure))
+    result.report(figure => @recount((analyzing.form, number), figure))
   }
 
   edition = error.found(@editions.get((analyzing.form, number)))
-  tally = @tallies.get((analyzing.form, number)) else panic("every edition has a tally")
-  Results.of(Catalog.of(edition.items), [tally])
+  Results.of(Catalog.of(edition.items), [@tally(analyzing.form, number)])
+}
+
+fn State.tally(self, form: Str, number: Int) -> Tally {
+  @tallies.get((form, number)) else panic("every edition has a tally")
 }
 
 pub State is saved_state.Stored {
