@@ -1,5 +1,7 @@
 // The stored data, and the rules that it follows. Rows are kept in memory, and each change is
 // synced to a log on disk before its response is sent.
+part privacy
+
 import error
 import server/saved_state { Tx }
 import server/store

@@ -63,6 +63,12 @@ fn QuestionTally.add(edit self, outcome: Outcome) {
     @count(count) == (old self).count(count) + outcome_share(count, outcome)
   }
 
+  // Analysts read tallies, so all that's kept of what a respondent writes is that there was
+  // something.
+  claim if outcome is :answered(:text(_) | :date(_) | :list(_)) {
+    identical(self, QuestionTally { ..old self, answered: @answered })
+  }
+
   match outcome {
     :answered(answer) => {
       @answered += 1

@@ -1,0 +1,34 @@
+// Proves that the totals give away nothing of a stored submission that isn't in the tallies.
+// Nothing calls this code.
+part of state
+
+type ResultsReply = replied(Results) | refused(error.Error)
+
+// What either route for results gives this member. `number` is none for all editions.
+fn State.results_reply(self, member: Str, form: Str, number: Int?) -> ResultsReply {
+  {
+    analyzing = access.as_analyst(self, member, form)
+    ResultsReply.replied(
+      if number is some(one) { @edition_results(analyzing, one) } else { @results(analyzing) }
+    )
+  } catch refusal {
+    :refused(refusal)
+  }
+}
+
+// Replacing a submission with any other makes no difference to that, even if it's a refusal.
+pub fn results_ignore_submissions(
+  edit state: State,
+  member: Str,
+  form: Str,
+  number: Int?,
+  id: Str,
+  other: Submission,
+) -> ProofOnly<Bool> fails nothing {
+  claim result
+
+  before = state.results_reply(member, form, number)
+  state.submissions.put(id, other)
+  after = state.results_reply(member, form, number)
+  proof_only(identical(before, after))
+}
