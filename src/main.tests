@@ -382,6 +382,14 @@ fn set_up_customer(name: Str) -> Customer {
   expect submit(owner, path, answers, edition: 2).status() == 201
   Customer {
     people: [owner, analyst],
+    // So a route that's added under a form is closed to its analysts until it's listed here.
+    refused: [
+      (
+        analyst,
+        "/forms/:id/* except /forms/:id /forms/:id/results /forms/:id/editions/:number/* /forms/:id/submissions",
+      ),
+      (analyst, "GET /forms/:id/submissions"),
+    ],
     leavers: [(spare, owner.new_request("DELETE", "{path}/analysts/{spare.name}", ""))],
   }
 }
