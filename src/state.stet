@@ -1,6 +1,6 @@
 // The stored data, and the rules that it follows. Rows are kept in memory, and each change is
 // synced to a log on disk before its response is sent.
-part privacy
+part privacy, validity
 
 import error
 import server/saved_state { Tx }
@@ -54,54 +54,6 @@ pub type State {
 pub State is store.Tables
 
 pub const database = saved_state.Database<State>.new()
-
-// Every stored submission keeps to its own edition, so none has an answer to a hidden question.
-spec fn State.has_no_hidden_answers(self) -> Bool {
-  every id: Text {
-    if @submissions.row(id) is some(row) {
-      @editions.row((row.form, row.edition)) is some(edition) and obey_edition(row.answers, edition)
-    }
-  }
-}
-
-// A figure of one edition's results, worked out from the stored submissions.
-spec fn State.recount(self, key: (Text, Int), figure: Figure) -> Int {
-  // It's not a key.
-  if key.0.size > Size.max_items() or not (Int.min_value() <= key.1 <= Int.max_value()) { return 0 }
-  edition = @editions.row(key) else return 0
-  @submissions.sum(row => {
-    if (row.form, row.edition) == key { share(figure, edition, row.answers) } else { 0 }
-  })
-}
-
-spec fn State.has_true_tallies(self) -> Bool {
-  every form: Text {
-    every number: Int {
-      if @editions.row((form, number)) is some(edition) {
-        @tallies.row((form, number)) is some(tally)
-          and tally.is_for(edition)
-          and every figure: Figure { tally.figure(figure) == @recount((form, number), figure) }
-      }
-    }
-  }
-}
-
-// A form has just the editions from 1 to its latest.
-spec fn State.has_no_gaps(self) -> Bool {
-  every form: Text {
-    every number: Int {
-      (@editions.row((form, number)) is not none)
-        == (1 <= number <= (@forms.row(form)?.latest else 0))
-    } and (@forms.row(form)?.latest else 1) >= 1
-  }
-}
-
-// `rules` proves that every change keeps this true. Nothing checks it as the server runs.
-spec fn State.is_valid(self) -> Bool { @has_true_rows() and @has_no_gaps() }
-
-spec fn State.has_true_rows(self) -> Bool { @has_no_hidden_answers() and @has_true_tallies() }
-
-pub proof fn new_state_is_valid() { claim State {}.is_valid() }
 
 fn State.charge(edit self, member: Str, size: Int) {
   used = (@bytes_used.get(member) else 0) + size + row_overhead
