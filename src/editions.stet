@@ -132,8 +132,6 @@ pub fn Edition.sections(self) -> List<Section> {
         not has_id(section.questions, question.id)
       }
     }
-  } by {
-    if @items[other] is :question(question) { prove @items[other].uses_id(question.id) }
   }
 
   @items.filter_map(item => if item is :section(section) { some(section) } else { none })

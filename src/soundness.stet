@@ -202,10 +202,6 @@ pub proof fn clean_sheet_obeys(
   claim tells_apart(sheet, kept, questions, outer_kept)
 
   none_is_undecided(questions.size, sheet, questions, outer, outer_kept, sent)
-  prove is_settled(sheet, kept)
-  prove every id: Text {
-    could_become(outcome_of(id, outer, sheet), answer_to(id, outer_kept, kept))
-  }
 
   prove every question in questions {
     sheets.is_shown(question.show_if, outer, sheet)
@@ -262,11 +258,6 @@ pub proof fn good_sheet_is_clean(
   claim has_no_faults(sheet, questions), is_settled(sheet, kept)
 
   good_answers_settle(questions.size, sheet, kept, questions, outer, outer_kept, sent)
-  prove every id: Text {
-    not is_open(sheet.get(id)) and could_become(sheet.get(id), kept.get(id))
-  } by {
-    cases has_id(questions, id)
-  }
 }
 
 pub proof fn faults_are_marked(

@@ -63,10 +63,6 @@ fn Filled.of(edition: Edition, sent: Sent) -> Filled {
   all_sections = edition.sections()
   var entries = Map<Text, List<Sheet>>()
   for at, section in all_sections {
-    invariant every id, _ in entries {
-      any done in all_sections[..at] { done.id == id }
-    }
-
     invariant every done in all_sections[..at] {
       entries.get(done.id) is some(filled) and done.is_filled(filled, sheet, sent)
     }

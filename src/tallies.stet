@@ -137,6 +137,14 @@ fn SheetTally.add(edit self, sheet: Sheet) {
   }
 
   for id, edit tally in @questions { tally.add(sheet[id]) }
+
+  // Without this step, the proof needs a long search.
+  prove every id, before in old @questions {
+    @questions.has(id) and sheet.has(id) and every count: Count {
+      @questions[id].count(count) == before.count(count) + outcome_share(count, sheet.get(id))
+    }
+  }
+
   @sheets += 1
 }
 
