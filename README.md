@@ -75,13 +75,29 @@ Each question has `answered`, `skipped` and `never_asked`, with a count for each
 
 ## What's proved, and what's only tested
 
-Proved:
-- In every edition, a condition refers only to earlier questions, outside any section or in its own. That legal forms are accepted is only tested.
-- A question is marked as never asked exactly when it's hidden, judged by the finished answers, and as missing exactly when it's shown, required and has no answer. The answers that an accepted submission gives to the store include none to a hidden question or section. Working out whether a condition holds or a section is shown, and turning the marks into the reply's problems, are only tested.
-- In the results, the three counts of every question outside a section add up to the number of submissions, and those of a section's questions add up to its items. Counting an outcome raises just its own count. Finding all of a form's editions and their questions is only tested.
-- No route changes or removes an edition or a submission, stores a submission without counting it once, or lets anyone but the owner change a form. These are also checked at every write.
-- The permission to read submissions is given only for the form's owner, and the one to read totals only for its owner and analysts. That each route asks on behalf of its caller is only tested.
+Each of these is proved for every input, of the calls that return. In them, "hidden" has a definition of its own in src/meaning.stet, which calls none of the code that evaluates conditions.
 
-Only tested, besides those: each type's limits, problems' paths, the options' and numbers' totals, that an id keeps its meaning across editions, quotas, races, and surviving crashes and a full disk. Generated forms and answers are compared with a plain model of the spec, and test/largest.py sends the largest requests to the built server.
+**Conditions.** In every edition, a condition refers only to earlier questions, outside any section or in its own. That legal forms are accepted, and the problems of those that aren't, are only tested.
+
+**Hidden questions aren't required.** A question that's reported as required is shown, however the submission's other problems are then corrected. A submission is accepted if it answers each required question that's shown, keeps to the limits of those that are shown, has no more entries than items, and names nothing that the edition lacks. What it sends to a hidden question or section makes no difference.
+
+**Every problem is reported.** A submission is refused exactly when it has a problem. It then gets the path and the code of each, and no others, in the form's order. src/faults.stet defines those, including each type's limits. These are only tested:
+- Parsing a number or a date, telling what's blank, and finding a section's list of entries. The proofs share those with the code.
+- That a condition which refers to a wrong answer is still decided if its other parts settle it. The proofs would let it wait for the correction.
+- The problems' messages, the `dropped` list, and that the route passes on the request's answers and the review's problems unchanged.
+
+**Answers to hidden questions aren't stored.** An accepted submission has just the answers that were sent to shown questions, and its row has those and no others. No route can store a row that answers a hidden question or section, or lacks a required answer. That rests on one check at each write, that the answers were reviewed against the stored edition. That dropped and refused answers reach no other file, nor the log, is only tested.
+
+**Results.** For each question outside a section, the three counts add up to the number of submissions, and inside one, to its items. Answered, skipped and never asked, the options' counts, the numbers' sums, and a section's `shown`, `never_shown` and `items` each equal a recount of the stored submissions, for one edition and across all of them. A question that an edition lacks counts as never asked. src/figures.stet defines the recount. Minimums and maximums, writing a sum as digits, labels, and that every question and option has its row are only tested.
+
+The proofs about stored rows and the recount start from an empty store, and show that every route keeps them true. Nothing checks them of a data folder as it's opened.
+
+**Nothing is changed or lost.** No route changes or removes an edition or a submission, stores a submission without counting it once, or lets anyone but the owner change a form. These are also checked at every write. Surviving crashes, a full disk, retries and races is only tested.
+
+**Who reads what.** The permission to read submissions is given only for the form's owner, and the one to read totals only for its owner and analysts. Results and their refusals don't read the stored submissions, and an answer that's a text, a date or a list adds nothing to its question's totals but 1 to `answered`. That each route asks on behalf of its caller, and that no other route tells an analyst what was written, are only tested. Totals can still give away a single submission's choices and numbers, as NOTES.md explains.
+
+Also only tested: that an id keeps its meaning across editions, and the quotas and other limits on a form.
+
+The tests draw forms with every type of question and test, several sections, and answers that are often wrong. The server's replies have to match a plain model of the spec exactly (src/model.tests), and its results have to match a recount of what it stored (src/recount.tests). test/largest.py sends the largest requests to the built server.
 
 NOTES.md has the open questions about the spec, the limits and the smaller rules.

@@ -27,6 +27,7 @@ proof fn sections_are_ready(edition: Edition, filled: Filled, values: Kept, sent
   claim every section in edition.sections() { is_ready(section, filled.sheet, values) }
 }
 
+// The code and the spec agree on whether a section is shown, and for how many items.
 proof fn counts_agree(section: Section, outer: Sheet, outer_kept: Kept) {
   require is_ready(section, outer, outer_kept)
   claim if meaning.item_count(section, outer_kept) == 0 {
@@ -100,6 +101,7 @@ proof fn clean_section_obeys(
   }
 }
 
+// A submission with no problems has the answers that the spec asks for.
 pub proof fn clean_submission_obeys(
   edition: Edition,
   filled: Filled,
@@ -188,6 +190,7 @@ proof fn good_section_is_clean(
   }
 }
 
+// The other way round: if the spec allows what was sent, no problem is found in it.
 pub proof fn good_submission_is_clean(
   edition: Edition,
   filled: Filled,

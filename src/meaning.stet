@@ -1,5 +1,6 @@
-// What the spec means by hidden, said of stored answers alone. These are only for proofs. They call
-// none of the code that evaluates a condition, so a slip there can't change them too.
+// What the spec means by hidden, and by a good submission, said of stored answers alone. These are
+// only for proofs. They call none of the code that evaluates a condition, so a slip there can't
+// change them too.
 import ./answers { Answer }
 import ./conditions { Condition, Expected }
 import ./editions { Edition }

@@ -1,15 +1,11 @@
-// Proves that the code's three-valued conditions agree with meaning.stet.
+// Proves that the code's three-valued conditions, and the sheets that it fills by them, agree with
+// meaning.stet.
 import json
 import ./answers { Answer }
 import ./conditions { Condition, Truth }
-import ./editions { Edition }
-import ./faults {
-  entry_faults, item_faults, question_faults, section_faults, sheet_faults, submission_faults,
-}
-import ./meaning { Kept, answer_to, come_from, entries_come_from, entries_of, obey, obey_section }
-import ./sections { Section }
-import ./submissions { Answers, Filled }
-import ./order { has_id, mentions, never_look_ahead, refers_to }
+import ./faults { question_faults, sheet_faults }
+import ./meaning { Kept, answer_to, come_from, obey }
+import ./order { mentions, never_look_ahead, refers_to }
 import ./questions { Kind, Question }
 import ./sheets { Outcome, Sent, Sheet, are_answers_of }
 
@@ -164,6 +160,7 @@ pub spec fn tells_apart(sheet: Sheet, kept: Kept, questions: [Question], outer: 
   }
 }
 
+// Once all that a condition refers to is settled, the code and the spec agree on it.
 pub proof fn is_shown_alike(
   show_if: Condition?,
   outer: Sheet,
@@ -187,6 +184,7 @@ pub proof fn is_shown_alike(
   }
 }
 
+// A sheet with no problems has the answers that the spec asks for.
 pub proof fn clean_sheet_obeys(
   sheet: Sheet,
   kept: Kept,
@@ -215,6 +213,7 @@ pub proof fn clean_sheet_obeys(
   }
 }
 
+// The other way round: if the spec allows some answers, the sheet ends up with just those.
 proof fn good_answers_settle(
   count: Int,
   sheet: Sheet,

@@ -161,6 +161,8 @@ pub fn State.add_submission(
   claim if succeeds and (old self).is_valid() { @is_valid() }
 
   @check_is_latest(form, edition)
+
+  // The review came before this write, so only a test here can tie it to the stored edition.
   if @editions.read((form, edition), stored => stored == accepted.edition) != true {
     panic("a submission is stored under the edition that it was reviewed against")
   }
@@ -270,6 +272,7 @@ pub State is saved_state.Stored {
       tx.keeps_rule("each submission is counted once, for its own edition", counted_once)
     proved require kept_counted_once
 
+    // This is only proved, since a recount at every write would be slow. See validity.stet.
     if not tx.skips_proof {
       proved require if before.is_valid() { after.is_valid() }
     }

@@ -108,6 +108,7 @@ fn Filled.answers(self) -> Answers {
 
 // The problems are in the form's order, and then come any names that it doesn't have.
 pub fn review(edition: Edition, sent: Sent) -> Checked<Accepted> {
+  // What's kept is just what was sent to the questions that are shown.
   claim if result is :accepted(accepted) {
     identical(accepted.edition, edition)
       and meaning.are_what_was_sent(accepted.answers, edition, sent)

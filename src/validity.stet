@@ -12,7 +12,7 @@ spec fn State.has_no_hidden_answers(self) -> Bool {
 
 // A figure of one edition's results, worked out from the stored submissions.
 spec fn State.recount(self, key: (Text, Int), figure: Figure) -> Int {
-  // It's not a key.
+  // A proof's texts and numbers have no limit, but a table's keys do.
   if key.0.size > Size.max_items() or not (Int.min_value() <= key.1 <= Int.max_value()) { return 0 }
   edition = @editions.row(key) else return 0
   @submissions.sum(row => {
