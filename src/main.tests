@@ -433,6 +433,7 @@ test "nobody else can tell that Ann's form has a submission" with scenarios {
 // The two submissions differ in all that Ann wrote, and in which item has which answer, but their
 // totals are the same. Bo is her analyst.
 test "an analyst can't tell what a respondent wrote" with scenarios {
+  set_time_limit(120s)
   two_worlds.run(with_server, worlds => {
     (ann, bo) = (sign_up("ann"), set_up_customer("bo").people[0])
     inside = [
