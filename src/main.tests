@@ -162,6 +162,23 @@ test "what's dropped or refused reaches neither the disk nor the log" with scena
   })
 }
 
+// Whoever has the data folder can start a server on it, and try each answer under the same key.
+test "a retry can't be used to guess a dropped answer" with scenarios {
+  with_server(() => {
+    ann = sign_up("ann").with_header("idempotency-key", "once")
+    path = publish(sign_up("bo"), [
+      question("ill", "yes_no"),
+      question("serious", "yes_no", show_if(answer_is("ill", "yes"))),
+    ])
+
+    (sent, other) = (`{"ill":false,"serious":true}`, `{"ill":false,"serious":false}`)
+    expect submit(ann, path, sent).status() == 201
+    kill()
+    start([])
+    expect submit(ann, path, sent).body == submit(ann, path, other).body
+  })
+}
+
 test "totals outlast a crash, and a respondent can't read them" with scenarios {
   with_server(() => {
     (ann, bo) = (sign_up("ann"), sign_up("bo"))
