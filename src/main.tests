@@ -6,6 +6,7 @@ import server/access_test { Customer }
 import server/request_search
 import server/scenarios {
   Reply, TestClient, anonymous, as_user, checkpoint, count_writes_containing, kill, start,
+  stored_rows,
 }
 import server/two_worlds
 import ./drawn
@@ -477,5 +478,38 @@ test "an analyst can't tell what a respondent wrote" with scenarios {
 
     expect reply.status() == 201 and bo.get("{path}/results").int_at("submissions") == 1
     worlds.also_get(["{path}/editions/1", "{path}/editions/1/results"])
+  })
+}
+
+// Ann answers what's hidden in only one of two worlds. Every stored row, including the library's,
+// and every line of the log has to be the same in both, so not even a hash or a size can be kept.
+test "dropped answers leave no trace of any kind" with scenarios {
+  set_time_limit(120s)
+  two_worlds.run(with_server, worlds => {
+    (ann, bo) = (sign_up("ann"), sign_up("bo"))
+    if_ill = show_if(answer_is("ill", "yes"))
+    path = publish(bo, [
+      question("ill", "yes_no"),
+      question("with", "text", if_ill),
+      question("kids", "list"),
+      section("kid", "kids", [question("age", "number"), question("caught", "yes_no", if_ill)]),
+      section("nursing", "kids", [question("days", "number")], if_ill),
+    ])
+
+    client = ann.with_header("idempotency-key", "once")
+    plain = `{"ill":false,"kids":["Al"],"kid":[{"age":4}]}`
+    more = `{"ill":false,"with":"flu","kids":["Al"],"kid":[{"age":4,"caught":true}],"nursing":[{"days":3}]}`
+    since = checkpoint()
+    reply = worlds.secretly_either(
+      owner: ann,
+      outsiders: [bo],
+      () => submit(client, path, plain),
+      () => submit(client, path, more),
+    )
+
+    // Only replies are compared, so Bo has all of that sent back to him, as an unknown name.
+    traces = stored_rows().map(row => "{row.table} {row.key} {row.value}") + since.log_lines()
+    echo = submit(bo, path, json.object().put(traces.join("\n"), true).finish())
+    expect reply.status() == 201 and echo.text_at("problems.0.path").contains("Al")
   })
 }
