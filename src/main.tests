@@ -376,7 +376,11 @@ test "whatever fails, an accepted submission is kept, and a retry doesn't count 
 
     // A client that got no reply can't tell if its submission was saved, so it tries again.
     retries = tasks.map_index(3, i => submit(clients[i], path, `{"n":1}`))
-    expect retries.all(reply => reply.status() == 201)
+    done_before = saved.int_at("submissions.size")
+    expect retries.count(reply => reply.status() == 201) == 3 - done_before
+    expect retries.count(
+      reply => reply.status() == 409 and reply.text_at("error") == "already_done"
+    ) == done_before
     expect ann.get("{path}/submissions").int_at("submissions.size") == 3
     expect ann.get("{path}/results").int_at("questions.0.numbers.sum") == 3
   })
@@ -488,7 +492,7 @@ test "dropped answers leave no trace of any kind" with scenarios {
   two_worlds.run(with_server, worlds => {
     (ann, bo) = (sign_up("ann"), sign_up("bo"))
     if_ill = show_if(answer_is("ill", "yes"))
-    path = publish(bo, [
+    path = publish(ann, [
       question("ill", "yes_no"),
       question("with", "text", if_ill),
       question("kids", "list"),
@@ -500,16 +504,25 @@ test "dropped answers leave no trace of any kind" with scenarios {
     plain = `{"ill":false,"kids":["Al"],"kid":[{"age":4}]}`
     more = `{"ill":false,"with":"flu","kids":["Al"],"kid":[{"age":4,"caught":true}],"nursing":[{"days":3}]}`
     since = checkpoint()
+    var world = "plain"
     reply = worlds.secretly_either(
       owner: ann,
       outsiders: [bo],
       () => submit(client, path, plain),
-      () => submit(client, path, more),
+      () => {
+        world = "more"
+        submit(client, path, more)
+      },
     )
 
-    // Only replies are compared, so Bo has all of that sent back to him, as an unknown name.
     traces = stored_rows().map(row => "{row.table} {row.key} {row.value}") + since.log_lines()
+    expect reply.status() == 201 and traces.any(line => line.contains(`"Al"`))
+
+    // Only replies are compared, so Bo has all of that sent back to him, as an unknown name.
     echo = submit(bo, path, json.object().put(traces.join("\n"), true).finish())
-    expect reply.status() == 201 and echo.text_at("problems.0.path").contains("Al")
+    expect echo.text_at("problems.0.path") == traces.join("\n")
+
+    // `two_worlds` also wants Ann to read something different, so she notes which world it is.
+    expect submit(ann, path, json.object().put("kids", [world]).finish()).status() == 201
   })
 }

@@ -11,8 +11,12 @@ import ./state { database, State }
 import ./submissions
 
 pub fn add_routes(edit router: http.Router<Text>) {
-  router.write("POST /forms/:id/submissions", submit)
   router.read("GET /forms/:id/submissions", list)
+
+  // A request may have answers to hidden questions, so no hash of it may be kept for a retry.
+  router.with(http.Options { sensitive: true }, group => {
+    group.write("POST /forms/:id/submissions", submit)
+  })
 }
 
 data NewSubmission is Json { edition: Int, answers: Sent }
