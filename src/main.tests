@@ -180,6 +180,25 @@ test "a retry can't be used to guess a dropped answer" with scenarios {
   })
 }
 
+// Anyone can sign up, so whoever learns a form's id can read it and answer it.
+test "a form's id never reaches the log" with scenarios {
+  with_server(() => {
+    (ann, bo) = (sign_up("ann"), sign_up("bo"))
+    since = checkpoint()
+    path = publish(ann, [question("a", "text")])
+    for client in [ann, bo, anonymous()] {
+      _ = submit(client, path, `{}`)
+      _ = client.post("{path}/editions", form([]))
+      _ = client.put("{path}/analysts/bo", "")
+      _ = client.delete("{path}/analysts/bo")
+      _ = client.get("{path}/results")
+    }
+
+    expect since.was_logged("POST /forms/:id/submissions")
+    expect since.places_reached(path.trim_prefix("/forms/")) == []
+  })
+}
+
 test "totals outlast a crash, and a respondent can't read them" with scenarios {
   with_server(() => {
     (ann, bo) = (sign_up("ann"), sign_up("bo"))
