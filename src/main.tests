@@ -379,6 +379,29 @@ test "an analyst reads totals and nothing more, until the owner removes them" wi
   })
 }
 
+// Either the name is refused, or its member can be given a form's totals and lose them again.
+fn try_as_analyst(owner: TestClient, path: Str, name: Str) {
+  login = json.object().put("name", name).put("password", "a long password").finish()
+  joined = anonymous().post("/join", login)
+  if joined.status() == 400 {
+    expect joined.text_at("error") == "bad_name"
+    expect anonymous().post("/login", login).status() == 401
+    return
+  }
+
+  (member, place) = (as_user("new").with_login(joined), "{path}/analysts/{name.percent_encode()}")
+  expect owner.put(place, "").status() == 204 and member.get("{path}/results").status() == 200
+  expect owner.delete(place).status() == 204 and member.get("{path}/results").status() == 403
+}
+
+test "signing up with an email address doesn't make a member whom no owner can name"
+    with scenarios {
+  with_server(() => {
+    ann = sign_up("ann")
+    try_as_analyst(ann, publish(ann, []), "bo@example.com")
+  })
+}
+
 // This runs many times, with a crash, a power loss, a full disk or a failed sync at each step.
 test "whatever fails, an accepted submission is kept, and a retry doesn't count twice"
     with scenarios {
