@@ -402,6 +402,24 @@ test "signing up with an email address doesn't make a member whom no owner can n
   })
 }
 
+test "whoever can sign up can be made an analyst" (drawn_name: Text) with scenarios {
+  with_server(() => {
+    ann = sign_up("ann")
+    path = publish(ann, [])
+    try_as_analyst(ann, path, "x{drawn_name}")
+  })
+}
+
+test "the same goes for a name with any punctuation, wherever it is" with scenarios {
+  with_server(() => {
+    ann = sign_up("ann")
+    path = publish(ann, [])
+    for mark in " !\"#$%&'()*+,-./:;<=>?@[\\]^_`\{|\}~".chars {
+      for name in ["{mark}a", "b{mark}c", "d{mark}"] { try_as_analyst(ann, path, name) }
+    }
+  })
+}
+
 // This runs many times, with a crash, a power loss, a full disk or a failed sync at each step.
 test "whatever fails, an accepted submission is kept, and a retry doesn't count twice"
     with scenarios {
