@@ -4,6 +4,7 @@
 The spec is a short brief. Each of these says what the program does until the owner decides.
 - **Who may answer a form?** Any signed-in member who has its id, as often as they like. A submission doesn't record who sent it, so a form that needs a name has to ask for it.
 - **Who may sign up?** Anyone who can reach the server, so it belongs on the office's own network.
+- **May a name be an email address?** No, since nothing here can confirm one, and an owner would trust it. An older account that has one still works, but can't be made an analyst. Allowing them means accepting that anyone could take a colleague's address, as they can any other name.
 - **Who is an analyst?** A member whom the form's owner names. They read its totals, but not single submissions.
 - **May totals be shown for very few submissions?** They are, and they're always up to date. So an analyst who reads them before and after a submission can work out its choices and numbers, and which questions it was shown, including those that hang on a text or a date. Hiding that would take a minimum count or a delay.
 - **What list does a section repeat for?** The answer to an earlier question, which is either a list that the respondent writes or the options that they choose. Sections don't nest.

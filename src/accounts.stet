@@ -1,4 +1,6 @@
 // Signing up, logging in and logging out.
+import error
+import server/account
 import server/http { Anyone, NoLimit, Request, Response, SignedIn }
 import server/members
 import server/verbs { Verbs }
@@ -16,7 +18,16 @@ pub fn add_routes(edit router: http.Router<Text>) {
 
 // server/members limits the rate of these two itself.
 fn join(_: Anyone<NoLimit>, request: Request) -> Response {
-  members.sign_up_by_name(request, database)
+  login = members.Login(account.text_in(request, "name"), account.password_in(request))
+  members.sign_up_and_log_in(request, login, database, (_, member) => {
+    // The library won't look up an address until it's confirmed, which this server can't do. So no
+    // owner could make this member an analyst.
+    if member.unconfirmed {
+      fail error.bad_request("use a name that has no @, and not an email address", code: "bad_name")
+    }
+
+    member.to_member().to_response()
+  })
 }
 
 fn log_in(_: Anyone<NoLimit>, request: Request) -> Response {

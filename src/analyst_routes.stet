@@ -40,5 +40,5 @@ fn remove(caller: SignedIn<Text>, request: Request, id: Str, name: Str) -> Respo
 }
 
 fn known(member: Member?) -> Member {
-  member else fail error.new(404, "no member has that name", code: "unknown_member")
+  member else fail error.new(404, "no member has that name, or it has an @", code: "unknown_member")
 }
