@@ -115,3 +115,15 @@ test "entries are still checked when their list is wrong" {
   expect wrong(family(), `{"kids":["Al",7],"kid":[{},{"age":"x"}]}`)
     == ["kids[1] wrong_type", "kid[1].age wrong_type"]
 }
+
+test "an extra entry is reported even if the list hangs on a missing answer" {
+  items = [
+    question("parent", "yes_no", required),
+    question("kids", "list", show_if(answer_is("parent", "yes"))),
+    section("kid", "kids", [question("age", "number")]),
+  ]
+
+  rest = `"kids":["Al"],"kid":[{},{"age":"x"}]}`
+  expect wrong(items, `{"parent":true,` + rest) == ["kid too_many"]
+  expect wrong(items, "\{" + rest) == ["parent required", "kid too_many"]
+}
