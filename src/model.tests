@@ -276,3 +276,38 @@ test "the same goes for 300 fixed forms, which reach every kind of problem and o
     expect seen.has("{word} inside") and seen.has("{word} outside")
   }
 }
+
+fn problems_of(edition: Edition, sent: Tree) -> List<Text> {
+  reviewed = submissions.review(edition, json.decode<Sent>(sent.json()))
+  if reviewed is :refused(found) { samples.places(found) } else { [] }
+}
+
+// This asks nothing of the model. Putting one answer right may show a question that's required, or
+// change how many items a section has. It mustn't bring up anything else that was there all along.
+fn spoil_each_answer(seed: Int) {
+  var rng = random.new(seed)
+  :accepted(edition) =
+    Edition.of(drawn.draft(edit rng), Catalog {}) else panic("a legal form is refused")
+  corrected = drawn.answers(edit rng, edition.items, 0.3)
+  later = problems_of(edition, corrected)
+  for question in edition.questions() {
+    if edition.sections().any(section => section.for_each == question.id) { continue }
+    var spoiled = copy corrected
+    _ = spoiled.put(question.id, json.from_members([]))
+    first = problems_of(edition, spoiled)
+    kept_back = later.filter(problem => {
+      is_own = problem.starts_with("{question.id} ") or problem.starts_with("{question.id}[")
+      not (first.has(problem) or is_own or problem.ends_with(" required"))
+    })
+
+    expect kept_back == []
+  }
+}
+
+test "one wrong answer doesn't keep back the problems of the others" (seed: Int) {
+  spoil_each_answer(seed)
+}
+
+test "nor does it in 300 fixed forms" {
+  for seed in 0..300 { spoil_each_answer(seed) }
+}
