@@ -26,7 +26,7 @@ The spec is a short brief. Each of these says what the program does until the ow
 - Null, blank text and an empty list aren't answers. `false` and 0 are.
 - No test holds of a question that was skipped or never asked, so it's neither `yes` nor `no`, and `not` of such a test holds.
 - A `text` test compares exactly, with case and spaces.
-- If a condition hangs on an answer that's wrong, or is required and missing, its question isn't required until that's corrected. An answer that was sent to it is still checked.
+- If a condition hangs on an answer that's wrong, or is required and missing, its question isn't required until that's corrected. An answer that was sent to it is still checked, and if that's a good list, so is the number of its section's entries.
 - An answer to a hidden question or section isn't checked. Elsewhere, a name that the edition doesn't have is a problem.
 - `min_items` only applies once a question is answered, so an optional one can still be skipped.
 - A section's entry that's left out or null has no answers. More entries than items is a problem.

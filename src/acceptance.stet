@@ -28,13 +28,13 @@ proof fn sections_are_ready(edition: Edition, filled: Filled, values: Kept, sent
 }
 
 // The code and the spec agree on whether a section is shown, and for how many items.
-proof fn counts_agree(section: Section, outer: Sheet, outer_kept: Kept) {
+proof fn counts_agree(section: Section, outer: Sheet, outer_kept: Kept, sent: Sent) {
   require is_ready(section, outer, outer_kept)
   claim if meaning.item_count(section, outer_kept) == 0 {
     section.is_shown(outer) is :does_not_hold
   } else {
     section.is_shown(outer) is :holds
-      and section.item_count(outer) == some(meaning.item_count(section, outer_kept))
+      and section.item_count(outer, sent) == some(meaning.item_count(section, outer_kept))
   }
 
   soundness.is_shown_alike(section.show_if, Sheet(), outer, Kept(), outer_kept)
@@ -70,7 +70,7 @@ proof fn clean_section_obeys(
     entries_come_from(entries, section, outer_kept, sent)
   claim all_tell_apart(filled, entries, section, outer_kept)
 
-  counts_agree(section, outer, outer_kept)
+  counts_agree(section, outer, outer_kept, sent)
   if meaning.item_count(section, outer_kept) == 0 { return }
   given = section.entries_in(sent) else return
   prove every at in 0..filled.size { entry_faults(section, at, filled, outer, given).is_empty() }
@@ -163,7 +163,7 @@ proof fn good_section_is_clean(
     entries_come_from(entries, section, outer_kept, sent)
   claim section_faults(section, filled, outer, sent).is_empty()
 
-  counts_agree(section, outer, outer_kept)
+  counts_agree(section, outer, outer_kept, sent)
   if entries.is_empty() { return }
   given = section.entries_in(sent) else return
   prove filled.size == entries.size

@@ -165,7 +165,7 @@ pub spec fn section_faults(section: Section, filled: [Sheet], outer: Sheet, sent
 
   if section.is_shown(outer) is :does_not_hold { return [] }
   entries = section.entries_in(sent) else return fault_if(true, section.id, :wrong_type)
-  fault_if(entries.size > (section.item_count(outer) else 100), section.id, :too_many)
+  fault_if(entries.size > (section.item_count(outer, sent) else 100), section.id, :too_many)
     + range_list(0, filled.size).flat_map(at => entry_faults(section, at, filled, outer, entries))
 }
 

@@ -101,7 +101,7 @@ fn Findings.add_section(edit self, section: Section, filled: [Sheet], outer: She
   entries = section.entries_in(sent)
     else return @report(section.id, :wrong_type, "This must be a list of objects.")
 
-  if entries.size > (section.item_count(outer) else max_items) {
+  if entries.size > (section.item_count(outer, sent) else max_items) {
     @report(section.id, :too_many, "This has more entries than {section.for_each} has items.")
   }
 

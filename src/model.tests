@@ -13,8 +13,13 @@ import ./sections { Section }
 import ./sheets { Sent }
 import ./submissions
 
-// What has come of the questions so far. `open` has those that wait for a correction.
-type Known { answers: Map<Text, Tree> = Map(), open: Set<Text> = Set() }
+// What has come of the questions so far. `open` has those that wait for a correction, and `good`
+// has each answer that's within its limits, even an open one.
+type Known {
+  answers: Map<Text, Tree> = Map(),
+  open: Set<Text> = Set(),
+  good: Map<Text, Tree> = Map(),
+}
 
 // Returns whether the condition is `wanted`, without waiting for any correction.
 fn Known.surely(self, condition: Condition, wanted: Bool) -> Bool {
@@ -148,6 +153,7 @@ fn Modeled.ask(
     }
 
     @problems += found.map(problem => "{prefix}{id}{problem}")
+    if not is_blank(value) and found.is_empty() { known.good[id] = value }
     if not is_asked or not found.is_empty() { return known.open.add(id) }
     @events.push("{prefix}{id} answered")
     @stored.push(stored_line(prefix + id, value))
@@ -165,7 +171,12 @@ fn Modeled.repeat(edit self, section: Section, sent: Tree, outside: Known) {
 
   if not is_blank(value) and value is not :list(_) { return @problems.push("{id} wrong_type") }
   entries = sent.list_at(id) else []
-  count = if list is some(:list(items)) { items.size } else { entries.size }
+  count = if outside.good.get(section.for_each) is some(:list(items)) {
+    items.size
+  } else {
+    entries.size
+  }
+
   @problems += when(entries.size > count, "{id} too_many")
   @events.push("{id} shown")
   for at in 0..count {

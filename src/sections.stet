@@ -20,12 +20,14 @@ pub fn Section.is_shown(self, outer: Sheet) -> Truth {
   conditions.both(has_items, sheets.is_shown(@show_if, Sheet(), outer))
 }
 
-// Returns none unless the section's list has been answered.
-pub fn Section.item_count(self, outer: Sheet) -> Size? {
-  if outer.get(@for_each) is some(:answered(:list(items) | :choices(items))) {
-    items.size
-  } else {
-    none
+// Returns none unless the section's list has a good answer. That counts even if the list may yet
+// turn out to be hidden.
+pub fn Section.item_count(self, outer: Sheet, sent: Sent) -> Size? {
+  match outer.get(@for_each) {
+    some(:answered(:list(items) | :choices(items))) => items.size
+    some(:undecided) if sent.get(@for_each) is some(:list(items)) and not items.is_empty() =>
+      items.size
+    else => none
   }
 }
 
@@ -37,13 +39,14 @@ pub spec fn Section.is_filled(self, filled: [Sheet], outer: Sheet, sent: Sent) -
   shown = @is_shown(outer)
   if shown is :does_not_hold { return filled.is_empty() }
   entries = @entries_in(sent) else return filled.is_empty()
-  filled.size == (@item_count(outer) else min(entries.size, 100)) and every at in 0..filled.size {
-    if entry_at(entries, at) is some(entry) {
-      sheets.is_filled(filled[at], @questions, outer, shown, entry)
-    } else {
-      sheets.is_filled(filled[at], @questions, outer, :unknown, Sent())
+  filled.size == (@item_count(outer, sent) else min(entries.size, 100))
+    and every at in 0..filled.size {
+      if entry_at(entries, at) is some(entry) {
+        sheets.is_filled(filled[at], @questions, outer, shown, entry)
+      } else {
+        sheets.is_filled(filled[at], @questions, outer, :unknown, Sent())
+      }
     }
-  }
 }
 
 // Returns a sheet for each item, or none at all if the section is hidden.
@@ -56,7 +59,7 @@ pub fn Section.fill(self, outer: Sheet, sent: Sent) -> List<Sheet> {
   entries = @entries_in(sent) else return []
 
   // Until the list is corrected, only the entries that were sent can be checked.
-  count = @item_count(outer) else min(entries.size, max_items)
+  count = @item_count(outer, sent) else min(entries.size, max_items)
   List.filled_by(count, at => match entry_at(entries, at) {
     some(entry) => sheets.fill(@questions, outer, shown, entry)
     none => sheets.fill(@questions, outer, :unknown, Sent())
