@@ -7,6 +7,7 @@ import ./faults { question_faults, sheet_faults }
 import ./meaning { Kept, answer_to, come_from, obey }
 import ./order { mentions, never_look_ahead, refers_to }
 import ./questions { Kind, Question }
+import ./sections { Section }
 import ./sheets { Outcome, Sent, Sheet, are_answers_of }
 
 // The respondent still has to correct this question, or one that it hangs on.
@@ -75,7 +76,8 @@ pub proof fn truth_is_known(condition: Condition, outer: Sheet, sheet: Sheet) {
   }
 }
 
-// Rule 1: a question that's reported as required is shown, however the rest is then corrected.
+// Rule 1: a question that's reported as required is shown, however the rest is then corrected. And
+// one whose answer goes unchecked is hidden.
 pub proof fn required_is_shown(
   questions: [Question],
   sheet: Sheet,
@@ -96,6 +98,12 @@ pub proof fn required_is_shown(
     }
   }
 
+  claim every question in questions {
+    if sheet.get(question.id) is some(:never_asked) {
+      within is :does_not_hold or not meaning.is_shown(question.show_if, outer_kept, kept)
+    }
+  }
+
   prove every question in questions {
     allows(
       sheets.is_shown(question.show_if, outer, sheet),
@@ -105,6 +113,37 @@ pub proof fn required_is_shown(
     if question.show_if is some(condition) {
       truth_is_final(condition, outer, sheet, outer_kept, kept)
     }
+  }
+}
+
+// The same goes for a whole section, and for each of its items.
+pub proof fn required_item_is_shown(
+  section: Section,
+  filled: [Sheet],
+  outer: Sheet,
+  sent: Sent,
+  outer_kept: Kept,
+) {
+  require section.is_filled(filled, outer, sent)
+  require every id: Text { could_become(outer.get(id), outer_kept.get(id)) }
+  require if outer.get(section.for_each) is some(:answered(answer)) {
+    answer is :list(_) | :choices(_)
+  }
+
+  claim every at in 0..filled.size {
+    every question in section.questions {
+      if filled[at].get(question.id) is some(:missing) {
+        at < meaning.item_count(section, outer_kept)
+      }
+    }
+  }
+
+  claim if section.is_shown(outer) is :does_not_hold {
+    meaning.item_count(section, outer_kept) == 0
+  }
+
+  if section.show_if is some(condition) {
+    truth_is_final(condition, Sheet(), outer, Kept(), outer_kept)
   }
 }
 
