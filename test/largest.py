@@ -14,19 +14,23 @@ def encode(value):
     return json.dumps(value, separators=(",", ":"), ensure_ascii=False).encode()
 
 
-def call(method, path, body, status, name=None):
-    sent = body if body is None or isinstance(body, bytes) else encode(body)
+def send(method, path, sent):
     headers = {"content-type": "application/json"}
     if token:
         headers["authorization"] = "Bearer " + token
     connection = http.client.HTTPConnection("127.0.0.1", int(os.environ["PORT"]), timeout=60)
-    began = time.monotonic()
     connection.request(method, path, sent, headers)
     reply = connection.getresponse()
-    received = reply.read()
+    return reply.status, reply.read()
+
+
+def call(method, path, body, status, name=None):
+    sent = body if body is None or isinstance(body, bytes) else encode(body)
+    began = time.monotonic()
+    got, received = send(method, path, sent)
     if name:
         print(f"{name}: {len(sent or '')} bytes in, {len(received)} out, {time.monotonic() - began:.2f} s")
-    assert reply.status == status, (name, path, reply.status, received[:300])
+    assert got == status, (name, path, got, received[:300])
     return json.loads(received)
 
 
@@ -120,14 +124,34 @@ def longest_labels():
     assert len(rows[0]["options"]) == 156 * 64
 
 
-server = subprocess.Popen([os.environ["PROGRAM"]], stdout=subprocess.PIPE)
-try:
-    assert server.stdout.readline(), "the server didn't start"
-    for case in [most_problems, most_answers, most_tests, deepest_condition, most_editions, most_options, longest_labels]:
-        # Each has its own member, and so its own quota.
-        token = ""
-        token = call("POST", "/join", {"name": case.__name__, "password": "a long password"}, 200)["token"]
-        case()
-finally:
-    server.terminate()
-    server.wait()
+def whole_quota():
+    path = publish(repeated(*[question(f"q{i}", "number") for i in range(498)]))
+    answers = {"l": ["x"] * 100, "s": [{f"q{i}": 1 for i in range(300)}] * 100}
+    body = encode({"edition": 1, "answers": answers})
+    while (reply := send("POST", path + "/submissions", body))[0] == 201:
+        pass
+    assert reply[0] == 409 and json.loads(reply[1])["error"] == "over_quota", reply
+    sign_up("someone_else")
+    submit(path, answers, 201)
+
+
+def sign_up(name):
+    global token
+    token = ""
+    token = call("POST", "/join", {"name": name, "password": "a long password"}, 200)["token"]
+
+
+def serve(cases, **settings):
+    server = subprocess.Popen([os.environ["PROGRAM"]], stdout=subprocess.PIPE, env={**os.environ, **settings})
+    try:
+        assert server.stdout.readline(), "the server didn't start"
+        for case in cases:
+            sign_up(case.__name__)  # Each has its own member, and so its own quota.
+            case()
+    finally:
+        server.terminate()
+        server.wait()
+
+
+serve([whole_quota], DATA="small", STET_MEMORY="768M")
+serve([most_problems, most_answers, most_tests, deepest_condition, most_editions, most_options, longest_labels])
