@@ -1,8 +1,13 @@
 // These tests break each rule in `State.rules` on purpose. The routes never do, so nothing else
 // would notice if a rule were weakened or removed.
+import bytes
+import json
+import random
 import sim
 import tasks
+import ./drawn
 import ./samples { edition, question }
+import ./sheets { Sent }
 
 fn blank() -> Accepted {
   :accepted(accepted) =
@@ -98,6 +103,36 @@ test "a member who has used their storage can't add more, and others still can" 
   owning = access.as_owner(state, "ann", id)
   expect state.add_edition(owning, edition([])) fails error.Error { status: 409, .. }
   _ = state.add_submission(edit bo, id, 1, blank())
+}
+
+// This measures the whole State, so it covers whichever tables an edition or a submission adds to.
+test "a member is charged for all the memory that they take, and little more" (seed: Int) {
+  var state = State {}, tx = saved_state.fake_tx("ann", Moment.epoch()), rng = random.new(seed)
+  var id = "", rows = 0
+  for number in 1..=3 {
+    :accepted(next) =
+      Edition.of(drawn.draft(edit rng), Catalog {}) else panic("a legal form is refused")
+    if number == 1 {
+      id = state.add_form(edit tx, next)
+    } else {
+      _ = state.add_edition(access.as_owner(state, "ann", id), next)
+    }
+
+    count = rng.below(5)
+    for _ in 0..count {
+      sent = json.decode<Sent>(drawn.answers(edit rng, next.items, 0.0).json())
+      :accepted(accepted) = submissions.review(next, sent) else panic("it has no slips")
+      _ = state.add_submission(edit tx, id, number, accepted)
+    }
+
+    rows += 1 + count
+    (taken, charged) = (measured(state) - measured(State {}), state.bytes_used.get("ann") else 0)
+    expect taken <= charged <= taken + 1_024 * rows
+  }
+}
+
+fn measured(state: State) -> Int {
+  bytes.memory_size(state) else panic("a State can be measured")
 }
 
 // Returns whether `blank()` is stored in a form that has just this item.
