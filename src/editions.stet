@@ -77,15 +77,6 @@ pub fn Edition.of(draft: Draft, earlier: Catalog) -> Checked<Edition> {
   :accepted(Edition { title: draft.title, items: draft.items })
 }
 
-// Returns about how many bytes it takes to store.
-pub fn Edition.size(self) -> Int {
-  written = json.encode_deep(Draft { title: @title, items: @items }) catch _ {
-    panic("an edition's conditions are shallow")
-  }
-
-  written.size
-}
-
 // Returns the questions that are outside any section.
 pub fn Edition.questions(self) -> List<Question> { questions_in(@items) }
 

@@ -2,6 +2,7 @@
 // synced to a log on disk before its response is sent.
 part privacy, validity
 
+import bytes
 import error
 import server/saved_state { Tx }
 import server/store
@@ -16,8 +17,8 @@ import ./tallies { Tally }
 
 const max_editions = 250
 const max_analysts = 1_000
-const member_quota = 64 << 20  // bytes
-const row_overhead = 1_024     // What an edition or a submission costs, beyond its own size.
+const member_quota = 256 << 20  // bytes of memory
+const row_overhead = 1_024      // What an edition or a submission costs, beyond its own size.
 
 pub data Form {
   owner: Text,
@@ -64,6 +65,14 @@ fn State.charge(edit self, member: Str, size: Int) {
   @bytes_used.put(member, used)
 }
 
+// Rows are kept in memory, where short answers take many times the size of their JSON. The estimate
+// may change with the toolchain, which is harmless, since a row is never measured again.
+fn memory_of<T: Owned>(value: T) -> Int {
+  bytes.memory_size(value) else panic("a row is plain data")
+}
+
+fn cost_of(edition: Edition) -> Int { memory_of(edition) + memory_of(Tally(edition)) }
+
 fn State.insert_edition(edit self, form: Text, number: Int, take edition: Edition) {
   claim if (old self).has_true_rows() { @has_true_rows() }
   claim @editions.differs_only_at(old @editions, (form, number))
@@ -86,7 +95,7 @@ fn State.insert_edition(edit self, form: Text, number: Int, take edition: Editio
 
 // Returns the id of the new form, which belongs to whoever the change is for.
 pub fn State.add_form(edit self, edit tx: Tx, take first: Edition) -> Text {
-  @charge(tx.user_id, first.size())
+  @charge(tx.user_id, cost_of(first))
   id = tx.new_id()
   @forms.insert(id, Form { owner: tx.user_id, latest: 1 })
   @insert_edition(id, 1, first)
@@ -120,7 +129,7 @@ pub fn State.add_edition(edit self, owning: Owning, take edition: Edition) -> In
     fail error.conflict("a form has at most {max_editions} editions", code: "too_many_editions")
   }
 
-  @charge(form.owner, edition.size())
+  @charge(form.owner, cost_of(edition))
   latest = form.latest + 1
   @forms.put(owning.form, Form { ..form, latest })
   @insert_edition(owning.form, latest, edition)
@@ -168,7 +177,7 @@ pub fn State.add_submission(
   }
 
   answers = accepted.answers
-  @charge(tx.user_id, answers.size())
+  @charge(tx.user_id, memory_of(answers))
   id = tx.new_id()
   @submissions.insert(id, Submission { form, edition, at: tx.now, answers })
   if not @tallies.update((form, edition), tally => tally.add(accepted)) {

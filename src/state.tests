@@ -96,7 +96,9 @@ test "a member who has used their storage can't add more, and others still can" 
   var state = State {}, ann = saved_state.fake_tx("ann", Moment.epoch())
   var bo = saved_state.fake_tx("bo", Moment.epoch() + 1h)
   id = state.add_form(edit ann, edition([question("a", "text")]))
-  state.bytes_used.put("ann", member_quota - 1_026)  // This leaves room for one with no answers.
+
+  // This leaves room for just one submission with no answers.
+  state.bytes_used.put("ann", member_quota - row_overhead - memory_of(blank().answers))
   _ = state.add_submission(edit ann, id, 1, blank())
   expect state.add_submission(edit ann, id, 1, blank()) fails error.Error { status: 409, .. }
   expect state.add_form(edit ann, edition([])) fails error.Error { status: 409, .. }

@@ -30,11 +30,6 @@ pub fn Answers.as_sent(self) -> json.Tree {
   shown
 }
 
-// Returns about how many bytes they take to store. Even an entry with no answers takes some.
-pub fn Answers.size(self) -> Int {
-  @as_sent().json().size + 100 * @entries.map((_, entries) => entries.size).sum()
-}
-
 fn object_of(values: Map<Text, Answer>) -> json.Tree {
   json.from_members(values.map((id, answer) => (id, answer.as_sent())))
 }
