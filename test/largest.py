@@ -3,7 +3,9 @@
 import http.client
 import json
 import os
+import statistics
 import subprocess
+import threading
 import time
 
 MAX_BODY = 262_144
@@ -110,6 +112,43 @@ def most_options():
     for number in range(2, 251):
         call("POST", path + "/editions", draft, 201, "last edition of options" if number == 250 else None)
     call("GET", path + "/results", None, 200, "most options")
+    drafts_hold_up_nobody(path)
+
+
+def median_time(action, count):
+    times = []
+    for _ in range(count):
+        began = time.monotonic()
+        action()
+        times.append(time.monotonic() - began)
+    return statistics.median(times)
+
+
+def drafts_hold_up_nobody(path):
+    """A tiny draft is checked against every edition, and can be refused any number of times."""
+    small, done = publish(form()), threading.Event()
+
+    def send_draft():
+        call("POST", path + "/editions", form(question("q0", "text")), 422)
+
+    def keep_sending():
+        while not done.is_set():
+            send_draft()
+
+    one_draft = median_time(send_draft, 5)
+    quiet = median_time(lambda: submit(small, {}, 201), 31)
+    senders = [threading.Thread(target=keep_sending) for _ in range(3)]
+    for sender in senders:
+        sender.start()
+    try:
+        time.sleep(one_draft)
+        busy = median_time(lambda: submit(small, {}, 201), 31)
+    finally:
+        done.set()
+        for sender in senders:
+            sender.join()
+    print(f"a submission: {quiet:.3f} s, and {busy:.3f} s beside drafts of {one_draft:.3f} s")
+    assert busy - quiet < one_draft / 2
 
 
 def longest_labels():
