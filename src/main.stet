@@ -16,6 +16,9 @@ import ./result_routes
 import ./state { database }
 import ./submission_routes
 
+// Reading all of a form's editions is slow, and every writer would wait for it in a change.
+claim before state.State.catalog(_, _) inside saved_state.Database.read { true }
+
 fn add_routes(edit router: http.Router<Text>) {
   accounts.add_routes(edit router)
   form_routes.add_routes(edit router)
