@@ -29,16 +29,25 @@ fn create(caller: SignedIn<Text>, request: Request, draft: Draft) -> Response {
   }
 }
 
-// The draft is checked inside the write, since another edition could otherwise come between.
+// The draft is checked before the write, where it doesn't hold up other writers. It's checked again
+// only if another edition has come between.
 fn publish(caller: SignedIn<Text>, request: Request, id: Str, draft: Draft) -> Response {
-  database.write(request, caller, (state, tx) => {
-    owning = access.as_owner(state, tx.user_id, id)
-    match Edition.of(draft, state.catalog(id)) {
-      :refused(found) => problems.refusal(found)
-      :accepted(edition) =>
-        Created(Published { id, edition: state.add_edition(owning, edition) }).respond()
-    }
+  (seen, catalog) = database.read(request, state => {
+    (state.form(access.as_owner(state, caller.id, id)).latest, state.catalog(id))
   })
+
+  match request.compute(() => Edition.of(draft, catalog)) {
+    :refused(found) => problems.refusal(found)
+    :accepted(edition) => database.write(request, caller, (state, tx) => {
+      owning = access.as_owner(state, tx.user_id, id)
+      if state.form(owning).latest != seen {
+        found = state.caught_up(id, seen, catalog).conflicts_with(edition.items)
+        if not found.is_empty() { return problems.refusal(found) }
+      }
+
+      Created(Published { id, edition: state.add_edition(owning, edition) }).respond()
+    })
+  }
 }
 
 data FormView { id: Text, title: Text, edition: Int, role: Role }

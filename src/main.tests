@@ -350,6 +350,26 @@ test "respondents and rival editions can all arrive at once" with scenarios {
   })
 }
 
+test "editions that agree are all published, even at once, and a retry isn't published twice"
+    with scenarios {
+  with_server(() => {
+    ann = sign_up("ann")
+    path = publish(ann, [])
+    clients = List.filled_by(3, i => ann.with_header("idempotency-key", "key-{i}"))
+    drafts = List.filled_by(3, i => form([question("same", "text"), question("q{i}", "date")]))
+    numbers = simulate(only: [], () => {
+      tasks.map_index(3, i => clients[i].post("{path}/editions", drafts[i]).int_at("edition"))
+    })
+
+    expect numbers.sorted() == [2, 3, 4]
+    for i in 0..3 {
+      expect clients[i].post("{path}/editions", drafts[i]).int_at("edition") == numbers[i]
+    }
+
+    expect ann.get(path).int_at("edition") == 4
+  })
+}
+
 test "an analyst reads totals and nothing more, until the owner removes them" with scenarios {
   with_server(() => {
     (ann, bo) = (sign_up("ann"), sign_up("bo"))

@@ -143,6 +143,13 @@ pub fn State.catalog(self, form: Str) -> Catalog {
   catalog
 }
 
+// Adds the editions after `seen` to a catalog of those up to it. The result is for finding
+// conflicts, since it doesn't have the newest words and order.
+pub fn State.caught_up(self, form: Str, seen: Int, take catalog: Catalog) -> Catalog {
+  for row in @editions.all().under(form).after((form, seen)) { catalog.add(row.value().items) }
+  catalog
+}
+
 // Fails unless this is the edition that respondents are now given.
 pub fn State.check_is_latest(self, form: Str, edition: Int) {
   if error.found(@forms.get(form)).latest != edition {
