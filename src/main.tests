@@ -512,6 +512,25 @@ test "each route keeps owners apart" with scenarios {
   ])
 }
 
+// The access test notes that it can't make up every kind of draft, so this draws them.
+test "whatever a draft has in it, only the owner can publish it" (seed: Int) with scenarios {
+  with_server(() => {
+    (ann, analyst, stranger) = (sign_up("ann"), sign_up("bo"), sign_up("cy"))
+    path = publish(ann, [])
+    expect ann.put("{path}/analysts/bo", "").status() == 204
+    var rng = random.new(seed)
+    draft = json.encode_deep(drawn.draft(edit rng))
+    for other in [analyst, stranger] {
+      expect other.post("{path}/editions", draft).status() == 403
+      expect other.post("/forms", draft).status() == 201
+    }
+
+    expect anonymous().post("{path}/editions", draft).status() == 401
+    expect ann.get("/forms").int_at("forms.size") == 1
+    expect ann.post("{path}/editions", draft).int_at("edition") == 2
+  })
+}
+
 // This sends thousands of generated requests, and fails if one breaks a rule in state.stet, causes
 // a panic or gets a 500.
 test "no sequence of requests breaks a rule" (seed: request_search.Seed) with scenarios {
