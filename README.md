@@ -32,7 +32,7 @@ api $FORM/results
 
 | Route | Who | What |
 |-|-|-|
-| `POST /join`, `POST /login` | anyone | Takes `name` and `password`, and returns a `token` |
+| `POST /join`, `POST /login` | anyone | Takes `name` and `password`, and returns a `token`. A new name can't be an email address |
 | `POST /logout` | a member | Ends the session |
 | `POST /forms` | a member | Publishes edition 1 of a new form, which they own |
 | `GET /forms` | a member | The forms that they own or analyze |
@@ -47,9 +47,9 @@ api $FORM/results
 | `PUT` or `DELETE /forms/:id/analysts/:name` | owner | Adds or removes an analyst |
 | `GET /healthz` | anyone | Whether the server is up |
 
-The lists of forms and submissions come in pages: pass `limit`, and a page's `next` as `from`. To retry a write safely, send it with a new `idempotency-key` header, and repeat that. A repeat gets the first reply, except that a submission which was already saved gets 409 `already_done`, whatever its body.
+The lists of forms and submissions come in pages: pass `limit`, and a page's `next` as `from`. A page of large submissions may have fewer than `limit`, so go on until `next` is null. To retry a write safely, send it with a new `idempotency-key` header, and repeat that. A repeat gets the first reply, except that a submission which was already saved gets 409 `already_done`, whatever its body.
 
-A form or a submission that has problems gets 422, with a `path`, a `code` and a `message` for each. Positions in a path count from 0. A body that isn't in the route's shape at all gets 400, which names only its first bad field. A submission for an edition that has been replaced gets 409.
+A form or a submission that has problems gets 422, with a `path`, a `code` and a `message` for each. Positions in a path count from 0. A body that isn't in the route's shape at all gets 400, which names its first bad field at most. A submission for an edition that has been replaced gets 409.
 
 ## Forms
 
@@ -79,14 +79,14 @@ Each of these is proved for every input, of the calls that return. In them, "hid
 
 **Conditions.** In every edition, a condition refers only to earlier questions, outside any section or in its own. That legal forms are accepted, and the problems of those that aren't, are only tested.
 
-**Hidden questions aren't required.** A question that's reported as required is shown, however the submission's other problems are then corrected. A submission is accepted if it answers each required question that's shown, keeps to the limits of those that are shown, has no more entries than items, and names nothing that the edition lacks. What it sends to a hidden question or section makes no difference.
+**Hidden questions aren't required.** A question that's reported as required is shown, and so are its section and item, however the submission's other problems are then corrected. A submission is accepted if it answers each required question that's shown, keeps to the limits of those that are shown, has no more entries than items, and names nothing that the edition lacks. What it sends to a hidden question or section makes no difference.
 
-**Every problem is reported.** A submission is refused exactly when it has a problem. It then gets the path and the code of each, and no others, in the form's order. src/faults.stet defines those, including each type's limits. These are only tested:
-- Parsing a number or a date, telling what's blank, and finding a section's list of entries. The proofs share those with the code.
+**Every problem is reported.** A submission is refused exactly when it has a problem. It then gets the path and the code of each, and no others, in the form's order. src/faults.stet defines those, including each type's limits. It asks the code what's shown, but what's passed over as hidden is proved to stay hidden after any correction. These are only tested:
+- Parsing a number or a date, telling what's blank, finding a section's list of entries, and counting the items of a list that may yet be hidden. The proofs share those with the code.
 - That a condition which refers to a wrong answer is still decided if its other parts settle it. The proofs would let it wait for the correction.
 - The problems' messages, the `dropped` list, and that the route passes on the request's answers and the review's problems unchanged.
 
-**Answers to hidden questions aren't stored.** An accepted submission has just the answers that were sent to shown questions, and its row has those and no others. No route can store a row that answers a hidden question or section, or lacks a required answer. That rests on one check at each write, that the answers were reviewed against the stored edition. That dropped and refused answers reach no other file, nor the log, is only tested.
+**Answers to hidden questions aren't stored.** An accepted submission has just the answers that were sent to shown questions, and its row has those and no others. No route can store a row that answers a hidden question or section, or lacks a required answer. That rests on one check at each write, that the answers were reviewed against the stored edition. That dropped and refused answers reach no other file, nor the log, and that not even a hash of a dropped one is kept, are only tested.
 
 **Results.** For each question outside a section, the three counts add up to the number of submissions, and inside one, to its items. Answered, skipped and never asked, the options' counts, the numbers' sums, and a section's `shown`, `never_shown` and `items` each equal a recount of the stored submissions, for one edition and across all of them. A question that an edition lacks counts as never asked. src/figures.stet defines the recount. Minimums and maximums, writing a sum as digits, labels, and that every question and option has its row are only tested.
 
@@ -96,7 +96,9 @@ The proofs about stored rows and the recount start from an empty store, and show
 
 **Who reads what.** The permission to read submissions is given only for the form's owner, and the one to read totals only for its owner and analysts. Results and their refusals don't read the stored submissions, and an answer that's a text, a date or a list adds nothing to its question's totals but 1 to `answered`. That each route asks on behalf of its caller, and that no other route tells an analyst what was written, are only tested. Totals can still give away a single submission's choices and numbers, as NOTES.md explains.
 
-Also only tested: that an id keeps its meaning across editions, and the quotas and other limits on a form.
+**Writers don't wait for a form's history.** The catalog of all its editions is only gathered in a read. That a refused draft doesn't slow other people's submissions is only tested.
+
+Also only tested: that an id keeps its meaning across editions, that a form's id stays out of the log, and the quotas and other limits on a form.
 
 The tests draw forms with every type of question and test, several sections, and answers that are often wrong. The server's replies have to match a plain model of the spec exactly (src/model.tests), and its results have to match a recount of what it stored (src/recount.tests). test/largest.py sends the largest requests to the built server.
 
