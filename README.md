@@ -47,7 +47,7 @@ api $FORM/results
 | `PUT` or `DELETE /forms/:id/analysts/:name` | owner | Adds or removes an analyst |
 | `GET /healthz` | anyone | Whether the server is up |
 
-The lists of forms and submissions come in pages: pass `limit`, and a page's `next` as `from`. A page of large submissions may have fewer than `limit`, so go on until `next` is null. To retry a write safely, send it with a new `idempotency-key` header, and repeat that. A repeat gets the first reply, except that a submission which was already saved gets 409 `already_done`, whatever its body.
+The lists of forms and submissions come in pages: pass `limit`, and a page's `next` as `from`. A page of large submissions may have fewer than `limit`, so go on until `next` is null. To retry a write safely, send it with a new `idempotency-key` header, and repeat that. A repeat gets the first reply, except that a submission which was already saved gets 409 `already_done`. So does any other good submission that the member sends under that key within a day, even to another form, and it isn't saved. So give each submission a random key.
 
 A form or a submission that has problems gets 422, with a `path`, a `code` and a `message` for each. Positions in a path count from 0. A body that isn't in the route's shape at all gets 400, which names its first bad field at most. A submission for an edition that has been replaced gets 409.
 

@@ -180,6 +180,27 @@ test "a retry can't be used to guess a dropped answer" with scenarios {
   })
 }
 
+// No hash of a submission is kept, so its key is all that tells a repeat from a new one.
+test "a key is used up by its member's first saved submission, on every form" with scenarios {
+  with_server(() => {
+    (ann, bo) = (sign_up("ann"), sign_up("bo"))
+    items = [question("n", "number")]
+    (first, second) = (publish(ann, items), publish(ann, items))
+    client = bo.with_header("idempotency-key", "once")
+    expect submit(client, first, `{"n":"one"}`).status() == 422
+    expect submit(client, first, `{"n":1}`).status() == 201
+
+    for path in [first, second] {
+      expect submit(client, path, `{"n":2}`).text_at("error") == "already_done"
+      expect submit(client, path, `{"n":"two"}`).status() == 422
+    }
+
+    expect submit(ann.with_header("idempotency-key", "once"), first, `{"n":4}`).status() == 201
+    expect ann.get("{first}/results").int_at("questions.0.numbers.sum") == 5
+    expect ann.get("{second}/results").int_at("submissions") == 0
+  })
+}
+
 // Anyone can sign up, so whoever learns a form's id can read it and answer it.
 test "a form's id never reaches the log" with scenarios {
   with_server(() => {
