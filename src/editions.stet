@@ -85,6 +85,13 @@ fn questions_in(items: [Item]) -> List<Question> {
 }
 
 pub fn Edition.sections(self) -> List<Section> {
+  // What's proved of answers and totals goes by this list, so it mustn't leave a section out.
+  claim every item in @items {
+    if item is :section(section) {
+      any found in result { identical(found, section) }
+    }
+  }
+
   claim every section in result { order.never_look_ahead(section.questions) }
   claim every section in result {
     (every question in section.questions { not has_id(@questions(), question.id) })
