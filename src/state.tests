@@ -133,6 +133,30 @@ test "a member is charged for all the memory that they take, and little more" (s
   }
 }
 
+// If a respondent paid for it, their quota could tell them whether anyone had chosen an option.
+test "a form's owner is charged as its totals grow, and that never turns a respondent away" {
+  ids = List.filled_by(100, i => "option_{i}")
+  options = ids.map(id => `{"id":"` + id + `","label":"An option"}`).join(",")
+  first = edition([question("a", "choices", `,"options":[` + options + "]")])
+  :accepted(all_chosen) = submissions.review(
+    first,
+    json.decode<Sent>(json.object().put("a", ids).finish()),
+  ) else panic("every option may be chosen")
+
+  var state = State {}, ann = saved_state.fake_tx("ann", Moment.epoch())
+  id = state.add_form(edit ann, first)
+  state.bytes_used.put("ann", member_quota)
+  blank_size = memory_of(state.tally(id, 1))
+  for at, name in ["bo", "cy"] {
+    var tx = saved_state.fake_tx(name, Moment.epoch() + 1h * (at + 1))
+    _ = state.add_submission(edit tx, id, 1, all_chosen)
+  }
+
+  growth = memory_of(state.tally(id, 1)) - blank_size
+  expect growth > row_overhead and state.bytes_used.get("ann") == member_quota + growth
+  expect state.bytes_used.get("bo") == state.bytes_used.get("cy")
+}
+
 fn measured(state: State) -> Int {
   bytes.memory_size(state) else panic("a State can be measured")
 }
