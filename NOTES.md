@@ -39,4 +39,4 @@ The spec is a short brief. Each of these says what the program does until the ow
 - A request has at most 256 KiB, even if its form allows longer answers. A label or a list's item has at most 1,000 characters, a list 100 items and a question 500 options.
 - An edition has at most 500 questions and sections, and its conditions nest at most 10 deep.
 - A form has at most 250 editions, 1,000 analysts, and 10,000 different questions, sections and options in all.
-- A member's editions and submissions can take about 256 MiB of the server's memory, with 1 KiB added for each. After that they get 409.
+- A member's editions and submissions can take about 256 MiB of the server's memory, with 1 KiB added for each. After that they get 409. The totals of their forms count too, but a respondent is never refused for that. Analysts and retry keys aren't counted.

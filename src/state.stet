@@ -71,6 +71,18 @@ fn memory_of<T: Owned>(value: T) -> Int {
   bytes.memory_size(value) else panic("a row is plain data")
 }
 
+// A tally grows when an option is first chosen. The owner pays for that, even past their quota,
+// since refusing a respondent would tell them something about the totals.
+fn State.charge_for_growth(edit self, form: Str, growth: Int) {
+  if growth == 0 { return }
+  owner = @forms.read(form, row => Text(row.owner)) else panic("a form is never removed")
+  @bytes_used.put(owner, (@bytes_used.get(owner) else 0) + growth)
+}
+
+fn State.memory_of_tally(self, form: Str, number: Int) -> Int {
+  @tallies.read((form, number), tally => memory_of(tally)) else panic("every edition has a tally")
+}
+
 fn cost_of(edition: Edition) -> Int { memory_of(edition) + memory_of(Tally(edition)) }
 
 fn State.insert_edition(edit self, form: Text, number: Int, take edition: Edition) {
@@ -187,10 +199,12 @@ pub fn State.add_submission(
   @charge(tx.user_id, memory_of(answers))
   id = tx.new_id()
   @submissions.insert(id, Submission { form, edition, at: tx.now, answers })
+  size_before = @memory_of_tally(form, edition)
   if not @tallies.update((form, edition), tally => tally.add(accepted)) {
     panic("every edition has a tally")
   }
 
+  @charge_for_growth(form, @memory_of_tally(form, edition) - size_before)
   id
 }
 
