@@ -425,11 +425,12 @@ fn try_as_analyst(owner: TestClient, path: Str, name: Str) {
   login = json.object().put("name", name).put("password", "a long password").finish()
   joined = anonymous().post("/join", login)
   if joined.status() == 400 {
-    // No account was made. A name with a NUL, or a huge one, isn't even looked up.
+    // No account was made. A name with a NUL, or one that's huge once it's trimmed, isn't even
+    // looked up.
     has_nul = name.bytes.has(0)
     expect joined.text_at("error") == if has_nul { "bad_request" } else { "bad_name" }
     expect anonymous().post("/login", login).status()
-      == if has_nul or name.size > 1_024 { 400 } else { 401 }
+      == if has_nul or name.trim().size > 1_024 { 400 } else { 401 }
     return
   }
 
@@ -458,7 +459,8 @@ test "the same goes for a name with any punctuation, wherever it is" with scenar
   with_server(() => {
     ann = sign_up("ann")
     path = publish(ann, [])
-    for odd in ["x".repeat(1_025), "x{Char(u8(0))}"] { try_as_analyst(ann, path, odd) }
+    longest = "x".repeat(1_024)
+    for odd in ["{longest}x", "{longest}\n", "x{Char(u8(0))}"] { try_as_analyst(ann, path, odd) }
     for mark in " !\"#$%&'()*+,-./:;<=>?@[\\]^_`\{|\}~".chars {
       for name in ["{mark}a", "b{mark}c", "d{mark}"] { try_as_analyst(ann, path, name) }
     }
