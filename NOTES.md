@@ -1,18 +1,7 @@
 # Notes
 
 ## Open questions about the spec
-The spec is a short brief. Each of these says what the program does until the owner decides.
-- **Who may answer a form?** Any signed-in member who has its id, as often as they like. A submission doesn't record who sent it, so a form that needs a name has to ask for it.
-- **Must a respondent be anonymous to whoever runs the server?** They aren't. The log says who sent a submission and when, though not to which form, and a submission has its time. Hiding that would take a coarser time and id, or no audit log.
-- **Who may sign up?** Anyone who can reach the server, so it belongs on the office's own network. Each new account has a quota of its own, so quotas won't stop someone who means to fill the server.
-- **May a name be an email address?** No, since nothing here can confirm one, and an owner would trust it. An older account that has one still works, but can't be made an analyst. Allowing them means accepting that anyone could take a colleague's address, as they can any other name.
-- **Who is an analyst?** A member whom the form's owner names. They read its totals, but not single submissions.
-- **May totals be shown for very few submissions?** They are, and they're always up to date. So an analyst who reads them before and after a submission can work out its choices and numbers, and which questions it was shown, including those that hang on a text or a date. Hiding that would take a minimum count or a delay.
-- **What list does a section repeat for?** The answer to an earlier question, which is either a list that the respondent writes or the options that they choose. Sections don't nest.
-- **Is an answer to a hidden question an error?** No. It's dropped, and the reply says where it was.
-- **What of a question that an edition doesn't have?** That edition's submissions count as never asked.
-- **May an old edition still be answered?** No, since people could then avoid a new required question.
-- **Is anything ever closed or deleted?** No. The spec doesn't ask for it, for forms, submissions or accounts.
+None. The owner has settled those about the brief, and they're under "Decided" below.
 
 ## Rules that must always hold
 1. I'm never made to answer a question that's hidden from me.
@@ -22,8 +11,34 @@ The spec is a short brief. Each of these says what the program does until the ow
 5. For every question outside a repeating section, answered, skipped and never asked add up to the number of submissions, across all editions.
 6. A published edition or an accepted submission is never changed or lost.
 7. Only I can change my form or read its submissions, and only I and my analysts can read its totals.
+8. In a breakdown, every submission is in exactly one group, so the groups' counts and sums add up to the whole, as a section's `per_option` entries add up to the section.
+9. An analyst never sees a group of fewer than five submissions, unless it holds all of them, nor anything that I wrote as a text, a date or a list.
+10. In every group, answered, skipped and never asked add up to its submissions, or inside a section to its items.
 
 ## Other rules
+
+### Decided by the owner
+- Any signed-in member who has a form's id may answer it, as often as they like. A submission doesn't record who sent it, so a form that needs a name has to ask for it.
+- A respondent isn't anonymous to whoever runs the server. The log says who sent a submission and when, though not to which form, and a submission has its time.
+- Anyone who can reach the server may sign up, so it belongs on the office's own network. Each new account has a quota of its own, so quotas won't stop someone who means to fill the server.
+- A name can't be an email address, since nothing here can confirm one, and an owner would trust it. An older account that has one still works, but can't be made an analyst.
+- An analyst is a member whom the form's owner names. They read its totals, but not single submissions.
+- Totals are always up to date, however few the submissions. So an analyst who reads them before and after a submission can work out its choices and numbers, and which questions it was shown, including those that hang on a text or a date. Pooling guards a single reply, and someone who compares several replies may still work out more.
+- A section repeats for the answer to an earlier question, which is either a list that the respondent writes or the options that they choose. Sections don't nest.
+- An answer to a hidden question isn't an error. It's dropped, and the reply says where it was.
+- If an edition doesn't have a question, its submissions count as never asked.
+- An old edition can't be answered, since people could then avoid a new required question.
+- No form, submission or account is ever closed or deleted.
+
+### Breakdowns
+- `by` splits the submissions by a `choice` or `yes_no` question that's outside any section, and is listed in those results. Groups follow its options, and then come skipped and never asked. An empty group is left out.
+- For an analyst, groups of fewer than five submissions are pooled, and the pool comes last. If it has fewer than five, the smallest other group joins it, or the last of those that tie. The owner sees every group, even if they've named themselves as an analyst.
+- `per_option=true` takes apart the items of each section that repeats for a `choices` question. Its entries are never pooled, so one may have a single item.
+- With either parameter, a reply of over 16 MiB gets 400 `too_large`. `per_option=false` counts as no parameter.
+- Who may read is checked first, then that the edition exists, then `per_option`, then `by`, and last the reply's size. A parameter that's empty or is given twice is refused.
+- A breakdown of 20,000 ordinary submissions takes under a second, and doesn't hold up respondents.
+
+### Forms, answers and limits
 - Null, blank text and an empty list aren't answers. `false` and 0 are.
 - No test holds of a question that was skipped or never asked, so it's neither `yes` nor `no`, and `not` of such a test holds.
 - A form's id works as a private link, so it's never logged.
