@@ -3,6 +3,7 @@ import format
 import json { Json }
 import time
 import ./answers { Answer }
+import ./meaning { Kept }
 import ./number { Number }
 import ./questions { Id, Kind, Label, is_in_order }
 import ./sheets { Outcome, Sheet }
@@ -44,6 +45,18 @@ pub fn Condition.truth(self, outer: Sheet, sheet: Sheet) -> Truth {
     :all(parts) => combine(parts.map(part => part.truth(outer, sheet)), decisive: :does_not_hold)
     :any(parts) => combine(parts.map(part => part.truth(outer, sheet)), decisive: :holds)
     :opposite(inner) => opposite(inner.truth(outer, sheet))
+  }
+}
+
+// Stored answers have no problems, so a condition on them is never unknown. In a section, `own` has
+// the same item's answers.
+pub fn Condition.holds_of(self, outer: Kept, own: Kept) -> Bool {
+  match self {
+    :test(test) => (own.get(test.question) else outer.get(test.question)) is some(answer)
+      and test.expected.value.is_met_by(answer)
+    :all(parts) => parts.all(part => part.holds_of(outer, own))
+    :any(parts) => parts.any(part => part.holds_of(outer, own))
+    :opposite(inner) => not inner.holds_of(outer, own)
   }
 }
 

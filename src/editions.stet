@@ -135,6 +135,17 @@ pub fn Edition.sections(self) -> List<Section> {
   @items.filter_map(item => if item is :section(section) { some(section) } else { none })
 }
 
+// An edition with its two lists made once, for going through many of its submissions.
+pub type Layout {
+  pub readonly edition: Edition,
+  pub readonly questions: List<Question>,
+  pub readonly sections: List<Section>,
+}
+
+pub fn Layout.of(take edition: Edition) -> Layout {
+  Layout { questions: edition.questions(), sections: edition.sections(), edition }
+}
+
 // What has been found so far, on a pass through a draft from top to bottom.
 type Review {
   ids: Set<Text> = Set(),

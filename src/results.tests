@@ -1,4 +1,6 @@
-import ./editions { Edition }
+import random
+import ./drawn
+import ./editions { Edition, Layout }
 import ./samples { answer_is, colors, edition, question, section, show_if }
 import ./sheets { Sent }
 import ./submissions
@@ -73,4 +75,24 @@ test "a form with no submissions has a row of zeros for each question" {
   results = results_of([question("color", "choice", colors)], [])
   expect results.questions.map(counts) == [(0, 0, 0)]
     and picks(results.questions[0]) == ["red 0", "blue 0"]
+}
+
+test "counting stored submissions again gives the running totals, across editions" (seed: Int) {
+  var rng = random.new(seed), catalog = Catalog {}, running = List<Tally>(), again = Tally.empty()
+  for _ in 0..3 {
+    :accepted(published) =
+      Edition.of(drawn.draft(edit rng), catalog) else panic("a legal form is refused")
+    catalog.add(published.items)
+    var tally = Tally(published)
+    for _ in 0..rng.below(6) {
+      sent = json.decode<Sent>(drawn.answers(edit rng, published.items, 0.0).json())
+      :accepted(accepted) = submissions.review(published, sent) else panic("it has no slips")
+      tally.add(accepted)
+      again.add_stored(Layout.of(published), accepted.answers)
+    }
+
+    running.push(tally)
+  }
+
+  expect json.encode(Results.of(catalog, [again])) == json.encode(Results.of(catalog, running))
 }

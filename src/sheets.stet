@@ -4,6 +4,7 @@ import json
 import ./answers { Answer }
 import ./conditions { Condition, Truth }
 import ./faults { answer_faults, faults_in, says }
+import ./meaning { Kept }
 import ./order { has_id, never_look_ahead }
 import ./problems { Problem }
 import ./questions { Kind, Question }
@@ -129,4 +130,13 @@ pub fn answers_in(sheet: Sheet) -> Map<Text, Answer> {
   }
 
   kept
+}
+
+// Only answers are stored, so it takes a question's condition to tell skipped from never asked.
+pub fn stored_outcome(question: Question, outer: Kept, kept: Kept) -> Outcome {
+  if question.show_if is some(condition) and not condition.holds_of(outer, kept) {
+    return :never_asked
+  }
+
+  :answered(kept.get(question.id) else return :skipped)
 }

@@ -1,9 +1,10 @@
-// Running totals of one edition's submissions, so that reading them doesn't mean reading those.
+// Running totals of one edition's submissions, so that reading them doesn't mean reading those. A
+// breakdown makes its own from the stored submissions, and those can mix editions.
 part tally_proofs
 
 import server/store
 import ./answers { Answer }
-import ./editions { Edition }
+import ./editions { Edition, Layout }
 import ./figures { Count, Figure, answer_share, one_if, question_share, share }
 import ./meaning { Kept, entries_of }
 import ./number { Number }
@@ -11,7 +12,7 @@ import ./order { has_id }
 import ./questions { Question }
 import ./sheets { Outcome, Sheet }
 import ./soundness
-import ./submissions { Accepted }
+import ./submissions { Accepted, Answers }
 
 // `sum` is in a Number's units.
 pub data Spread { sum: i128, min: Number, max: Number }
@@ -97,7 +98,7 @@ fn QuestionTally.summarize(edit self, answer: Answer) {
   }
 }
 
-// The totals of a number of sheets that have the same questions.
+// The totals of a number of sheets.
 pub type SheetTally { pub readonly sheets: Size = 0, questions: Map<Text, QuestionTally> }
   claim every _, tally in @questions {
     tally.answered + tally.skipped + tally.never_asked == @sheets
@@ -148,6 +149,25 @@ fn SheetTally.add(edit self, sheet: Sheet) {
   @sheets += 1
 }
 
+pub fn SheetTally.empty() -> SheetTally { SheetTally { questions: Map() } }
+
+// Counts a stored sheet, whose edition may have other questions than those of the sheets before it.
+pub fn SheetTally.add_stored(edit self, questions: [Question], outer: Kept, kept: Kept) {
+  earlier = @sheets
+  for question in questions {
+    edit tally =
+      @questions.get_or_insert_by(question.id, () => QuestionTally { never_asked: earlier })
+    tally.add(sheets.stored_outcome(question, outer, kept))
+  }
+
+  // What wasn't counted above is a question that this edition lacks.
+  for _, edit tally in @questions {
+    if tally.answered + tally.skipped + tally.never_asked == earlier { tally.add(:never_asked) }
+  }
+
+  @sheets += 1
+}
+
 // A question that these sheets don't have was never asked on any of them.
 pub spec fn SheetTally.count(self, id: Str, count: Count) -> Int {
   if @questions.get(id) is some(tally) { return tally.count(count) }
@@ -173,6 +193,11 @@ fn SectionTally.add(edit self, filled: [Sheet]) {
 
     @items.add(sheet)
   }
+}
+
+fn SectionTally.add_stored(edit self, questions: [Question], outer: Kept, entries: [Kept]) {
+  if not entries.is_empty() { @shown += 1 }
+  for kept in entries { @items.add_stored(questions, outer, kept) }
 }
 
 pub data Tally { outer: SheetTally, sections: Map<Text, SectionTally> }
@@ -231,7 +256,7 @@ pub fn Tally.submissions(self) -> Size { @outer.sheets }
 
 // A section that this edition doesn't have was never shown.
 pub fn Tally.section(self, id: Str) -> SectionTally {
-  @sections.get(id) else SectionTally { items: SheetTally { questions: Map() } }
+  @sections.get(id) else SectionTally { items: SheetTally.empty() }
 }
 
 // The submission has to be for the edition that this was made from.
@@ -259,5 +284,17 @@ pub fn Tally.add(edit self, accepted: Accepted) {
     }
   } by {
     figure_rises(figure, old self, self, accepted)
+  }
+}
+
+pub fn Tally.empty() -> Tally { Tally { outer: SheetTally.empty(), sections: Map() } }
+
+// Counts a stored submission to any of a form's editions.
+pub fn Tally.add_stored(edit self, layout: Layout, answers: Answers) {
+  @outer.add_stored(layout.questions, Kept(), answers.values)
+  for section in layout.sections {
+    entries = answers.entries.get(section.id) else continue
+    edit tally = @sections.get_or_insert(section.id, SectionTally { items: SheetTally.empty() })
+    tally.add_stored(section.questions, answers.values, entries)
   }
 }
