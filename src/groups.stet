@@ -1,0 +1,62 @@
+// Which groups a reply has when its submissions are split by a question, and which of them an
+// analyst only sees pooled.
+import ./answers { Answer }
+import ./editions { Layout }
+import ./meaning { Kept }
+import ./results { QuestionResult }
+import ./sheets
+
+const smallest_group = 5
+
+// `answered` has an option's id, or "yes" or "no".
+pub type Heading = answered(Text) | skipped | never_asked | pooled
+
+// Only an option's group has a label.
+pub data Group { heading: Heading, label: Text? = none, submissions: Int }
+
+// Returns the groups that the owner sees. The question's totals already say how large each is.
+pub fn listed(question: QuestionResult) -> List<Group> {
+  answered = (question.options else []).map(option => Group {
+    heading: :answered(option.id),
+    label: option.label,
+    submissions: option.count,
+  })
+
+  rest = [
+    Group { heading: :skipped, submissions: question.skipped },
+    Group { heading: :never_asked, submissions: question.never_asked },
+  ]
+
+  (answered + rest).filter(group => group.submissions > 0)
+}
+
+// Returns the groups that an analyst sees.
+pub fn pooled(groups: [Group]) -> List<Group> {
+  var shown = groups.filter(group => group.submissions >= smallest_group)
+  var pool =
+    groups.sum(group => if group.submissions < smallest_group { group.submissions } else { 0 })
+  if pool == 0 { return shown }
+  if pool < smallest_group and last_smallest(shown) is some(at) {
+    pool += shown.remove(at).submissions
+  }
+
+  shown.push(Group { heading: :pooled, submissions: pool })
+  shown
+}
+
+fn last_smallest(groups: [Group]) -> Int? {
+  least = (try groups.min_by(group => group.submissions)).submissions
+  groups.find_last_where(group => group.submissions == least)
+}
+
+// Returns the heading of a submission's own group, before any pooling.
+pub fn heading_of(by: Str, layout: Layout, values: Kept) -> Heading {
+  question = layout.questions.first_where(asked => asked.id == by) else return :never_asked
+  match sheets.stored_outcome(question, Kept(), values) {
+    :answered(:choice(option)) => :answered(option)
+    :answered(:yes_no(is_yes)) => :answered(if is_yes { "yes" } else { "no" })
+    :skipped => :skipped
+    :never_asked => :never_asked
+    else => panic("a choice or a yes-or-no keeps its type in every edition")
+  }
+}
