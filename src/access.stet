@@ -17,19 +17,20 @@ pub fn as_owner(state: State, member: Str, form: Str) -> Owning {
   Owning { form }
 }
 
-// The right to read a form's totals.
-pub check Analyzing { pub readonly form: Text }
+// The right to read a form's totals. Only its owner sees a breakdown's small groups.
+pub check Analyzing { pub readonly form: Text, pub readonly role: Role }
 
 pub fn as_analyst(state: State, member: Str, form: Str) -> Analyzing {
   claim succeeds
     == (state.forms.row(form) is some(row) and (row.owner == member or row.analysts.has(member)))
   claim if succeeds { result.form == form }
-
-  if role_in(error.found(state.forms.get(form)), member) is none {
-    fail error.forbidden("only the form's owner and analysts may do that", code: "not_analyst")
+  claim if succeeds {
+    (result.role is :owner) == (state.forms.row(form)?.owner == member)
   }
 
-  Analyzing { form }
+  role = role_in(error.found(state.forms.get(form)), member)
+    else fail error.forbidden("only the form's owner and analysts may do that", code: "not_analyst")
+  Analyzing { form, role }
 }
 
 pub type Role = owner | analyst

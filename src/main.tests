@@ -14,7 +14,7 @@ import ./editions { Item }
 import ./model
 import ./problems { Problem }
 import ./recount { Row }
-import ./samples { answer_is, colors, form, question, required, section, show_if }
+import ./samples { answer_is, colors, form, options, question, required, section, show_if }
 
 fn with_server(scenario: fn()) { scenarios.run(main, scenario) }
 
@@ -282,6 +282,223 @@ test "totals cover every edition, and one that lacks a question never asked it" 
   })
 }
 
+fn survey_items(departments: [Text]) -> List<Text> {
+  [
+    question("dept", "choice", options(departments)),
+    question("remote", "yes_no", show_if(answer_is("dept", "chosen", `,"option":"sales"`))),
+    question("used", "choices", options(["it", "hr", "post"])),
+    section("each", "used", [
+      question("score", "number", required),
+      question("why", "text", show_if(answer_is("score", "number", `,"max":2`))),
+    ]),
+  ]
+}
+
+// Ann owns a form with 13 submissions, and Bob is its analyst.
+data Survey { ann: TestClient, bob: TestClient, path: Text }
+
+fn Survey.new() -> Survey {
+  (ann, bob) = (sign_up("ann"), sign_up("bob"))
+  path = publish(ann, survey_items(["sales", "ops", "legal"]))
+  expect ann.put("{path}/analysts/bob", "").status() == 204
+  for (count, answers) in [
+    (
+      5,
+      `{"dept":"sales","remote":true,"used":["it","hr"],"each":[{"score":1,"why":"slow"},{"score":5}]}`[..],
+    ),
+    (5, `{"dept":"ops","remote":true,"used":["hr","it"],"each":[{"score":2},{"score":4}]}`),
+    (2, `{"dept":"legal","used":["it"],"each":[{"score":3}]}`),
+    (1, `{}`),
+  ] {
+    for _ in 0..count { expect submit(bob, path, answers).status() == 201 }
+  }
+
+  Survey { ann, bob, path }
+}
+
+fn Survey.add_site(self) {
+  items = survey_items(["legal", "ops", "sales"])
+    + [question("site", "choice", options(["north", "south"]))]
+  expect @ann.post("{@path}/editions", form(items)).status() == 201
+  for _ in 0..2 {
+    expect submit(@bob, @path, `{"site":"north"}`, edition: 2).status() == 201
+  }
+}
+
+// Returns these fields of the object at `place`, with spaces between.
+fn fields(reply: Reply, place: Str, names: [Str]) -> Text {
+  names.map(name => reply.text_at("{place}.{name}")).join(" ")
+}
+
+fn outcomes(reply: Reply, place: Str) -> Text {
+  fields(reply, place, ["answered", "skipped", "never_asked"])
+}
+
+fn spread(reply: Reply, place: Str) -> Text {
+  fields(reply, "{place}.numbers", ["sum", "min", "max"])
+}
+
+// Returns each group as its option or else its kind, and its size.
+fn group_sizes(reply: Reply) -> List<Text> {
+  json.parse(reply.body).at("groups").list(f: group => {
+    name = group.at("option").opt_text() else group.at("kind").text()
+    "{name} {group.at("results").at("submissions").int()}"
+  })
+}
+
+test "the owner sees every group of a split, beside the same whole" with scenarios {
+  with_server(() => {
+    Survey { ann, path, .. } = Survey()
+    (plain, split) = (ann.get("{path}/results").body, ann.get("{path}/results?by=dept"))
+    expect split.body.starts_with(plain.trim_suffix("}") + `,"groups":[`)
+    expect group_sizes(split) == ["sales 5", "ops 5", "legal 2", "skipped 1"]
+    expect split.json_at("groups.0")
+      .starts_with(`{"kind":"answered","option":"sales","label":"SALES","results":{`)
+    expect split.json_at("groups.3").starts_with(`{"kind":"skipped","results":{`)
+
+    (ops, skipped) = ("groups.1.results", "groups.3.results")
+    expect outcomes(split, "{ops}.questions.1") == "0 0 5"
+    expect split.int_at("{ops}.sections.0.items") == 10
+    expect spread(split, "{ops}.sections.0.questions.0") == "30 2 4"
+    expect outcomes(split, "{ops}.sections.0.questions.1") == "0 5 5"
+    expect split.int_at("{skipped}.sections.0.never_shown") == 1
+    expect split.json_at("{skipped}.sections.0.questions.0")
+      == `{"id":"score","label":"A question","type":"number","answered":0,"skipped":0,"never_asked":0}`
+
+    // It makes no difference if the owner has named herself as an analyst.
+    expect ann.put("{path}/analysts/ann", "").status() == 204
+    expect ann.get("{path}/results?by=dept").body == split.body
+
+    remote = ann.get("{path}/results?by=remote")
+    expect group_sizes(remote) == ["yes 5", "never_asked 8"]
+      and remote.text_at("groups.0.label") == "Yes"
+  })
+}
+
+test "an analyst sees small groups only in a pool" with scenarios {
+  with_server(() => {
+    Survey { bob, path, .. } = Survey()
+    split = bob.get("{path}/results?by=dept")
+    expect group_sizes(split) == ["sales 5", "pooled 8"]
+    expect split.json_at("groups.1").starts_with(`{"kind":"pooled","results":{`)
+    expect outcomes(split, "groups.1.results.questions.0") == "7 1 0"
+    score = "groups.1.results.sections.0.questions.0"
+    expect split.int_at("{score}.answered") == 12 and spread(split, score) == "36 2 4"
+  })
+}
+
+test "groups span editions, in the newest order, and outlast a restart" with scenarios {
+  with_server(() => {
+    survey = Survey()
+    survey.add_site()
+    Survey { ann, bob, path } = survey
+    if each(false, true) {
+      kill()
+      start([])
+    }
+
+    split = bob.get("{path}/results?by=dept")
+    expect group_sizes(split) == ["ops 5", "sales 5", "pooled 5"]
+    expect outcomes(split, "groups.0.results.questions.3") == "0 0 5"
+    expect outcomes(split, "groups.2.results.questions.3") == "2 0 3"
+    expect group_sizes(ann.get("{path}/results?by=site")) == ["north 2", "never_asked 13"]
+    expect group_sizes(bob.get("{path}/results?by=site")) == ["pooled 15"]
+    expect group_sizes(bob.get("{path}/editions/2/results?by=site")) == ["pooled 2"]
+    expect group_sizes(bob.get("{path}/editions/1/results?by=dept")) == ["sales 5", "pooled 8"]
+  })
+}
+
+fn refusal(reply: Reply) -> Text { "{reply.status()} {reply.text_at("error")}" }
+
+test "a bad split is refused, but only once it's known who may read" with scenarios {
+  with_server(() => {
+    survey = Survey()
+    survey.add_site()
+    Survey { ann, bob, path } = survey
+    stranger = sign_up("cy")
+    for results in ["{path}/results", "{path}/editions/2/results"] {
+      for by in [
+        "used", "score", "each", "nope", "", "Dept", "dept%20", "%00", "%ff", "dept&by=site",
+      ] {
+        expect refusal(ann.get("{results}?by={by}")) == "400 bad_split"
+        expect refusal(bob.get("{results}?by={by}")) == "400 bad_split"
+        expect stranger.get("{results}?by={by}").status() == 403
+      }
+
+      expect stranger.get("{results}?by=dept").status() == 403
+      for other in ["other=1", "other=%ff", "%ff=1", "other=%00", "other&other", "%zz"] {
+        expect ann.get("{results}?{other}").body == ann.get(results).body
+      }
+    }
+
+    expect refusal(ann.get("{path}/editions/1/results?by=site")) == "400 bad_split"
+    expect ann.get("{path}/editions/3/results?by=site").status() == 404
+
+    inside =
+      publish(ann, [question("kids", "list"), section("kid", "kids", [question("tall", "yes_no")])])
+    expect refusal(ann.get("{inside}/results?by=tall")) == "400 bad_split"
+  })
+}
+
+// Returns each option of the section at `place` as its id, its items and the sum of its scores.
+fn option_sums(reply: Reply, place: Str) -> List<Text> {
+  List.filled_by(reply.int_at("{place}.per_option.size"), at => {
+    fields(reply, "{place}.per_option.{at}", ["id", "items", "questions.0.numbers.sum"])
+  })
+}
+
+test "a section's items are counted for their option, wherever it was in the list" with scenarios {
+  with_server(() => {
+    Survey { ann, bob, path } = Survey()
+    results = if each(false, true) { "{path}/results" } else { "{path}/editions/1/results" }
+    apart = ann.get("{results}?per_option=true")
+    expect not apart.contains(`"groups"`)
+    expect fields(apart, "sections.0", ["items", "questions.0.numbers.sum"]) == "22 66"
+    expect option_sums(apart, "sections.0") == ["it 12 31", "hr 10 35"]
+    (first, second) = ("sections.0.per_option.0", "sections.0.per_option.1")
+    expect apart.json_at(first).starts_with(`{"id":"it","label":"IT","items":12,"questions":[`)
+    expect spread(apart, "{first}.questions.0") == "31 1 4"
+      and outcomes(apart, "{first}.questions.1") == "5 0 7"
+    expect spread(apart, "{second}.questions.0") == "35 2 5"
+      and outcomes(apart, "{second}.questions.1") == "0 5 5"
+
+    both = ann.get("{results}?per_option=true&by=dept")
+    expect both.json_at("sections") == apart.json_at("sections")
+    expect List.filled_by(4, at => option_sums(both, "groups.{at}.results.sections.0").join(", "))
+      == ["it 5 5, hr 5 25", "it 5 20, hr 5 10", "it 2 6", ""]
+
+    pooled = bob.get("{results}?per_option=true&by=dept")
+    expect option_sums(pooled, "groups.1.results.sections.0") == ["it 7 26", "hr 5 10"]
+    expect not pooled.contains("slow")
+  })
+}
+
+test "a section that repeats for a written list isn't taken apart" with scenarios {
+  with_server(() => {
+    ann = sign_up("ann")
+    path =
+      publish(ann, [question("kids", "list"), section("kid", "kids", [question("age", "number")])])
+    expect submit(ann, path, `{"kids":["Al"],"kid":[{"age":4}]}`).status() == 201
+    expect ann.get("{path}/results?per_option=true").body == ann.get("{path}/results").body
+  })
+}
+
+test "per_option is true or false, and nothing else" with scenarios {
+  with_server(() => {
+    Survey { ann, path, .. } = Survey()
+    stranger = sign_up("cy")
+    for results in ["{path}/results", "{path}/editions/1/results"] {
+      expect ann.get("{results}?per_option=false").body == ann.get(results).body
+      expect ann.get("{results}?by=dept&per_option=false").body == ann.get("{results}?by=dept").body
+      for value in ["maybe", "", "1", "0", "on", "yes", "TRUE", "true&per_option=true", "%ff"] {
+        expect (value, refusal(ann.get("{results}?by=dept&per_option={value}")))
+          == (value, "400 bad_request")
+        expect stranger.get("{results}?per_option={value}").status() == 403
+      }
+    }
+  })
+}
+
 // What a test has published of one form, and what the model says is stored of each submission.
 data Published { path: Text, editions: List<List<Item>>, stored: List<List<Text>> = [] }
 
@@ -499,6 +716,7 @@ fn set_up_customer(name: Str) -> Customer {
     question("colors", "choices", colors),
     section("color", "colors", [question("how_much", "number")]),
     question("why", "text", show_if(answer_is("colors", "answered"))),
+    question("is_sure", "yes_no"),
   ]
 
   path = publish(owner, items)
@@ -523,12 +741,28 @@ fn set_up_customer(name: Str) -> Customer {
   }
 }
 
+// This shows a test what a good breakdown looks like. `two_worlds` would cross its query with every
+// id and word, and run for many minutes, so those tests list their own.
+fn set_up_with_breakdowns(name: Str) -> Customer {
+  customer = set_up_customer(name)
+  owner = customer.people[0]
+  for page in breakdowns_of("/forms/{owner.get("/forms").text_at("forms.0.id")}", "is_sure") {
+    expect owner.get(page).status() == 200
+  }
+
+  customer
+}
+
+fn breakdowns_of(path: Str, by: Str) -> List<Text> {
+  ["{path}/results?by={by}&per_option=true", "{path}/editions/1/results?by={by}&per_option=true"]
+}
+
 // This finds every route, and fails if one owner can see or change another's data.
 test "each route keeps owners apart" with scenarios {
   set_time_limit(5m)
 
   // Any member who has a form's id may read its questions and answer them, even a former analyst.
-  access_test.run(with_server, set_up_customer, [
+  access_test.run(with_server, set_up_with_breakdowns, [
     :shared_input("GET /forms/:id", "id"),
     :shared_input("POST /forms/:id/submissions", "id"),
     :outlives_removal("GET /forms/:id"),
@@ -561,7 +795,7 @@ test "whatever a draft has in it, only the owner can publish it" (seed: Int) wit
 // This sends thousands of generated requests, and fails if one breaks a rule in state.stet, causes
 // a panic or gets a 500.
 test "no sequence of requests breaks a rule" (seed: request_search.Seed) with scenarios {
-  request_search.run(with_server, seed, set_up_customer)
+  request_search.run(with_server, seed, set_up_with_breakdowns)
 }
 
 // Ann submits in only one of two worlds. Then Bo and a guest try every route, and the test fails if
@@ -569,12 +803,14 @@ test "no sequence of requests breaks a rule" (seed: request_search.Seed) with sc
 test "nobody else can tell that Ann's form has a submission" with scenarios {
   two_worlds.run(with_server, worlds => {
     (ann, bo) = (sign_up("ann"), set_up_customer("bo").people[0])
-    path = publish(ann, [question("why", "text")])
+    path = publish(ann, [question("why", "text"), question("is_sure", "yes_no")])
     _ = worlds.secretly(
       owner: ann,
       outsiders: [bo, anonymous()],
       () => submit(ann, path, `{"why":"milk"}`),
     )
+
+    worlds.also_get(breakdowns_of(path, "is_sure"))
   })
 }
 
@@ -594,11 +830,14 @@ test "an analyst can't tell what a respondent wrote" with scenarios {
       question("day", "date"),
       question("kids", "list"),
       section("kid", "kids", inside),
+      question("is_sure", "yes_no"),
+      question("paints", "choices", colors),
+      section("paint", "paints", [question("room", "text"), question("bought", "date")]),
     ])
 
     expect ann.put("{path}/analysts/bo", "").status() == 204
-    first = `{"why":"milk","day":"2027-01-06","kids":["Al","Bea"],"kid":[{"note":"shy","age":4,"likes":"red"},{"age":9,"likes":"blue"}]}`
-    second = `{"why":"a pot of tea","day":"1999-12-31","kids":["Cyrus","Di"],"kid":[{"age":9,"likes":"red"},{"note":"very loud","age":4,"likes":"blue"}]}`
+    first = `{"why":"milk","day":"2027-01-06","kids":["Al","Bea"],"kid":[{"note":"shy","age":4,"likes":"red"},{"age":9,"likes":"blue"}],"is_sure":true,"paints":["red","blue"],"paint":[{"room":"hall","bought":"2026-05-05"},{}]}`
+    second = `{"why":"a pot of tea","day":"1999-12-31","kids":["Cyrus","Di"],"kid":[{"age":9,"likes":"red"},{"note":"very loud","age":4,"likes":"blue"}],"is_sure":true,"paints":["blue","red"],"paint":[{},{"room":"kitchen","bought":"2020-01-01"}]}`
     reply = worlds.secretly_either(
       owner: ann,
       outsiders: [bo, anonymous()],
@@ -608,6 +847,7 @@ test "an analyst can't tell what a respondent wrote" with scenarios {
 
     expect reply.status() == 201 and bo.get("{path}/results").int_at("submissions") == 1
     worlds.also_get(["{path}/editions/1", "{path}/editions/1/results"])
+    worlds.also_get(breakdowns_of(path, "is_sure"))
   })
 }
 

@@ -1,5 +1,5 @@
-// Proves that the totals give away nothing of a stored submission that isn't in the tallies.
-// Nothing calls this code.
+// Proves that totals with no breakdown give away nothing of a stored submission that isn't in the
+// tallies. Nothing calls this code.
 part of state
 
 type ResultsReply = replied(Results) | refused(error.Error)
@@ -7,10 +7,7 @@ type ResultsReply = replied(Results) | refused(error.Error)
 // What either route for results gives this member. `number` is none for all editions.
 fn State.results_reply(self, member: Str, form: Str, number: Int?) -> ResultsReply {
   {
-    analyzing = access.as_analyst(self, member, form)
-    ResultsReply.replied(
-      if number is some(one) { @edition_results(analyzing, one) } else { @results(analyzing) }
-    )
+    ResultsReply.replied(@results_of(access.as_analyst(self, member, form), number))
   } catch refusal {
     :refused(refusal)
   }

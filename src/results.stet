@@ -31,7 +31,11 @@ pub data SectionResult {
   never_shown: Int,
   items: Int,
   questions: List<QuestionResult>,
+  per_option: List<OptionItems>? = none,  // Only a breakdown has this.
 }
+
+// A section's questions, counted over just the items that are for one option.
+pub data OptionItems { id: Text, label: Text, items: Int, questions: List<QuestionResult> }
 
 pub data Results is Json {
   submissions: Int,
@@ -125,6 +129,21 @@ fn section_result(
     never_shown: tallies.sum(tally => tally.outer.sheets) - shown,
     items: items.sum(tally => tally.sheets),
     questions: question_results(catalog, id, items),
+  }
+}
+
+pub fn OptionItems.of(
+  id: Str,
+  label: Str,
+  catalog: Catalog,
+  section: Text,
+  tally: SheetTally,
+) -> OptionItems {
+  OptionItems {
+    id,
+    label,
+    items: tally.sheets,
+    questions: question_results(catalog, section, [tally]),
   }
 }
 

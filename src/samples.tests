@@ -51,3 +51,9 @@ pub fn edition(items: [Text]) -> Edition {
 pub fn places(problems: [Problem]) -> List<Text> {
   problems.map(problem => "{problem.path} {problem.code.name}")
 }
+
+// A question's options, each labeled with its id in capitals.
+pub fn options(ids: [Text]) -> Text {
+  listed = ids.map(id => json.object().put("id", id).put("label", id.upper_ascii()).finish())
+  `,"options":[` + listed.join(",") + "]"
+}

@@ -7,8 +7,9 @@ import error
 import server/saved_state { Tx }
 import server/store
 import ./access { Analyzing, Owning }
+import ./breakdown { Breakdown, Counting, Wanted }
 import ./catalog { Catalog }
-import ./editions { Edition }
+import ./editions { Edition, Layout }
 import ./figures { Figure, share }
 import ./meaning { obey_edition }
 import ./results { Results }
@@ -248,6 +249,39 @@ pub fn State.edition_results(self, analyzing: Analyzing, number: Int) -> Results
 
   edition = error.found(@editions.get((analyzing.form, number)))
   Results.of(Catalog.of(edition.items), [@tally(analyzing.form, number)])
+}
+
+// `number` is none for all editions.
+pub fn State.results_of(self, analyzing: Analyzing, number: Int?) -> Results {
+  if number is some(one) { @edition_results(analyzing, one) } else { @results(analyzing) }
+}
+
+// Returns the same results, broken down. This reads every one of the form's submissions.
+pub fn State.breakdown(self, analyzing: Analyzing, number: Int?, wanted: Wanted) -> Breakdown {
+  form = analyzing.form
+  whole = @results_of(analyzing, number)
+  catalog = if number is some(one) { Catalog.of(@edition(form, one).items) } else { @catalog(form) }
+  var counting = Counting(wanted, analyzing.role, whole, catalog)
+
+  // An edition's submissions are next to each other, so only one edition is needed at a time.
+  var current = number else 1
+  var layout = Layout.of(@edition(form, current))
+  for row in @submissions.all_with_key(it => it.form, form) {
+    submission = row.value()
+    if number is some(one) and submission.edition != one { continue }
+    if submission.edition != current {
+      current = submission.edition
+      layout = Layout.of(@edition(form, current))
+    }
+
+    counting.add(layout, submission.answers)
+  }
+
+  counting.finish()
+}
+
+fn State.edition(self, form: Str, number: Int) -> Edition {
+  @editions.get((form, number)) else panic("an edition is never removed")
 }
 
 fn State.tally(self, form: Str, number: Int) -> Tally {

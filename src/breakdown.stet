@@ -1,0 +1,110 @@
+// Results that are broken down. The running totals can't tell which answers came together, so a
+// breakdown counts the stored submissions again, one at a time.
+import error
+import format
+import json { Json }
+import ./access { Role }
+import ./catalog { Catalog }
+import ./editions { Layout }
+import ./groups { Group, Heading }
+import ./per_option { OptionTallies }
+import ./results { Results }
+import ./submissions { Answers }
+import ./tallies { Tally }
+
+// `by` is the id of the question to split by.
+pub data Wanted { by: Text?, per_option: Bool }
+
+pub fn Wanted.is_plain(self) -> Bool { @by is none and not @per_option }
+
+pub type GroupKind = answered | skipped | never_asked | pooled
+pub data GroupResult { kind: GroupKind, option: Text?, label: Text?, results: Results }
+pub data Breakdown is Json { whole: format.Flat<Results>, groups: List<GroupResult>? }
+
+data GroupTally {
+  group: Group,
+  tally: Tally = Tally.empty(),
+  options: OptionTallies = OptionTallies(),
+}
+
+// A breakdown that's being counted.
+pub type Counting {
+  wanted: Wanted,
+  catalog: Catalog,
+  whole: Results,
+  options: OptionTallies = OptionTallies(),
+  groups: List<GroupTally>,
+}
+
+// `whole` is the results without any breakdown, which were made from `catalog`.
+pub fn Counting.new(
+  wanted: Wanted,
+  role: Role,
+  take whole: Results,
+  take catalog: Catalog,
+) -> Counting {
+  groups: List<Group> = if wanted.by is some(by) { groups_for(role, whole, by) } else { [] }
+  Counting { wanted, catalog, whole, groups: groups.map(group => GroupTally { group }) }
+}
+
+fn groups_for(role: Role, whole: Results, by: Str) -> List<Group> {
+  question = whole.questions.first_where(row => row.id == by) else fail bad_split()
+  if question.answer_type is not :choice | :yes_no { fail bad_split() }
+  match role {
+    :owner => groups.listed(question)
+    :analyst => groups.pooled(groups.listed(question))
+  }
+}
+
+pub fn bad_split() -> error.Error {
+  error.bad_request(
+    "by must name a choice or yes_no question in these results, outside any section",
+    code: "bad_split",
+  )
+}
+
+pub fn Counting.add(edit self, layout: Layout, answers: Answers) {
+  if @wanted.per_option { @options.add(layout, answers) }
+
+  by = @wanted.by else return
+  edit counted = @groups[@place_of(groups.heading_of(by, layout, answers.values))]
+  counted.tally.add_stored(layout, answers)
+  if @wanted.per_option { counted.options.add(layout, answers) }
+}
+
+// A group that isn't listed is in the pool.
+fn Counting.place_of(self, heading: Heading) -> Int {
+  if @groups.find_where(counted => counted.group.heading == heading) is some(at) { return at }
+  @groups.find_where(counted => counted.group.heading is :pooled)
+    else panic("every submission has a group")
+}
+
+// Call this once every submission in the whole has been added.
+pub fn Counting.finish(take self) -> Breakdown {
+  Counting { wanted, catalog, whole, options, groups } = take self
+  var all = whole
+  if wanted.per_option { options.write_into(edit all, catalog) }
+  shown = groups.map(counted => counted.result(catalog, wanted.per_option))
+  Breakdown {
+    whole: format.Flat { value: all },
+    groups: if wanted.by is none { none } else { shown },
+  }
+}
+
+fn GroupTally.result(self, catalog: Catalog, per_option: Bool) -> GroupResult {
+  // Pooling went by the running totals, so it only protects anyone if they were right.
+  if @tally.submissions() != @group.submissions {
+    panic("a group has as many submissions as the running totals say")
+  }
+
+  (kind, option): (GroupKind, Text?) = match @group.heading {
+    :answered(id) => (:answered, id)
+    :skipped => (:skipped, none)
+    :never_asked => (:never_asked, none)
+    :pooled => (:pooled, none)
+  }
+
+  var results = Results.of(catalog, [@tally])
+  if per_option { @options.write_into(edit results, catalog) }
+  GroupResult { kind, option, label: @group.label, results }
+}

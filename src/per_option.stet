@@ -1,0 +1,43 @@
+// The items of sections that repeat for a `choices` question, counted apart for each option.
+import ./catalog { Catalog }
+import ./editions { Layout }
+import ./results { OptionItems, Results }
+import ./submissions { Answers }
+import ./tallies { SheetTally }
+
+// By section, and then by option. An option is only here once it has an item.
+pub type OptionTallies { sections: Map<Text, Map<Text, SheetTally>> = Map() }
+
+pub fn OptionTallies.new() -> OptionTallies { OptionTallies {} }
+
+pub fn OptionTallies.add(edit self, layout: Layout, answers: Answers) {
+  for section in layout.sections {
+    entries = answers.entries.get(section.id) else continue
+    some(:choices(options)) = answers.values.get(section.for_each) else continue
+    edit tallies = @sections.get_or_insert(section.id, Map())
+
+    // A section has an entry for each chosen option, in the respondent's order.
+    for at, kept in entries {
+      edit tally = tallies.get_or_insert(options[at], SheetTally.empty())
+      tally.add_stored(section.questions, answers.values, kept)
+    }
+  }
+}
+
+// `results` has to be for the submissions that were added, and made from `catalog`.
+pub fn OptionTallies.write_into(self, edit results: Results, catalog: Catalog) {
+  for edit section in results.sections {
+    if catalog.questions[section.for_each].answer_type is :choices {
+      section.per_option = @listed(section.id, catalog)
+    }
+  }
+}
+
+fn OptionTallies.listed(self, section: Text, catalog: Catalog) -> List<OptionItems> {
+  tallies = @sections.get(section) else return []
+
+  // This saves going through the whole catalog for each option.
+  own = Catalog { questions: catalog.questions.filter((_, known) => known.section == section) }
+  options = catalog.questions[catalog.sections[section].for_each].options
+  options.filter_map((id, label) => OptionItems.of(id, label, own, section, try tallies.get(id)))
+}
