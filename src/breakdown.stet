@@ -9,17 +9,25 @@ import ./editions { Layout }
 import ./groups { Group, Heading }
 import ./per_option { OptionTallies }
 import ./results { Results }
+import ./room { Room, max_reply_size, too_large }
 import ./submissions { Answers }
 import ./tallies { Tally }
 
-// `by` is the id of the question to split by.
-pub data Wanted { by: Text?, per_option: Bool }
+// `by` is the id of the question to split by. Only tests change `max_size`.
+pub data Wanted { by: Text?, per_option: Bool, max_size: Int = max_reply_size }
 
 pub fn Wanted.is_plain(self) -> Bool { @by is none and not @per_option }
 
 pub type GroupKind = answered | skipped | never_asked | pooled
 pub data GroupResult { kind: GroupKind, option: Text?, label: Text?, results: Results }
 pub data Breakdown is Json { whole: format.Flat<Results>, groups: List<GroupResult>? }
+
+// Fails if the reply would be too large.
+pub fn Breakdown.encoded(self, wanted: Wanted) -> Text {
+  reply = json.encode(self)
+  if reply.size > wanted.max_size { fail too_large() }
+  reply
+}
 
 data GroupTally {
   group: Group,
@@ -34,6 +42,7 @@ pub type Counting {
   whole: Results,
   options: OptionTallies = OptionTallies(),
   groups: List<GroupTally>,
+  room: Room,
 }
 
 // `whole` is the results without any breakdown, which were made from `catalog`.
@@ -44,7 +53,8 @@ pub fn Counting.new(
   take catalog: Catalog,
 ) -> Counting {
   groups: List<Group> = if wanted.by is some(by) { groups_for(role, whole, by) } else { [] }
-  Counting { wanted, catalog, whole, groups: groups.map(group => GroupTally { group }) }
+  room = Room(wanted.max_size, whole, catalog, groups.size)
+  Counting { wanted, catalog, whole, groups: groups.map(group => GroupTally { group }), room }
 }
 
 fn groups_for(role: Role, whole: Results, by: Str) -> List<Group> {
@@ -64,12 +74,12 @@ pub fn bad_split() -> error.Error {
 }
 
 pub fn Counting.add(edit self, layout: Layout, answers: Answers) {
-  if @wanted.per_option { @options.add(layout, answers) }
+  if @wanted.per_option { @options.add(layout, answers, @catalog, edit @room) }
 
   by = @wanted.by else return
   edit counted = @groups[@place_of(groups.heading_of(by, layout, answers.values))]
   counted.tally.add_stored(layout, answers)
-  if @wanted.per_option { counted.options.add(layout, answers) }
+  if @wanted.per_option { counted.options.add(layout, answers, @catalog, edit @room) }
 }
 
 // A group that isn't listed is in the pool.
@@ -81,7 +91,7 @@ fn Counting.place_of(self, heading: Heading) -> Int {
 
 // Call this once every submission in the whole has been added.
 pub fn Counting.finish(take self) -> Breakdown {
-  Counting { wanted, catalog, whole, options, groups } = take self
+  Counting { wanted, catalog, whole, options, groups, .. } = take self
   var all = whole
   if wanted.per_option { options.write_into(edit all, catalog) }
   shown = groups.map(counted => counted.result(catalog, wanted.per_option))

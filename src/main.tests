@@ -499,6 +499,30 @@ test "per_option is true or false, and nothing else" with scenarios {
   })
 }
 
+test "a breakdown of over 16 MiB is refused, going by the groups that its reader sees"
+    with scenarios {
+  set_time_limit(120s)
+  with_server(() => {
+    (ann, bob) = (sign_up("ann"), sign_up("bob"))
+    many = List.filled_by(
+      500,
+      i => json.object().put("id", "o{i}").put("label", "x".repeat(400)).finish(),
+    )
+    path = publish(ann, [question("q", "choice", `,"options":[` + many.join(",") + "]")])
+    expect ann.put("{path}/analysts/bob", "").status() == 204
+    split = "{path}/results?by=q"
+    expect ann.get(split).json_at("groups") == "[]"
+
+    for i in 0..100 {
+      if i == 50 { expect ann.get(split).int_at("groups.size") == 50 }
+      expect submit(bob, path, json.object().put("q", "o{i}").finish()).status() == 201
+    }
+
+    expect refusal(ann.get(split)) == "400 too_large"
+    expect group_sizes(bob.get(split)) == ["pooled 100"]
+  })
+}
+
 // What a test has published of one form, and what the model says is stored of each submission.
 data Published { path: Text, editions: List<List<Item>>, stored: List<List<Text>> = [] }
 
@@ -746,15 +770,17 @@ fn set_up_customer(name: Str) -> Customer {
 fn set_up_with_breakdowns(name: Str) -> Customer {
   customer = set_up_customer(name)
   owner = customer.people[0]
-  for page in breakdowns_of("/forms/{owner.get("/forms").text_at("forms.0.id")}", "is_sure") {
+  for page in breakdowns_of("/forms/{owner.get("/forms").text_at("forms.0.id")}", edition: 2) {
     expect owner.get(page).status() == 200
   }
 
   customer
 }
 
-fn breakdowns_of(path: Str, by: Str) -> List<Text> {
-  ["{path}/results?by={by}&per_option=true", "{path}/editions/1/results?by={by}&per_option=true"]
+fn breakdowns_of(path: Str, edition: Int = 1) -> List<Text> {
+  ["{path}/results", "{path}/editions/{edition}/results"].map(
+    page => "{page}?by=is_sure&per_option=true"
+  )
 }
 
 // This finds every route, and fails if one owner can see or change another's data.
@@ -810,7 +836,7 @@ test "nobody else can tell that Ann's form has a submission" with scenarios {
       () => submit(ann, path, `{"why":"milk"}`),
     )
 
-    worlds.also_get(breakdowns_of(path, "is_sure"))
+    worlds.also_get(breakdowns_of(path))
   })
 }
 
@@ -847,7 +873,7 @@ test "an analyst can't tell what a respondent wrote" with scenarios {
 
     expect reply.status() == 201 and bo.get("{path}/results").int_at("submissions") == 1
     worlds.also_get(["{path}/editions/1", "{path}/editions/1/results"])
-    worlds.also_get(breakdowns_of(path, "is_sure"))
+    worlds.also_get(breakdowns_of(path))
   })
 }
 

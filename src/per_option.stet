@@ -2,6 +2,7 @@
 import ./catalog { Catalog }
 import ./editions { Layout }
 import ./results { OptionItems, Results }
+import ./room { Room }
 import ./submissions { Answers }
 import ./tallies { SheetTally }
 
@@ -10,7 +11,13 @@ pub type OptionTallies { sections: Map<Text, Map<Text, SheetTally>> = Map() }
 
 pub fn OptionTallies.new() -> OptionTallies { OptionTallies {} }
 
-pub fn OptionTallies.add(edit self, layout: Layout, answers: Answers) {
+pub fn OptionTallies.add(
+  edit self,
+  layout: Layout,
+  answers: Answers,
+  catalog: Catalog,
+  edit room: Room,
+) {
   for section in layout.sections {
     entries = answers.entries.get(section.id) else continue
     some(:choices(options)) = answers.values.get(section.for_each) else continue
@@ -18,7 +25,12 @@ pub fn OptionTallies.add(edit self, layout: Layout, answers: Answers) {
 
     // A section has an entry for each chosen option, in the respondent's order.
     for at, kept in entries {
-      edit tally = tallies.get_or_insert(options[at], SheetTally.empty())
+      option = options[at]
+      edit tally = tallies.get_or_insert_by(option, () => {
+        room.reserve_option(section.id, catalog.questions[section.for_each].options[option])
+        SheetTally.empty()
+      })
+
       tally.add_stored(section.questions, answers.values, kept)
     }
   }

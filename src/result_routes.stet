@@ -58,6 +58,6 @@ fn reply(
       return http.json_of(200, state.results_of(analyzing, number))
     }
 
-    http.json_of(200, state.breakdown(analyzing, number, wanted))
+    http.json(200, state.breakdown(analyzing, number, wanted).encoded(wanted))
   })
 }

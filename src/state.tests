@@ -178,3 +178,35 @@ test "answers are only stored under the edition that they were reviewed against"
   sim.allow_panics(1)
   expect not takes_blank(question("a", "text", samples.required))
 }
+
+fn reply_to(state: State, analyzing: Analyzing, wanted: Wanted) -> Text {
+  state.breakdown(analyzing, none, wanted).encoded(wanted)
+}
+
+test "a breakdown is refused just when it's over the limit, to the byte" (seed: Int) {
+  var state = State {}, tx = saved_state.fake_tx("ann", Moment.epoch()), rng = random.new(seed)
+  :accepted(first) =
+    Edition.of(drawn.draft(edit rng), Catalog {}) else panic("a legal form is refused")
+  id = state.add_form(edit tx, first)
+  for _ in 0..rng.below(8) {
+    sent = json.decode<Sent>(drawn.answers(edit rng, first.items, 0.0).json())
+    :accepted(accepted) = submissions.review(first, sent) else panic("it has no slips")
+    _ = state.add_submission(edit tx, id, 1, accepted)
+  }
+
+  analyzing = access.as_analyst(state, "ann", id)
+  by: Text? = if first.questions().any(asked => asked.id == "choice") { "choice" } else { none }
+  wanted = Wanted { by, per_option: true }
+  reply = reply_to(state, analyzing, wanted)
+  expect reply_to(state, analyzing, Wanted { ..wanted, max_size: reply.size }) == reply
+  expect reply_to(state, analyzing, Wanted {
+    ..wanted,
+    max_size: reply.size - 1,
+  }) fails error.Error { status: 400, .. }
+
+  // One that's far too large is refused before it's been built.
+  expect state.breakdown(analyzing, none, Wanted {
+    ..wanted,
+    max_size: reply.size / 3,
+  }) fails error.Error { status: 400, .. }
+}
