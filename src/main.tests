@@ -540,20 +540,22 @@ fn Published.submit_drawn(edit self, edit rng: random.Rng, client: TestClient) {
   }
 }
 
-fn Published.check(self, owner: TestClient) {
+fn Published.stored_rows(self, owner: TestClient, edition: Int?) -> List<Row> {
   page = json.parse(owner.get("{@path}/submissions?limit=200").body)
-  numbered =
-    page.at("submissions").list(f: row => (row.at("edition").int(), row.at("answers").tree()))
-  expect numbered.map(((_, answers)) => model.stored_lines(answers)) == @stored
+  page.at("submissions")
+    .list(f: row => (row.at("edition").int(), row.at("answers").tree()))
+    .filter(((number, _)) => edition is none or edition == number)
+    .map(((number, answers)) => Row { items: @editions[number - 1], answers })
+}
 
-  var all_rows = List<Row>()
+fn Published.check(self, owner: TestClient) {
+  all_rows = @stored_rows(owner, none)
+  expect all_rows.map(row => model.stored_lines(row.answers)) == @stored
+
   for at, items in @editions {
-    rows = numbered
-      .filter(((number, _)) => number == at + 1)
-      .map(((_, answers)) => Row { items, answers })
+    rows = @stored_rows(owner, at + 1)
     results = json.parse(owner.get("{@path}/editions/{at + 1}/results").body)
     expect recount.reported(results.root()) == recount.recount([items], rows)
-    all_rows += rows
   }
 
   results = json.parse(owner.get("{@path}/results").body)
@@ -590,6 +592,91 @@ test "replies match the model, and results match a recount of what's stored" (se
     }
 
     for published in forms { published.check(ann) }
+  })
+}
+
+// Tries every question that may split these results, as the owner and as the analyst.
+fn Published.check_breakdowns(self, readers: [TestClient], edition: Int?, per_option: Bool) {
+  rows = @stored_rows(readers[0], edition)
+  (place, editions) = if edition is some(number) {
+    ("{@path}/editions/{number}", @editions[number - 1..number])
+  } else {
+    (@path, @editions[..])
+  }
+
+  whole = recount.recount(editions, rows, per_option)
+  results = "{place}/results?per_option={per_option}"
+  expect recount.reported(json.parse(readers[1].get(results).body).root()) == whole
+  for by in ["choice", "other_choice", "yes_no", "other_yes_no"] {
+    is_listed = whole.any(line => line.starts_with("{by} answered"))
+    for at, reader in readers {
+      reply = reader.get("{results}&by={by}")
+      if not is_listed {
+        expect refusal(reply) == "400 bad_split"
+        continue
+      }
+
+      split = json.parse(reply.body)
+      expect recount.reported(split.root()) == whole
+      expect recount.reported_groups(split.root())
+        == recount.split(editions, rows, by, per_option, is_analyst: at == 1)
+    }
+  }
+}
+
+test "breakdowns match a recount of what's stored" (seed: Int) with scenarios {
+  set_time_limit(120s)
+  with_server(() => {
+    (ann, bo) = (sign_up("ann"), sign_up("bo"))
+    var rng = random.new(seed), forms = List<Published>()
+    for _ in 0..2 {
+      draft = drawn.draft(edit rng)
+      path = "/forms/{ann.post("/forms", json.encode_deep(draft)).text_at("id")}"
+      expect ann.put("{path}/analysts/bo", "").status() == 204
+      forms.push(Published { path, editions: [draft.items] })
+    }
+
+    // The second form is only there so that its submissions could be mixed in by mistake.
+    for _ in 0..3 { forms[1].submit_drawn(edit rng, bo) }
+    edit published = forms[0]
+    for _ in 0..rng.below(45) {
+      if rng.chance(0.92) {
+        published.submit_drawn(edit rng, bo)
+      } else {
+        draft = drawn.draft(edit rng)
+        expect ann.post("{published.path}/editions", json.encode_deep(draft)).status() == 201
+        published.editions.push(draft.items)
+      }
+    }
+
+    per_option = rng.chance(0.8)
+    published.check_breakdowns([ann, bo], none, per_option)
+    published.check_breakdowns([ann, bo], rng.between(1, published.editions.size), per_option)
+  })
+}
+
+test "a breakdown adds up while submissions and an edition arrive" with scenarios {
+  with_server(() => {
+    Survey { ann, bob, path } = Survey()
+    sent = `{"dept":"legal","used":["it"],"each":[{"score":3}]}`
+    replies = simulate(only: [], () => tasks.map_index(6, i => match i {
+      0 => ann.get("{path}/results?by=dept&per_option=true")
+      1 => bob.get("{path}/results?by=dept&per_option=true")
+      2 => ann.post("{path}/editions", form(survey_items(["sales", "ops", "legal"])))
+      else => submit(bob, path, sent)
+    }))
+
+    // Each reply shows the form at one moment, after some of the three new submissions.
+    added = replies[0].int_at("submissions") - 13
+    expect group_sizes(replies[0]) == ["sales 5", "ops 5", "legal {2 + added}", "skipped 1"]
+    expect option_sums(replies[0], "sections.0") == ["it {12 + added} {31 + 3 * added}", "hr 10 35"]
+    small = replies[1].int_at("submissions") - 10
+    expect group_sizes(replies[1])
+      == if small < 5 {
+        ["sales 5", "pooled {5 + small}"]
+      } else {
+        ["sales 5", "ops 5", "pooled {small}"]
+      }
   })
 }
 
