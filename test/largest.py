@@ -1,59 +1,18 @@
 #!/usr/bin/env python3
 """Sends the built server the largest requests that its limits allow, and prints how long each took."""
-import http.client
 import json
-import os
-import statistics
-import subprocess
+import sys
 import threading
 import time
 
+sys.dont_write_bytecode = True
+from client import call, encode, form, median_time, publish, question, send, serve, sign_up, submit
+
 MAX_BODY = 262_144
-token = ""
-
-
-def encode(value):
-    return json.dumps(value, separators=(",", ":"), ensure_ascii=False).encode()
-
-
-def send(method, path, sent):
-    headers = {"content-type": "application/json"}
-    if token:
-        headers["authorization"] = "Bearer " + token
-    connection = http.client.HTTPConnection("127.0.0.1", int(os.environ["PORT"]), timeout=60)
-    connection.request(method, path, sent, headers)
-    reply = connection.getresponse()
-    return reply.status, reply.read()
-
-
-def call(method, path, body, status, name=None):
-    sent = body if body is None or isinstance(body, bytes) else encode(body)
-    began = time.monotonic()
-    got, received = send(method, path, sent)
-    if name:
-        print(f"{name}: {len(sent or '')} bytes in, {len(received)} out, {time.monotonic() - began:.2f} s")
-    assert got == status, (name, path, got, received[:300])
-    return json.loads(received)
-
-
-def question(id, type, **rest):
-    return {"id": id, "label": "Q", "type": type, **rest}
-
-
-def form(*items):
-    return {"title": "T", "items": [{"section" if "for_each" in item else "question": item} for item in items]}
 
 
 def repeated(*questions):
     return form(question("l", "list"), {"id": "s", "label": "S", "for_each": "l", "questions": questions})
-
-
-def publish(draft, name=None):
-    return "/forms/" + call("POST", "/forms", draft, 201, name)["id"]
-
-
-def submit(path, answers, status, name=None, edition=1):
-    return call("POST", path + "/submissions", {"edition": edition, "answers": answers}, status, name)
 
 
 def most_problems():
@@ -115,15 +74,6 @@ def most_options():
     drafts_hold_up_nobody(path)
 
 
-def median_time(action, count):
-    times = []
-    for _ in range(count):
-        began = time.monotonic()
-        action()
-        times.append(time.monotonic() - began)
-    return statistics.median(times)
-
-
 def drafts_hold_up_nobody(path):
     """A tiny draft is checked against every edition, and can be refused any number of times."""
     small, done = publish(form()), threading.Event()
@@ -172,24 +122,6 @@ def whole_quota():
     assert reply[0] == 409 and json.loads(reply[1])["error"] == "over_quota", reply
     sign_up("someone_else")
     submit(path, answers, 201)
-
-
-def sign_up(name):
-    global token
-    token = ""
-    token = call("POST", "/join", {"name": name, "password": "a long password"}, 200)["token"]
-
-
-def serve(cases, **settings):
-    server = subprocess.Popen([os.environ["PROGRAM"]], stdout=subprocess.PIPE, env={**os.environ, **settings})
-    try:
-        assert server.stdout.readline(), "the server didn't start"
-        for case in cases:
-            sign_up(case.__name__)  # Each has its own member, and so its own quota.
-            case()
-    finally:
-        server.terminate()
-        server.wait()
 
 
 serve([whole_quota], DATA="small", STET_MEMORY="768M")

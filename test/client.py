@@ -1,0 +1,76 @@
+"""What the scripts share, to start the built server and call it."""
+import http.client
+import json
+import os
+import statistics
+import subprocess
+import time
+
+token = ""
+
+
+def encode(value):
+    return json.dumps(value, separators=(",", ":"), ensure_ascii=False).encode()
+
+
+def send(method, path, sent):
+    headers = {"content-type": "application/json"}
+    if token:
+        headers["authorization"] = "Bearer " + token
+    connection = http.client.HTTPConnection("127.0.0.1", int(os.environ["PORT"]), timeout=60)
+    connection.request(method, path, sent, headers)
+    reply = connection.getresponse()
+    return reply.status, reply.read()
+
+
+def call(method, path, body, status, name=None):
+    sent = body if body is None or isinstance(body, bytes) else encode(body)
+    began = time.monotonic()
+    got, received = send(method, path, sent)
+    if name:
+        print(f"{name}: {len(sent or '')} bytes in, {len(received)} out, {time.monotonic() - began:.2f} s")
+    assert got == status, (name, path, got, received[:300])
+    return json.loads(received)
+
+
+def question(id, type, **rest):
+    return {"id": id, "label": "Q", "type": type, **rest}
+
+
+def form(*items):
+    return {"title": "T", "items": [{"section" if "for_each" in item else "question": item} for item in items]}
+
+
+def publish(draft, name=None):
+    return "/forms/" + call("POST", "/forms", draft, 201, name)["id"]
+
+
+def submit(path, answers, status, name=None, edition=1):
+    return call("POST", path + "/submissions", {"edition": edition, "answers": answers}, status, name)
+
+
+def median_time(action, count):
+    times = []
+    for _ in range(count):
+        began = time.monotonic()
+        action()
+        times.append(time.monotonic() - began)
+    return statistics.median(times)
+
+
+def sign_up(name):
+    global token
+    token = ""
+    token = call("POST", "/join", {"name": name, "password": "a long password"}, 200)["token"]
+
+
+def serve(cases, **settings):
+    server = subprocess.Popen([os.environ["PROGRAM"]], stdout=subprocess.PIPE, env={**os.environ, **settings})
+    try:
+        assert server.stdout.readline(), "the server didn't start"
+        for case in cases:
+            sign_up(case.__name__)  # Each has its own member, and so its own quota.
+            case()
+    finally:
+        server.terminate()
+        server.wait()
