@@ -6,6 +6,7 @@ import json { Json }
 import ./access { Role }
 import ./catalog { Catalog }
 import ./editions { Layout }
+import ./figures { Figure, share }
 import ./groups { Group, Heading }
 import ./per_option { OptionTallies }
 import ./results { Results }
@@ -21,6 +22,16 @@ pub fn Wanted.is_plain(self) -> Bool { @by is none and not @per_option }
 pub type GroupKind = answered | skipped | never_asked | pooled
 pub data GroupResult { kind: GroupKind, option: Text?, label: Text?, results: Results }
 pub data Breakdown is Json { whole: format.Flat<Results>, groups: List<GroupResult>? }
+
+// No group has fewer than five submissions, unless it's the only one.
+pub spec fn Breakdown.hides_small_groups(self) -> Bool {
+  all = @groups else return true
+  all.size == 1 or every group in all { group.results.submissions >= 5 }
+}
+
+pub spec fn Breakdown.groups_add_up(self) -> Bool {
+  every group in @groups else [] { group.results.add_up() }
+}
 
 // Fails if the reply would be too large.
 pub fn Breakdown.encoded(self, wanted: Wanted) -> Text {
@@ -45,6 +56,10 @@ pub type Counting {
   room: Room,
 }
 
+pub spec fn Counting.hides_small_groups(self) -> Bool {
+  @groups.size == 1 or every counted in @groups { counted.group.submissions >= 5 }
+}
+
 // `whole` is the results without any breakdown, which were made from `catalog`.
 pub fn Counting.new(
   wanted: Wanted,
@@ -52,12 +67,16 @@ pub fn Counting.new(
   take whole: Results,
   take catalog: Catalog,
 ) -> Counting {
+  claim if succeeds and role is :analyst { result.hides_small_groups() }
+
   groups: List<Group> = if wanted.by is some(by) { groups_for(role, whole, by) } else { [] }
   room = Room(wanted.max_size, whole, catalog, groups.size)
   Counting { wanted, catalog, whole, groups: groups.map(group => GroupTally { group }), room }
 }
 
 fn groups_for(role: Role, whole: Results, by: Str) -> List<Group> {
+  claim if succeeds and role is :analyst { groups.hide_small_ones(result) }
+
   question = whole.questions.first_where(row => row.id == by) else fail bad_split()
   if question.answer_type is not :choice | :yes_no { fail bad_split() }
   match role {
@@ -74,6 +93,20 @@ pub fn bad_split() -> error.Error {
 }
 
 pub fn Counting.add(edit self, layout: Layout, answers: Answers) {
+  claim if (old self).hides_small_groups() { @hides_small_groups() }
+
+  // The submission is counted in full in one group, and in no other.
+  claim if succeeds and @wanted.by is some(by) {
+    own = (old self).place_of(groups.heading_of(by, layout, answers.values))
+    @groups.size == old @groups.size and 0 <= own < @groups.size and every at in 0..@groups.size {
+      every figure: Figure {
+        @groups[at].tally.figure(figure)
+          == (old @groups)[at].tally.figure(figure)
+            + if at == own { share(figure, layout.edition, answers) } else { 0 }
+      }
+    }
+  }
+
   if @wanted.per_option { @options.add(layout, answers, @catalog, edit @room) }
 
   by = @wanted.by else return
@@ -91,6 +124,9 @@ fn Counting.place_of(self, heading: Heading) -> Int {
 
 // Call this once every submission in the whole has been added.
 pub fn Counting.finish(take self) -> Breakdown {
+  claim if @hides_small_groups() { result.hides_small_groups() }
+  claim result.groups_add_up()
+
   Counting { wanted, catalog, whole, options, groups, .. } = take self
   var all = whole
   if wanted.per_option { options.write_into(edit all, catalog) }
@@ -102,6 +138,8 @@ pub fn Counting.finish(take self) -> Breakdown {
 }
 
 fn GroupTally.result(self, catalog: Catalog, per_option: Bool) -> GroupResult {
+  claim result.results.submissions == @group.submissions and result.results.add_up()
+
   // Pooling went by the running totals, so it only protects anyone if they were right.
   if @tally.submissions() != @group.submissions {
     panic("a group has as many submissions as the running totals say")

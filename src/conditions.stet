@@ -51,6 +51,8 @@ pub fn Condition.truth(self, outer: Sheet, sheet: Sheet) -> Truth {
 // Stored answers have no problems, so a condition on them is never unknown. In a section, `own` has
 // the same item's answers.
 pub fn Condition.holds_of(self, outer: Kept, own: Kept) -> Bool {
+  claim result == meaning.holds(self, outer, own)
+
   match self {
     :test(test) => (own.get(test.question) else outer.get(test.question)) is some(answer)
       and test.expected.value.is_met_by(answer)

@@ -141,6 +141,9 @@ pub type Layout {
   pub readonly questions: List<Question>,
   pub readonly sections: List<Section>,
 }
+  claim identical(@questions, @edition.questions()) and identical(@sections, @edition.sections())
+  claim order.never_look_ahead(@questions)
+  claim every section in @sections { order.never_look_ahead(section.questions) }
 
 pub fn Layout.of(take edition: Edition) -> Layout {
   Layout { questions: edition.questions(), sections: edition.sections(), edition }

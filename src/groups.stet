@@ -12,7 +12,7 @@ const smallest_group = 5
 pub type Heading = answered(Text) | skipped | never_asked | pooled
 
 // Only an option's group has a label.
-pub data Group { heading: Heading, label: Text? = none, submissions: Int }
+pub data Group { heading: Heading, label: Text? = none, submissions: Size }
 
 // Returns the groups that the owner sees. The question's totals already say how large each is.
 pub fn listed(question: QuestionResult) -> List<Group> {
@@ -30,8 +30,17 @@ pub fn listed(question: QuestionResult) -> List<Group> {
   (answered + rest).filter(group => group.submissions > 0)
 }
 
+// No group gives away fewer than five submissions, unless it's the only one.
+pub spec fn hide_small_ones(groups: [Group]) -> Bool {
+  groups.size == 1 or every group in groups { group.submissions >= 5 }
+}
+
 // Returns the groups that an analyst sees.
 pub fn pooled(groups: [Group]) -> List<Group> {
+  claim hide_small_ones(result)
+  claim result.sum(group => group.submissions) == groups.sum(group => group.submissions)
+  claim if groups.all(group => group.submissions >= 5) { result == groups }
+
   var shown = groups.filter(group => group.submissions >= smallest_group)
   var pool =
     groups.sum(group => if group.submissions < smallest_group { group.submissions } else { 0 })

@@ -1,7 +1,7 @@
 import ./samples { answer_is, colors, edition, question, show_if }
 
 // The groups are named a, b, c and so on. Returns each that's shown as its name and its size.
-fn shown_to_analyst(sizes: [Int]) -> Text {
+fn shown_to_analyst(sizes: [Size]) -> Text {
   all = List.filled_by(sizes.size, at => {
     Group { heading: :answered("abcdef"[at..at + 1]), submissions: sizes[at] }
   })

@@ -1,7 +1,7 @@
 // The items of sections that repeat for a `choices` question, counted apart for each option.
 import ./catalog { Catalog }
 import ./editions { Layout }
-import ./results { OptionItems, Results }
+import ./results { OptionItems, Results, add_up_to }
 import ./room { Room }
 import ./submissions { Answers }
 import ./tallies { SheetTally }
@@ -38,6 +38,9 @@ pub fn OptionTallies.add(
 
 // `results` has to be for the submissions that were added, and made from `catalog`.
 pub fn OptionTallies.write_into(self, edit results: Results, catalog: Catalog) {
+  claim if (old results).add_up() { results.add_up() }
+  claim results.submissions == old results.submissions
+
   for edit section in results.sections {
     if catalog.questions[section.for_each].answer_type is :choices {
       section.per_option = @listed(section.id, catalog)
@@ -46,6 +49,8 @@ pub fn OptionTallies.write_into(self, edit results: Results, catalog: Catalog) {
 }
 
 fn OptionTallies.listed(self, section: Text, catalog: Catalog) -> List<OptionItems> {
+  claim every entry in result { add_up_to(entry.questions, entry.items) }
+
   tallies = @sections.get(section) else return []
 
   // This saves going through the whole catalog for each option.

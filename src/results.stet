@@ -76,6 +76,18 @@ spec fn SectionResult.reports(self, expected: fn(Figure) -> Int) -> Bool {
     and every row in @questions { row.reports(count => expected(:inside(@id, row.id, count))) }
 }
 
+// Answered, skipped and never asked add up to the submissions, or inside a section to its items.
+pub spec fn Results.add_up(self) -> Bool {
+  (every row in @questions { row.total() == @submissions }) and every section in @sections {
+    add_up_to(section.questions, section.items)
+      and every entry in section.per_option else [] { add_up_to(entry.questions, entry.items) }
+  }
+}
+
+pub spec fn add_up_to(rows: [QuestionResult], total: Int) -> Bool {
+  every row in rows { row.total() == total }
+}
+
 pub fn Results.of(catalog: Catalog, tallies: [Tally]) -> Results {
   claim result.report(figure => tallies.sum(tally => tally.figure(figure)))
   claim result.submissions == tallies.sum(tally => tally.outer.sheets)
@@ -87,6 +99,8 @@ pub fn Results.of(catalog: Catalog, tallies: [Tally]) -> Results {
   claim every section in result.sections {
     every row in section.questions { row.total() == section.items }
   }
+
+  claim every section in result.sections { section.per_option is none }
 
   outer = tallies.map(tally => tally.outer)
   submissions = outer.sum(tally => tally.sheets)
@@ -110,6 +124,7 @@ fn section_result(
 ) -> SectionResult {
   claim result.id == id and result.reports(figure => tallies.sum(tally => tally.figure(figure)))
   claim every row in result.questions { row.total() == result.items }
+  claim result.per_option is none
 
   parts = tallies.map(tally => tally.section(id))
   shown = parts.sum(part => part.shown)
@@ -139,6 +154,8 @@ pub fn OptionItems.of(
   section: Text,
   tally: SheetTally,
 ) -> OptionItems {
+  claim every row in result.questions { row.total() == result.items }
+
   OptionItems {
     id,
     label,

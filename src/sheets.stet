@@ -134,6 +134,14 @@ pub fn answers_in(sheet: Sheet) -> Map<Text, Answer> {
 
 // Only answers are stored, so it takes a question's condition to tell skipped from never asked.
 pub fn stored_outcome(question: Question, outer: Kept, kept: Kept) -> Outcome {
+  claim if not meaning.is_shown(question.show_if, outer, kept) {
+    result is :never_asked
+  } else if kept.get(question.id) is some(answer) {
+    result == :answered(answer)
+  } else {
+    result is :skipped
+  }
+
   if question.show_if is some(condition) and not condition.holds_of(outer, kept) {
     return :never_asked
   }

@@ -258,6 +258,9 @@ pub fn State.results_of(self, analyzing: Analyzing, number: Int?) -> Results {
 
 // Returns the same results, broken down. This reads every one of the form's submissions.
 pub fn State.breakdown(self, analyzing: Analyzing, number: Int?, wanted: Wanted) -> Breakdown {
+  claim if succeeds and analyzing.role is :analyst { result.hides_small_groups() }
+  claim if succeeds { result.groups_add_up() }
+
   form = analyzing.form
   whole = @results_of(analyzing, number)
   catalog = if number is some(one) { Catalog.of(@edition(form, one).items) } else { @catalog(form) }
@@ -267,6 +270,8 @@ pub fn State.breakdown(self, analyzing: Analyzing, number: Int?, wanted: Wanted)
   var current = number else 1
   var layout = Layout.of(@edition(form, current))
   for row in @submissions.all_with_key(it => it.form, form) {
+    invariant if analyzing.role is :analyst { counting.hides_small_groups() }
+
     submission = row.value()
     if number is some(one) and submission.edition != one { continue }
     if submission.edition != current {

@@ -8,7 +8,7 @@ import ./editions { Edition, Layout }
 import ./figures { Count, Figure, answer_share, one_if, question_share, share }
 import ./meaning { Kept, entries_of }
 import ./number { Number }
-import ./order { has_id }
+import ./order { has_id, never_look_ahead }
 import ./questions { Question }
 import ./sheets { Outcome, Sheet }
 import ./soundness
@@ -153,8 +153,28 @@ pub fn SheetTally.empty() -> SheetTally { SheetTally { questions: Map() } }
 
 // Counts a stored sheet, whose edition may have other questions than those of the sheets before it.
 pub fn SheetTally.add_stored(edit self, questions: [Question], outer: Kept, kept: Kept) {
+  proved require never_look_ahead(questions)
+  claim @sheets == old @sheets + 1
+  claim every id: Text {
+    every count: Count {
+      @count(id, count)
+        == (old self).count(id, count) + question_share(id, count, questions, outer, kept)
+    }
+  }
+
   earlier = @sheets
-  for question in questions {
+  for at, question in questions {
+    invariant @sheets == earlier and every id: Text {
+      if has_id(questions[..at], id) {
+        @questions.get(id) is some(done) and done.total() == earlier + 1 and every count: Count {
+          done.count(count)
+            == (old self).count(id, count) + question_share(id, count, questions, outer, kept)
+        }
+      } else {
+        identical(@questions.get(id), (old @questions).get(id))
+      }
+    }
+
     edit tally =
       @questions.get_or_insert_by(question.id, () => QuestionTally { never_asked: earlier })
     tally.add(sheets.stored_outcome(question, outer, kept))
@@ -196,8 +216,16 @@ fn SectionTally.add(edit self, filled: [Sheet]) {
 }
 
 fn SectionTally.add_stored(edit self, questions: [Question], outer: Kept, entries: [Kept]) {
+  proved require never_look_ahead(questions)
+  claim @shown == old @shown + one_if(not entries.is_empty())
+  claim @items.has_added_stored(old @items, questions, outer, entries)
+
   if not entries.is_empty() { @shown += 1 }
-  for kept in entries { @items.add_stored(questions, outer, kept) }
+  for at, kept in entries {
+    invariant @items.has_added_stored(old @items, questions, outer, entries[..at])
+
+    @items.add_stored(questions, outer, kept)
+  }
 }
 
 pub data Tally { outer: SheetTally, sections: Map<Text, SectionTally> }
@@ -287,14 +315,32 @@ pub fn Tally.add(edit self, accepted: Accepted) {
   }
 }
 
-pub fn Tally.empty() -> Tally { Tally { outer: SheetTally.empty(), sections: Map() } }
+pub fn Tally.empty() -> Tally {
+  claim every figure: Figure { result.figure(figure) == 0 }
+
+  Tally { outer: SheetTally.empty(), sections: Map() }
+}
 
 // Counts a stored submission to any of a form's editions.
 pub fn Tally.add_stored(edit self, layout: Layout, answers: Answers) {
+  claim every figure: Figure {
+    @figure(figure) == (old self).figure(figure) + share(figure, layout.edition, answers)
+  }
+
   @outer.add_stored(layout.questions, Kept(), answers.values)
-  for section in layout.sections {
-    entries = answers.entries.get(section.id) else continue
-    edit tally = @sections.get_or_insert(section.id, SectionTally { items: SheetTally.empty() })
+  spec outer = @outer
+  for id, entries in answers.entries {
+    invariant identical(@outer, outer) and every other: Text {
+      if answers.entries.has(other) and not _rest.has(other) {
+        @has_section_added(old self, other, layout, answers)
+      } else {
+        identical(@sections.get(other), (old @sections).get(other))
+      }
+    }
+
+    section = layout.sections.first_where(found => found.id == id)
+      else panic("a submission has only its edition's sections")
+    edit tally = @sections.get_or_insert(id, SectionTally { items: SheetTally.empty() })
     tally.add_stored(section.questions, answers.values, entries)
   }
 }

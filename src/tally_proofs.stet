@@ -26,6 +26,41 @@ spec fn SheetTally.has_added(self, before: SheetTally, filled: [Sheet]) -> Bool 
   }
 }
 
+spec fn SheetTally.has_added_stored(
+  self,
+  before: SheetTally,
+  questions: [Question],
+  outer: Kept,
+  entries: [Kept],
+) -> Bool {
+  @sheets == before.sheets + entries.size and every id: Text {
+    every count: Count {
+      @count(id, count)
+        == before.count(id, count)
+          + entries.sum(kept => question_share(id, count, questions, outer, kept))
+    }
+  }
+}
+
+spec fn Tally.has_section_added(
+  self,
+  before: Tally,
+  id: Str,
+  layout: Layout,
+  answers: Answers,
+) -> Bool {
+  section = layout.sections.first_where(found => found.id == id) else return false
+  after = @sections.get(id) else return false
+  entries = entries_of(answers, id)
+  after.shown == before.section(id).shown + one_if(not entries.is_empty())
+    and after.items.has_added_stored(
+      before.section(id).items,
+      section.questions,
+      answers.values,
+      entries,
+    )
+}
+
 spec fn sheets_share(id: Str, count: Count, is_in_edition: Bool, filled: [Sheet]) -> Int {
   filled.sum(sheet => outcome_share(count, if is_in_edition { sheet.get(id) } else { none }))
 }
