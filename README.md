@@ -26,6 +26,7 @@ api $FORM/submissions --json '{"edition": 1, "answers":
 api $FORM/submissions --json '{"edition": 1, "answers": {"has_children": false, "children": ["Al"]}}'
 
 api $FORM/results
+api "$FORM/results?by=has_children"
 ```
 
 ## Routes
@@ -38,9 +39,9 @@ api $FORM/results
 | `GET /forms` | a member | The forms that they own or analyze |
 | `GET /forms/:id` | a member who has the id | The latest edition |
 | `POST /forms/:id/submissions` | a member who has the id | Takes `edition` and `answers` |
-| `GET /forms/:id/results` | owner, analysts | Totals across all editions |
+| `GET /forms/:id/results` | owner, analysts | Totals across all editions, which `by` and `per_option` break down |
 | `GET /forms/:id/editions/:number` | owner, analysts | One edition |
-| `GET /forms/:id/editions/:number/results` | owner, analysts | Its totals alone |
+| `GET /forms/:id/editions/:number/results` | owner, analysts | Its totals alone, with the same parameters |
 | `POST /forms/:id/editions` | owner | Publishes the next edition, from a whole form |
 | `GET /forms/:id/submissions` | owner | The stored answers, oldest first |
 | `GET /forms/:id/analysts` | owner | The analysts' names |
@@ -73,6 +74,22 @@ A condition is `{"all": […]}`, `{"any": […]}`, `{"not": …}` or `{"test": {
 
 Each question has `answered`, `skipped` and `never_asked`, with a count for each option, or the sum, minimum and maximum of its numbers. Questions are matched across editions by id. Outside a section, the three counts add up to `submissions`. Inside one they're for each item, and add up to the section's `items`.
 
+### Breakdowns
+
+Both results routes take two query parameters, alone or together. Each only adds to the reply.
+
+**`by=ID`** splits the submissions by a `choice` or `yes_no` question that's outside any section, and is listed in those results. Anything else gets 400 `bad_split`. The reply gains `groups`, such as `{"kind": "answered", "option": "sales", "label": "Sales", "results": {…}}`, whose `results` has the shape of the whole. They follow the question's options, and then come the kinds `skipped` and `never_asked`. An empty group is left out.
+
+**`per_option=true`** takes apart each section that repeats for a `choices` question, in the whole and in every group. The section gains `per_option`, with `{"id": "it", "label": "IT", "items": 12, "questions": […]}` for each option that has items. A value other than `true` or `false` gets 400.
+
+With `by` or `per_option=true`, a reply of over 16 MiB gets 400 `too_large`. A breakdown reads all of the form's submissions, which takes about 0.2 s for 20,000 ordinary ones.
+
+### What an analyst sees
+
+An analyst reads totals, and never a single submission or anything written as a text, a date or a list. The owner sees every group of a split. For an analyst, those of fewer than five submissions become one group of kind `pooled`, which comes last. If that's still under five, the smallest other group joins it, or the last of those that tie. `per_option` entries are never pooled.
+
+Totals stay up to date however few the submissions. **Pooling guards a single reply, and someone who compares several replies may still work out more,** such as one submission's choices and numbers.
+
 ## What's proved, and what's only tested
 
 Each of these is proved for every input, of the calls that return. In them, "hidden" has a definition of its own in src/meaning.stet, which calls none of the code that evaluates conditions.
@@ -90,16 +107,21 @@ Each of these is proved for every input, of the calls that return. In them, "hid
 
 **Results.** For each question outside a section, the three counts add up to the number of submissions, and inside one, to its items. Answered, skipped and never asked, the options' counts, the numbers' sums, and a section's `shown`, `never_shown` and `items` each equal a recount of the stored submissions, for one edition and across all of them. A question that an edition lacks counts as never asked. src/figures.stet defines the recount. Minimums and maximums, writing a sum as digits, labels, and that every question and option has its row are only tested.
 
+**Breakdowns.** In every group, the three counts add up to its submissions, or inside a section or one of its `per_option` entries, to its items. A submission that's counted adds its whole share of the recount to one group's tally, and nothing to any other's. An analyst is given no group of fewer than five submissions, unless it's the only group. That rests on one check in every split, that each group has as many submissions as the running totals said. These are only tested:
+- That each of the form's submissions is counted once, and in the right group, so that the groups add up to the whole.
+- That items go to the right option, and that `per_option` entries add up to their section.
+- Which group joins a small pool, the order and the labels, the refusals, the 16 MiB limit and the speed.
+
 The proofs about stored rows and the recount start from an empty store, and show that every route keeps them true. Nothing checks them of a data folder as it's opened.
 
 **Nothing is changed or lost.** No route changes or removes an edition or a submission, stores a submission without counting it once, or lets anyone but the owner change a form. These are also checked at every write. Surviving crashes, a full disk, retries and races is only tested.
 
-**Who reads what.** The permission to read submissions is given only for the form's owner, and the one to read totals only for its owner and analysts. Results and their refusals don't read the stored submissions, and an answer that's a text, a date or a list adds nothing to its question's totals but 1 to `answered`. That each route asks on behalf of its caller, and that no other route tells an analyst what was written, are only tested. Totals can still give away a single submission's choices and numbers, as NOTES.md explains.
+**Who reads what.** The permission to read submissions is given only for the form's owner, and the one to read totals only for its owner and analysts. It tells the owner from an analyst. Results with no breakdown, and their refusals, don't read the stored submissions. A breakdown does, but there too an answer that's a text, a date or a list adds nothing to its question's totals but 1 to `answered`. That each route asks on behalf of its caller, and that nothing else in a breakdown or in another route tells an analyst what was written, are only tested. Totals can still give away a single submission's choices and numbers, as NOTES.md explains.
 
 **Writers don't wait for a form's history.** The catalog of all its editions is only gathered in a read. That a refused draft doesn't slow other people's submissions is only tested.
 
 Also only tested: that an id keeps its meaning across editions, that a form's id stays out of the log, and the quotas and other limits on a form.
 
-The tests draw forms with every type of question and test, several sections, and answers that are often wrong. The server's replies have to match a plain model of the spec exactly (src/model.tests), and its results have to match a recount of what it stored (src/recount.tests). test/largest.py sends the largest requests to the built server.
+The tests draw forms with every type of question and test, several sections, and answers that are often wrong. The server's replies have to match a plain model of the spec exactly (src/model.tests), and its results and breakdowns have to match a recount of what it stored (src/recount.tests). test/largest.py and test/breakdowns.py send the largest requests to the built server.
 
-NOTES.md has the open questions about the spec, the limits and the smaller rules.
+NOTES.md has the owner's decisions about the spec, the limits and the smaller rules.
