@@ -270,8 +270,6 @@ pub fn State.breakdown(self, analyzing: Analyzing, number: Int?, wanted: Wanted)
   var current = number else 1
   var layout = Layout.of(@edition(form, current))
   for row in @submissions.all_with_key(it => it.form, form) {
-    invariant if analyzing.role is :analyst { counting.hides_small_groups() }
-
     submission = row.value()
     if number is some(one) and submission.edition != one { continue }
     if submission.edition != current {

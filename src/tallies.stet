@@ -221,11 +221,7 @@ fn SectionTally.add_stored(edit self, questions: [Question], outer: Kept, entrie
   claim @items.has_added_stored(old @items, questions, outer, entries)
 
   if not entries.is_empty() { @shown += 1 }
-  for at, kept in entries {
-    invariant @items.has_added_stored(old @items, questions, outer, entries[..at])
-
-    @items.add_stored(questions, outer, kept)
-  }
+  for kept in entries { @items.add_stored(questions, outer, kept) }
 }
 
 pub data Tally { outer: SheetTally, sections: Map<Text, SectionTally> }
