@@ -36,7 +36,7 @@ None. The owner has settled those about the brief, and they're under "Decided" b
 - `per_option=true` takes apart the items of each section that repeats for a `choices` question. Its entries are never pooled, so one may have a single item.
 - With either parameter, a reply of over 16 MiB gets 400 `too_large`. `per_option=false` counts as no parameter.
 - Who may read is checked before either parameter. A parameter that's empty or is given twice is refused.
-- A breakdown of 20,000 ordinary submissions takes under a second, and doesn't hold up respondents. Like any request, one is stopped after 30 s, which takes thousands of submissions that each have 100 items of hundreds of questions.
+- A breakdown of 20,000 ordinary submissions takes under a second, and doesn't hold up respondents. Like any read, one gets 504 after 30 s, which takes thousands of submissions that each have 100 items of hundreds of questions.
 
 ### Forms, answers and limits
 - Null, blank text and an empty list aren't answers. `false` and 0 are.
