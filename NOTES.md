@@ -1,7 +1,9 @@
 # Notes
 
 ## Open questions about the spec
-None. The owner has settled those about the brief, and they're under "Decided" below.
+- **May an analyst read a group of one to four submissions with `only`?** The ticket gives `only` to analysts with no exception, but that would show them a colleague's submission, which rule 9 forbids. The rule is kept, so they get 403 `small_group`, unless the group holds all of the submissions in those results. Nothing else is refused. So they can read a group of five or more that `by` would have put in the pool, and work out a small one by comparing replies.
+
+The owner has settled those about the brief and about breakdowns, and they're under "Decided" and "Breakdowns" below.
 
 ## Rules that must always hold
 1. I'm never made to answer a question that's hidden from me.
@@ -14,6 +16,7 @@ None. The owner has settled those about the brief, and they're under "Decided" b
 8. In a breakdown, every submission is in exactly one group, so the groups' counts and sums add up to the whole, as a section's `per_option` entries add up to the section.
 9. An analyst never sees a group of fewer than five submissions, unless it holds all of them, nor anything that I wrote as a text, a date or a list.
 10. In every group, answered, skipped and never asked add up to its submissions, or inside a section to its items.
+11. A reply with `only` counts each submission that gave that answer once, and no other. Rules 9 and 10 hold of that group too.
 
 ## Other rules
 
@@ -34,9 +37,11 @@ None. The owner has settled those about the brief, and they're under "Decided" b
 - `by` splits the submissions by a `choice` or `yes_no` question that's outside any section, and is listed in those results. Groups follow its options, and then come skipped and never asked. An empty group is left out.
 - For an analyst, groups of fewer than five submissions are pooled, and the pool comes last. If it has fewer than five, the smallest other group joins it, or the last of those that tie. The owner sees every group, even if they've named themselves as an analyst.
 - `per_option=true` takes apart the items of each section that repeats for a `choices` question. Its entries are never pooled, so one may have a single item.
-- With either parameter, a reply of over 16 MiB gets 400 `too_large`. `per_option=false` counts as no parameter.
-- Who may read is checked before either parameter. A parameter that's empty or is given twice is refused.
-- A breakdown of 20,000 ordinary submissions takes under a second, and doesn't hold up respondents. Like any read, one gets 504 after 30 s, which takes thousands of submissions that each have 100 items of hundreds of questions.
+- `only=QUESTION:OPTION` counts just the submissions that gave that answer. The question is one that `by` accepts, and the option is one that those results list for it, even if it's been removed. If nobody chose it, every count is 0, for an analyst too.
+- With `only`, `by` and `per_option` break down just those submissions, and an analyst's groups are pooled by their sizes among those.
+- With any of the three parameters, a reply of over 16 MiB gets 400 `too_large`. `per_option=false` counts as no parameter.
+- Who may read is checked first, then `only`, and then the other parameters. A parameter that's empty or is given twice is refused. An analyst only gets `small_group` if all of them are good.
+- A breakdown of 20,000 ordinary submissions takes under a second, and doesn't hold up respondents. The same goes for a reply with `only`. Like any read, one gets 504 after 30 s, which takes thousands of submissions that each have 100 items of hundreds of questions.
 
 ### Forms, answers and limits
 - Null, blank text and an empty list aren't answers. `false` and 0 are.
