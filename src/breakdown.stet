@@ -77,8 +77,7 @@ pub fn Counting.new(
 fn groups_for(role: Role, whole: Results, by: Str) -> List<Group> {
   claim if succeeds and role is :analyst { groups.hide_small_ones(result) }
 
-  question = whole.questions.first_where(row => row.id == by) else fail bad_split()
-  if question.answer_type is not :choice | :yes_no { fail bad_split() }
+  question = groups.splitting_question(whole, by) else fail bad_split()
   match role {
     :owner => groups.listed(question)
     :analyst => groups.pooled(groups.listed(question))

@@ -3,16 +3,22 @@
 import ./answers { Answer }
 import ./editions { Layout }
 import ./meaning { Kept }
-import ./results { QuestionResult }
+import ./results { QuestionResult, Results }
 import ./sheets
 
-const smallest_group = 5
+pub const smallest_group = 5
 
 // `answered` has an option's id, or "yes" or "no".
 pub type Heading = answered(Text) | skipped | never_asked | pooled
 
 // Only an option's group has a label.
 pub data Group { heading: Heading, label: Text? = none, submissions: Size }
+
+// Returns none unless these results can be split by this question.
+pub fn splitting_question(results: Results, id: Str) -> read QuestionResult? {
+  question = try results.questions.first_where(row => row.id == id)
+  if question.answer_type is :choice | :yes_no { question } else { none }
+}
 
 // Returns the groups that the owner sees. The question's totals already say how large each is.
 pub fn listed(question: QuestionResult) -> List<Group> {

@@ -1,0 +1,40 @@
+// Which submissions a reply with `only` counts, and whether its reader may see them alone.
+import error
+import ./access { Role }
+import ./editions { Layout }
+import ./groups { smallest_group }
+import ./results { Results }
+import ./submissions { Answers }
+
+// `option` is an option's id, or "yes" or "no".
+pub data Filter { question: Text, option: Text }
+
+// Reads a text such as "dept:sales", and fails unless `all` lists that group.
+pub fn Filter.of(only: Str, all: Results) -> Filter {
+  (id, some(option)) = only.cut(':') else fail bad_filter()
+  question = groups.splitting_question(all, id) else fail bad_filter()
+  if not (question.options else []).any(listed => listed.id == option) { fail bad_filter() }
+  Filter { question: id, option }
+}
+
+pub fn bad_filter() -> error.Error {
+  error.bad_request(
+    "only must be QUESTION:OPTION, with a question that by accepts and one of its options",
+    code: "bad_filter",
+  )
+}
+
+pub fn Filter.matches(self, layout: Layout, answers: Answers) -> Bool {
+  groups.heading_of(@question, layout, answers.values) is :answered(option) and option == @option
+}
+
+// A small group can't be pooled when it's the whole reply, so an analyst is refused it. An empty
+// one gives away nobody's answers.
+pub fn check_may_see(role: Role, size: Int, all: Results) {
+  if role is :analyst and 0 < size < smallest_group and size != all.submissions {
+    fail error.forbidden(
+      "only the form's owner may read a group of fewer than five submissions",
+      code: "small_group",
+    )
+  }
+}
