@@ -7,6 +7,7 @@ import ./access { Role }
 import ./catalog { Catalog }
 import ./editions { Layout }
 import ./figures { Figure, share }
+import ./filters { Filter }
 import ./groups { Group, Heading }
 import ./per_option { OptionTallies }
 import ./results { Results }
@@ -15,9 +16,16 @@ import ./submissions { Answers }
 import ./tallies { Tally }
 
 // `by` is the id of the question to split by. Only tests change `max_size`.
-pub data Wanted { by: Text?, per_option: Bool, max_size: Int = max_reply_size }
+pub data Wanted {
+  filter: Filter? = none,
+  by: Text?,
+  per_option: Bool,
+  max_size: Int = max_reply_size,
+}
 
-pub fn Wanted.is_plain(self) -> Bool { @by is none and not @per_option }
+pub fn Wanted.is_plain(self) -> Bool { @filter is none and not @has_parts() }
+
+pub fn Wanted.has_parts(self) -> Bool { @by is not none or @per_option }
 
 pub type GroupKind = answered | skipped | never_asked | pooled
 pub data GroupResult { kind: GroupKind, option: Text?, label: Text?, results: Results }
@@ -60,7 +68,7 @@ pub spec fn Counting.hides_small_groups(self) -> Bool {
   @groups.size == 1 or every counted in @groups { counted.group.submissions >= 5 }
 }
 
-// `whole` is the results without any breakdown, which were made from `catalog`.
+// `whole` is the results that are to be broken down, which were made from `catalog`.
 pub fn Counting.new(
   wanted: Wanted,
   role: Role,

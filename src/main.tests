@@ -523,6 +523,211 @@ test "a breakdown of over 16 MiB is refused, going by the groups that its reader
   })
 }
 
+fn site_survey_items(departments: [Text], has_site: Bool) -> List<Text> {
+  var items: List<Text> = [
+    question("dept", "choice", options(departments)),
+    question("remote", "yes_no", show_if(answer_is("dept", "chosen", `,"option":"sales"`))),
+    question("used", "choices", options(["it", "hr"])),
+    section("each", "used", [question("score", "number", required)]),
+  ]
+
+  if has_site {
+    items.insert(2, question("site", "choice", options(["north", "south"])))
+  }
+
+  items
+}
+
+// This form has 23 submissions, and none of them is from Legal.
+fn Survey.with_sites() -> Survey {
+  (ann, bob) = (sign_up("ann"), sign_up("bob"))
+  path = publish(ann, site_survey_items(["sales", "ops", "legal"], has_site: true))
+  expect ann.put("{path}/analysts/bob", "").status() == 204
+  for (count, answers) in [
+    (
+      6,
+      `{"dept":"sales","remote":true,"site":"north","used":["it","hr"],"each":[{"score":1},{"score":5}]}`[..],
+    ),
+    (5, `{"dept":"sales","remote":false,"site":"south","used":["hr"],"each":[{"score":3}]}`),
+    (7, `{"dept":"ops","remote":false,"site":"north","used":["it"],"each":[{"score":4}]}`),
+    (5, `{"site":"south"}`),
+  ] {
+    for _ in 0..count { expect submit(bob, path, answers).status() == 201 }
+  }
+
+  Survey { ann, bob, path }
+}
+
+fn Survey.drop_ops_and_site(self) {
+  items = site_survey_items(["sales", "legal"], has_site: false)
+  expect @ann.post("{@path}/editions", form(items)).status() == 201
+  for _ in 0..5 {
+    expect submit(@bob, @path, `{"dept":"sales"}`, edition: 2).status() == 201
+  }
+}
+
+fn option_counts(reply: Reply, place: Str) -> List<Text> {
+  List.filled_by(reply.int_at("{place}.options.size"), at => {
+    fields(reply, "{place}.options.{at}", ["id", "count"])
+  })
+}
+
+test "only gives the results of one group, as a split has them" with scenarios {
+  with_server(() => {
+    Survey { ann, bob, path } = Survey.with_sites()
+    sales = ann.get("{path}/results?only=dept:sales")
+    expect sales.int_at("submissions") == 11 and not sales.contains(`"groups"`)
+    expect counts(sales, 0) == "dept 11 0 0"
+    expect option_counts(sales, "questions.0") == ["sales 11", "ops 0", "legal 0"]
+    expect option_counts(sales, "questions.2") == ["north 6", "south 5"]
+    expect sales.int_at("sections.0.items") == 17
+    expect spread(sales, "sections.0.questions.0") == "51 1 5"
+    expect sales.body == ann.get("{path}/results?by=dept").json_at("groups.0.results")
+    expect bob.get("{path}/results?only=dept:sales").body == sales.body
+    expect ann.get("{path}/results?only=dept%3Asales&per_option=false").body == sales.body
+  })
+}
+
+test "only leaves out those who skipped its question, or were never asked it" with scenarios {
+  with_server(() => {
+    Survey { ann, path, .. } = Survey.with_sites()
+    in_office = ann.get("{path}/results?only=remote:no")
+    expect in_office.int_at("submissions") == 5
+    expect in_office.int_at("sections.0.questions.0.numbers.sum") == 15
+
+    south = ann.get("{path}/results?only=site:south")
+    expect south.int_at("submissions") == 10
+    expect [counts(south, 0), counts(south, 1)] == ["dept 5 5 0", "remote 5 0 5"]
+    expect fields(south, "sections.0", ["shown", "never_shown"]) == "5 5"
+  })
+}
+
+test "by and per_option break down just the submissions that only keeps" with scenarios {
+  with_server(() => {
+    Survey { ann, path, .. } = Survey.with_sites()
+    sites = ann.get("{path}/results?only=dept:sales&by=site&per_option=true")
+    expect sites.int_at("submissions") == 11
+    expect option_sums(sites, "sections.0") == ["it 6 6", "hr 11 45"]
+    expect group_sizes(sites) == ["north 6", "south 5"]
+    expect option_sums(sites, "groups.0.results.sections.0") == ["it 6 6", "hr 6 30"]
+    expect option_sums(sites, "groups.1.results.sections.0") == ["hr 5 15"]
+    expect group_sizes(ann.get("{path}/results?only=dept:sales&by=dept")) == ["sales 11"]
+  })
+}
+
+test "an option that nobody chose has every count 0" with scenarios {
+  with_server(() => {
+    Survey { ann, bob, path } = Survey.with_sites()
+    for reader in [ann, bob] {
+      legal = reader.get("{path}/results?only=dept:legal")
+      expect legal.status() == 200 and legal.int_at("submissions") == 0
+      expect List.filled_by(4, at => counts(legal, at))
+        == ["dept 0 0 0", "remote 0 0 0", "site 0 0 0", "used 0 0 0"]
+      expect outcomes(legal, "sections.0.questions.0") == "0 0 0"
+        and not legal.contains(`"numbers"`)
+      expect reader.get("{path}/results?only=dept:legal&by=site").json_at("groups") == "[]"
+    }
+  })
+}
+
+test "only spans editions, takes what's been removed, and outlasts a restart" with scenarios {
+  with_server(() => {
+    survey = Survey.with_sites()
+    survey.drop_ops_and_site()
+    Survey { ann, path, .. } = survey
+    if each(false, true) {
+      kill()
+      start([])
+    }
+
+    sales = ann.get("{path}/results?only=dept:sales")
+    expect sales.int_at("submissions") == 16
+    expect [counts(sales, 1), counts(sales, 3)] == ["remote 11 5 0", "site 11 0 5"]
+    expect ann.get("{path}/results?only=dept:ops").int_at("submissions") == 7
+    expect ann.get("{path}/results?only=site:north").int_at("submissions") == 13
+    expect ann.get("{path}/editions/1/results?only=dept:sales").int_at("submissions") == 11
+    expect ann.get("{path}/editions/2/results?only=dept:sales").int_at("submissions") == 5
+  })
+}
+
+test "a bad filter is refused after who may read, and before the other parameters" with scenarios {
+  with_server(() => {
+    survey = Survey.with_sites()
+    survey.drop_ops_and_site()
+    Survey { ann, bob, path } = survey
+    stranger = sign_up("cy")
+    for results in ["{path}/results", "{path}/editions/1/results"] {
+      for only in [
+        "dept", "dept:", "dept:nope", "dept:skipped", "dept:sales:ops", "remote:true", "used:it",
+        "score:1", "nope", "", "%ff", "dept:sales%00", "dept:sales&only=site:north",
+        "dept:sales&only=dept:sales", "dept:sales&only=", "nope:sales&by=nope", "nope:sales&by=",
+        "dept:nope&per_option=maybe",
+      ] {
+        for reader in [ann, bob] {
+          expect (only, refusal(reader.get("{results}?only={only}"))) == (only, "400 bad_filter")
+        }
+
+        expect stranger.get("{results}?only={only}").status() == 403
+      }
+
+      expect stranger.get("{results}?only=dept:sales").status() == 403
+      expect refusal(ann.get("{results}?only=dept:sales&by=nope")) == "400 bad_split"
+      expect refusal(ann.get("{results}?only=dept:sales&by=")) == "400 bad_split"
+      expect refusal(ann.get("{results}?only=dept:sales&per_option=maybe")) == "400 bad_request"
+    }
+
+    for only in ["dept:ops", "site:north"] {
+      expect refusal(ann.get("{path}/editions/2/results?only={only}")) == "400 bad_filter"
+    }
+
+    expect ann.get("{path}/editions/3/results?only=dept:sales").status() == 404
+  })
+}
+
+test "an analyst can't read a small group by asking for it alone" with scenarios {
+  with_server(() => {
+    Survey { ann, bob, path } = Survey()
+    results = if each(false, true) { "{path}/results" } else { "{path}/editions/1/results" }
+    legal = "{results}?only=dept:legal"
+    for size in 2..5 {
+      for rest in ["", "&by=dept", "&by=remote", "&per_option=true"] {
+        expect refusal(bob.get(legal + rest)) == "403 small_group"
+        expect ann.get(legal + rest).int_at("submissions") == size
+      }
+
+      expect refusal(bob.get("{legal}&by=nope")) == "400 bad_split"
+      expect submit(bob, path, `{"dept":"legal"}`).status() == 201
+    }
+
+    expect bob.get(legal).int_at("submissions") == 5
+  })
+}
+
+test "an analyst may read a small group that holds all of its results' submissions" with scenarios {
+  with_server(() => {
+    survey = Survey()
+    survey.add_site()
+    Survey { bob, path, .. } = survey
+    second = "{path}/editions/2/results"
+    expect bob.get("{second}?only=site:north").body == bob.get(second).body
+    expect group_sizes(bob.get("{second}?only=site:north&by=site")) == ["pooled 2"]
+    expect refusal(bob.get("{path}/results?only=site:north")) == "403 small_group"
+
+    expect submit(bob, path, `{}`, edition: 2).status() == 201
+    expect refusal(bob.get("{second}?only=site:north")) == "403 small_group"
+  })
+}
+
+test "an analyst's groups are pooled by their sizes among what only keeps" with scenarios {
+  with_server(() => {
+    Survey { ann, bob, path } = Survey.with_sites()
+    expect submit(bob, path, `{"dept":"ops","site":"south"}`).status() == 201
+    sites = "{path}/results?only=dept:ops&by=site"
+    expect group_sizes(ann.get(sites)) == ["north 7", "south 1"]
+    expect group_sizes(bob.get(sites)) == ["pooled 8"]
+  })
+}
+
 // What a test has published of one form, and what the model says is stored of each submission.
 data Published { path: Text, editions: List<List<Item>>, stored: List<List<Text>> = [] }
 

@@ -3,6 +3,7 @@ import server/http { Later, Request, Response, SignedIn }
 import server/verbs { Verbs }
 import ./access
 import ./breakdown { Wanted }
+import ./filters { Filter }
 import ./state { database }
 
 pub fn add_routes(edit router: http.Router<Text>) {
@@ -10,8 +11,11 @@ pub fn add_routes(edit router: http.Router<Text>) {
   router.read("GET /forms/:id/editions/:number/results", show_edition)
 }
 
-// These are read apart, since any fault in `by` has its own code. An empty value is refused, and
-// isn't taken as one that was left out.
+// These are read apart, since any fault in `only` or `by` has its own code. An empty value is
+// refused, and isn't taken as one that was left out.
+data Selection { only: Text? }
+Selection is http.Query { null_is_none = false }
+
 data Split { by: Text? }
 Split is http.Query { null_is_none = false }
 
@@ -23,10 +27,11 @@ fn show(
   caller: SignedIn<Text>,
   request: Request,
   id: Str,
+  selection: Later<Selection>,
   split: Later<Split>,
   detail: Later<Detail>,
 ) -> Response {
-  reply(caller, request, id, none, split, detail)
+  reply(caller, request, id, none, selection, split, detail)
 }
 
 fn show_edition(
@@ -34,10 +39,11 @@ fn show_edition(
   request: Request,
   id: Str,
   number: Int,
+  selection: Later<Selection>,
   split: Later<Split>,
   detail: Later<Detail>,
 ) -> Response {
-  reply(caller, request, id, number, split, detail)
+  reply(caller, request, id, number, selection, split, detail)
 }
 
 // `number` is none for all editions. The JSON is written inside the read, where a large reply
@@ -47,13 +53,16 @@ fn reply(
   request: Request,
   id: Str,
   number: Int?,
+  selection: Later<Selection>,
   split: Later<Split>,
   detail: Later<Detail>,
 ) -> Response {
   database.read(request, state => {
     analyzing = access.as_analyst(state, caller.id, id)
+    Selection { only } = selection.read() catch _ { fail filters.bad_filter() }
+    filter = only.map(text => Filter.of(text, state.results_of(analyzing, number)))
     Split { by } = split.read() catch _ { fail breakdown.bad_split() }
-    wanted = Wanted { by, per_option: detail.read().per_option == "true" }
+    wanted = Wanted { filter, by, per_option: detail.read().per_option == "true" }
     if wanted.is_plain() {
       return http.json_of(200, state.results_of(analyzing, number))
     }

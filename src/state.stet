@@ -11,6 +11,8 @@ import ./breakdown { Breakdown, Counting, Wanted }
 import ./catalog { Catalog }
 import ./editions { Edition, Layout }
 import ./figures { Figure, share }
+import ./filters { Filter }
+import ./groups
 import ./meaning { obey_edition }
 import ./results { Results }
 import ./submissions { Accepted, Answers }
@@ -256,16 +258,53 @@ pub fn State.results_of(self, analyzing: Analyzing, number: Int?) -> Results {
   if number is some(one) { @edition_results(analyzing, one) } else { @results(analyzing) }
 }
 
-// Returns the same results, broken down. This reads every one of the form's submissions.
+// Returns the same results, filtered or broken down. This reads every one of the form's
+// submissions.
 pub fn State.breakdown(self, analyzing: Analyzing, number: Int?, wanted: Wanted) -> Breakdown {
   claim if succeeds and analyzing.role is :analyst { result.hides_small_groups() }
   claim if succeeds { result.groups_add_up() }
 
   form = analyzing.form
-  whole = @results_of(analyzing, number)
+  var whole = @results_of(analyzing, number)
   catalog = if number is some(one) { Catalog.of(@edition(form, one).items) } else { @catalog(form) }
-  var counting = Counting(wanted, analyzing.role, whole, catalog)
 
+  // Pooling needs its groups' sizes in advance, so a filter's totals are counted before its parts.
+  if wanted.filter is some(filter) {
+    if wanted.by is some(by) and groups.splitting_question(whole, by) is none {
+      fail breakdown.bad_split()
+    }
+
+    tally = @filtered_tally(form, number, filter)
+    filters.check_may_see(analyzing.role, tally.submissions(), whole)
+    whole = Results.of(catalog, [tally])
+  }
+
+  var counting = Counting(wanted, analyzing.role, whole, catalog)
+  if wanted.has_parts() {
+    @each_submission(
+      form,
+      number,
+      wanted.filter,
+      (layout, answers) => counting.add(layout, answers),
+    )
+  }
+
+  counting.finish()
+}
+
+fn State.filtered_tally(self, form: Str, number: Int?, filter: Filter) -> Tally {
+  var tally = Tally.empty()
+  @each_submission(form, number, filter, (layout, answers) => tally.add_stored(layout, answers))
+  tally
+}
+
+fn State.each_submission<E>(
+  self,
+  form: Str,
+  number: Int?,
+  filter: Filter?,
+  visit: fn(Layout, Answers) fails E,
+) {
   // An edition's submissions are next to each other, so only one edition is needed at a time.
   var current = number else 1
   var layout = Layout.of(@edition(form, current))
@@ -277,10 +316,9 @@ pub fn State.breakdown(self, analyzing: Analyzing, number: Int?, wanted: Wanted)
       layout = Layout.of(@edition(form, current))
     }
 
-    counting.add(layout, submission.answers)
+    if filter is some(only) and not only.matches(layout, submission.answers) { continue }
+    visit(layout, submission.answers)
   }
-
-  counting.finish()
 }
 
 fn State.edition(self, form: Str, number: Int) -> Edition {
