@@ -520,6 +520,9 @@ test "a breakdown of over 16 MiB is refused, going by the groups that its reader
 
     expect refusal(ann.get(split)) == "400 too_large"
     expect group_sizes(bob.get(split)) == ["pooled 100"]
+
+    // The groups that a filter leaves out take no room.
+    expect group_sizes(ann.get("{split}&only=q:o7")) == ["o7 1"]
   })
 }
 
@@ -800,19 +803,22 @@ test "replies match the model, and results match a recount of what's stored" (se
   })
 }
 
+const splitting_ids: List<Text> = ["choice", "other_choice", "yes_no", "other_yes_no"]
+
+// Returns the path that these results are under, and the editions that they cover.
+fn Published.scope(self, edition: Int?) -> (Text, List<List<Item>>) {
+  number = edition else return (@path, @editions)
+  ("{@path}/editions/{number}", [@editions[number - 1]])
+}
+
 // Tries every question that may split these results, as the owner and as the analyst.
 fn Published.check_breakdowns(self, readers: [TestClient], edition: Int?, per_option: Bool) {
   rows = @stored_rows(readers[0], edition)
-  (place, editions) = if edition is some(number) {
-    ("{@path}/editions/{number}", @editions[number - 1..number])
-  } else {
-    (@path, @editions[..])
-  }
-
+  (place, editions) = @scope(edition)
   whole = recount.recount(editions, rows, per_option)
   results = "{place}/results?per_option={per_option}"
   expect recount.reported(json.parse(readers[1].get(results).body).root()) == whole
-  for by in ["choice", "other_choice", "yes_no", "other_yes_no"] {
+  for by in splitting_ids {
     is_listed = whole.any(line => line.starts_with("{by} answered"))
     for at, reader in readers {
       reply = reader.get("{results}&by={by}")
@@ -825,6 +831,46 @@ fn Published.check_breakdowns(self, readers: [TestClient], edition: Int?, per_op
       expect recount.reported(split.root()) == whole
       expect recount.reported_groups(split.root())
         == recount.split(editions, rows, by, per_option, is_analyst: at == 1)
+    }
+  }
+}
+
+// Tries every group that may be read alone, and splits each by a drawn question or by none.
+fn Published.check_filters(
+  self,
+  edit rng: random.Rng,
+  readers: [TestClient],
+  edition: Int?,
+  per_option: Bool,
+) {
+  all_rows = @stored_rows(readers[0], edition)
+  (place, editions) = @scope(edition)
+  listed = splitting_ids.filter(id => recount.option_ids(editions, id) != [])
+  for id in splitting_ids {
+    for option in recount.option_ids(@editions, id) {
+      page = "{place}/results?only={id}:{option}&per_option={per_option}"
+      if not recount.option_ids(editions, id).has(option) {
+        expect refusal(readers[0].get(page)) == "400 bad_filter"
+        continue
+      }
+
+      rows = recount.only(all_rows, id, option)
+      whole = recount.recount(editions, rows, per_option)
+      by = listed.get(rng.below(listed.size + 1))
+      for at, reader in readers {
+        reply = reader.get(page + if by is some(split) { "&by={split}" } else { "" })
+        if at == 1 and 1 <= rows.size <= 4 and rows.size < all_rows.size {
+          expect refusal(reply) == "403 small_group"
+          continue
+        }
+
+        body = json.parse(reply.body)
+        expect recount.reported(body.root()) == whole
+        if by is some(split) {
+          expect recount.reported_groups(body.root())
+            == recount.split(editions, rows, split, per_option, is_analyst: at == 1)
+        }
+      }
     }
   }
 }
@@ -855,8 +901,10 @@ test "breakdowns match a recount of what's stored" (seed: Int) with scenarios {
     }
 
     per_option = rng.chance(0.8)
-    published.check_breakdowns([ann, bo], none, per_option)
-    published.check_breakdowns([ann, bo], rng.between(1, published.editions.size), per_option)
+    for edition in [none, some(rng.between(1, published.editions.size))] {
+      published.check_breakdowns([ann, bo], edition, per_option)
+      published.check_filters(edit rng, [ann, bo], edition, per_option)
+    }
   })
 }
 
@@ -882,6 +930,29 @@ test "a breakdown adds up while submissions and an edition arrive" with scenario
       } else {
         ["sales 5", "ops 5", "pooled {small}"]
       }
+  })
+}
+
+test "a reply with only shows one moment, while its group grows to five" with scenarios {
+  with_server(() => {
+    Survey { ann, bob, path } = Survey()
+    sent = `{"dept":"legal","used":["it"],"each":[{"score":3}]}`
+    legal = "{path}/results?only=dept:legal&by=remote&per_option=true"
+    replies = simulate(only: [], () => tasks.map_index(6, i => match i {
+      3 => ann.get(legal)
+      4 => bob.get(legal)
+      5 => ann.post("{path}/editions", form(survey_items(["sales", "ops"])))
+      else => submit(bob, path, sent)
+    }))
+
+    size = replies[3].int_at("submissions")
+    expect 2 <= size <= 5 and group_sizes(replies[3]) == ["never_asked {size}"]
+    expect option_sums(replies[3], "sections.0") == ["it {size} {3 * size}"]
+    if replies[4].status() == 200 {
+      expect replies[4].int_at("submissions") == 5 and group_sizes(replies[4]) == ["never_asked 5"]
+    } else {
+      expect refusal(replies[4]) == "403 small_group"
+    }
   })
 }
 
@@ -1070,9 +1141,9 @@ fn set_up_with_breakdowns(name: Str) -> Customer {
 }
 
 fn breakdowns_of(path: Str, edition: Int = 1) -> List<Text> {
-  ["{path}/results", "{path}/editions/{edition}/results"].map(
-    page => "{page}?by=is_sure&per_option=true"
-  )
+  ["{path}/results", "{path}/editions/{edition}/results"].flat_map(page => {
+    ["", "&only=is_sure:yes"].map(filter => "{page}?by=is_sure&per_option=true{filter}")
+  })
 }
 
 // This finds every route, and fails if one owner can see or change another's data.

@@ -53,7 +53,7 @@ pub fn recount(editions: [List<Item>], rows: [Row], per_option: Bool = false) ->
 }
 
 // Returns a question's options, starting with those of the newest edition.
-fn option_ids(editions: [List<Item>], id: Str) -> List<Text> {
+pub fn option_ids(editions: [List<Item>], id: Str) -> List<Text> {
   var ids = List<Text>()
   for item in editions.reversed().flat_map(items => copy items) {
     if item is :question(question) and question.id == id {
@@ -96,6 +96,11 @@ pub fn split(
   (if is_analyst { pool(groups) } else { groups }).map(
     group => [copy group.name] + recount(editions, group.rows, per_option)
   )
+}
+
+// Returns the rows that gave this answer to this question.
+pub fn only(rows: [Row], id: Str, option: Str) -> List<Row> {
+  rows.filter(row => group_name(row, id) == "answered {option}")
 }
 
 fn group_name(row: Row, by: Str) -> Text {

@@ -183,7 +183,8 @@ fn reply_to(state: State, analyzing: Analyzing, wanted: Wanted) -> Text {
   state.breakdown(analyzing, none, wanted).encoded(wanted)
 }
 
-test "a breakdown is refused just when it's over the limit, to the byte" (seed: Int) {
+// Returns a State in which Ann has a drawn form with a few submissions, its id and its edition.
+fn drawn_state(seed: Int) -> (State, Text, Edition) {
   var state = State {}, tx = saved_state.fake_tx("ann", Moment.epoch()), rng = random.new(seed)
   :accepted(first) =
     Edition.of(drawn.draft(edit rng), Catalog {}) else panic("a legal form is refused")
@@ -194,6 +195,11 @@ test "a breakdown is refused just when it's over the limit, to the byte" (seed: 
     _ = state.add_submission(edit tx, id, 1, accepted)
   }
 
+  (state, id, first)
+}
+
+test "a breakdown is refused just when it's over the limit, to the byte" (seed: Int) {
+  (state, id, first) = drawn_state(seed)
   analyzing = access.as_analyst(state, "ann", id)
   by: Text? = if first.questions().any(asked => asked.id == "choice") { "choice" } else { none }
   wanted = Wanted { by, per_option: true }
@@ -209,4 +215,21 @@ test "a breakdown is refused just when it's over the limit, to the byte" (seed: 
     ..wanted,
     max_size: reply.size / 3,
   }) fails error.Error { status: 400, .. }
+}
+
+// The totals of all the submissions may well be over a limit that one group's are within.
+test "a filtered reply is refused by its own size, to the byte" (seed: Int, per_option: Bool) {
+  (state, id, first) = drawn_state(seed)
+  analyzing = access.as_analyst(state, "ann", id)
+  for asked in first.questions().filter(asked => asked.kind.value is :yes_no) {
+    for by in [none, some(Text(asked.id))] {
+      wanted = Wanted { filter: Filter { question: asked.id, option: "yes" }, by, per_option }
+      reply = reply_to(state, analyzing, wanted)
+      expect reply_to(state, analyzing, Wanted { ..wanted, max_size: reply.size }) == reply
+      expect reply_to(state, analyzing, Wanted {
+        ..wanted,
+        max_size: reply.size - 1,
+      }) fails error.Error { status: 400, .. }
+    }
+  }
 }
