@@ -32,6 +32,7 @@ def ordinary_survey():
     inside = [question("score", "number"), question("again", "yes_no"), question("why", "text", show_if=low)]
     path = publish(form(
         question("dept", "choice", options=options(12)),
+        question("staff", "yes_no"),
         *[question(f"c{i}", "choice", options=options(5)) for i in range(8)],
         *[question(f"n{i}", "number") for i in range(8)],
         *[question(f"t{i}", "text") for i in range(3)],
@@ -42,6 +43,7 @@ def ordinary_survey():
     rng = random.Random(1)
     sent = [{
         "dept": f"o{rng.randrange(12)}",
+        "staff": True,
         **{f"c{i}": f"o{rng.randrange(5)}" for i in range(8)},
         **{f"n{i}": rng.randrange(100) for i in range(8)},
         **{f"t{i}": "a few words of comment" for i in range(3)},
@@ -59,9 +61,17 @@ def ordinary_survey():
         assert group["results"]["submissions"] == len(own)
         assert group["results"]["sections"][0]["per_option"][0]["questions"][0]["numbers"]["sum"] == sum(scores)
 
-    one_read = median_time(lambda: call("GET", page, None, 200), 5)
-    assert one_read < 1, one_read
-    breakdowns_hold_up_nobody(path, page, one_read)
+    alone = call("GET", path + "/results?only=dept:o3&per_option=true", None, 200, "one group of them")
+    assert alone == groups[3]["results"]
+
+    # A filter is slowest when it keeps every submission.
+    filtered = page + "&only=staff:yes"
+    assert call("GET", filtered, None, 200, "a group of them all")["groups"] == groups
+
+    for read in [page, filtered]:
+        one_read = median_time(lambda: call("GET", read, None, 200), 5)
+        assert one_read < 1, one_read
+        breakdowns_hold_up_nobody(path, read, one_read)
 
 
 def breakdowns_hold_up_nobody(path, page, one_read):
@@ -103,6 +113,7 @@ def most_rows():
     # These would take gigabytes if they were all counted.
     submit_all(path, [{"by": f"o{i}", "used": used} for i in range(3, 300)])
     assert is_too_large(page, "far too many rows")
+    assert len(call("GET", page + "&only=by:o7", None, 200, "one group of those")["groups"]) == 1
 
 
 def most_editions():
@@ -131,6 +142,8 @@ def longest_labels():
         call("POST", path + "/editions", draft(number), 201)
     assert is_too_large(path + "/results?by=q", "longest results")
     assert is_too_large(path + "/results?per_option=true", "longest results")
+    assert is_too_large(path + "/results?only=q:o1_0", "longest results")
+    assert call("GET", path + "/editions/1/results?only=q:o1_0", None, 200)["submissions"] == 0
     assert send("GET", path + "/results?per_option=false", None)[0] == 200
 
 
