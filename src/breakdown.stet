@@ -68,6 +68,8 @@ pub spec fn Counting.hides_small_groups(self) -> Bool {
   @groups.size == 1 or every counted in @groups { counted.group.submissions >= 5 }
 }
 
+pub spec fn Counting.totals(self) -> Results { @whole }
+
 // `whole` is the results that are to be broken down, which were made from `catalog`.
 pub fn Counting.new(
   wanted: Wanted,
@@ -76,6 +78,7 @@ pub fn Counting.new(
   take catalog: Catalog,
 ) -> Counting {
   claim if succeeds and role is :analyst { result.hides_small_groups() }
+  claim if succeeds { identical(result.totals(), whole) }
 
   groups: List<Group> = if wanted.by is some(by) { groups_for(role, whole, by) } else { [] }
   room = Room(wanted.max_size, whole, catalog, groups.size)
@@ -101,6 +104,7 @@ pub fn bad_split() -> error.Error {
 
 pub fn Counting.add(edit self, layout: Layout, answers: Answers) {
   claim if (old self).hides_small_groups() { @hides_small_groups() }
+  claim identical(@totals(), (old self).totals())
 
   // The submission is counted in full in one group, and in no other.
   claim if succeeds and @wanted.by is some(by) {
@@ -133,6 +137,8 @@ fn Counting.place_of(self, heading: Heading) -> Int {
 pub fn Counting.finish(take self) -> Breakdown {
   claim if @hides_small_groups() { result.hides_small_groups() }
   claim result.groups_add_up()
+  claim result.whole.value.has_totals_of(@totals())
+  claim if @totals().add_up() { result.whole.value.add_up() }
 
   Counting { wanted, catalog, whole, options, groups, .. } = take self
   var all = whole

@@ -1,7 +1,8 @@
 // Which submissions a reply with `only` counts, and whether its reader may see them alone.
 import error
 import ./access { Role }
-import ./editions { Layout }
+import ./editions { Edition, Layout }
+import ./figures { share }
 import ./groups { smallest_group }
 import ./results { Results }
 import ./submissions { Answers }
@@ -24,13 +25,22 @@ pub fn bad_filter() -> error.Error {
   )
 }
 
+// The submission is one of those that the results count for this option.
+pub spec fn Filter.was_given(self, edition: Edition, answers: Answers) -> Bool {
+  share(:question(@question, :picked(@option)), edition, answers) > 0
+}
+
 pub fn Filter.matches(self, layout: Layout, answers: Answers) -> Bool {
+  claim result == @was_given(layout.edition, answers)
+
   groups.heading_of(@question, layout, answers.values) is :answered(option) and option == @option
 }
 
 // A small group can't be pooled when it's the whole reply, so an analyst is refused it. An empty
 // one gives away nobody's answers.
 pub fn check_may_see(role: Role, size: Int, all: Results) {
+  claim fails == (role is :analyst and 1 <= size <= 4 and size != all.submissions)
+
   if role is :analyst and 0 < size < smallest_group and size != all.submissions {
     fail error.forbidden(
       "only the form's owner may read a group of fewer than five submissions",

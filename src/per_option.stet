@@ -40,6 +40,7 @@ pub fn OptionTallies.add(
 pub fn OptionTallies.write_into(self, edit results: Results, catalog: Catalog) {
   claim if (old results).add_up() { results.add_up() }
   claim results.submissions == old results.submissions
+  claim results.has_totals_of(old results)
 
   for edit section in results.sections {
     if catalog.questions[section.for_each].answer_type is :choices {

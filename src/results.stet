@@ -84,6 +84,16 @@ pub spec fn Results.add_up(self) -> Bool {
   }
 }
 
+// The two differ only in their sections' `per_option`.
+pub spec fn Results.has_totals_of(self, other: Results) -> Bool {
+  @submissions == other.submissions
+    and identical(@questions, other.questions)
+    and @sections.size == other.sections.size
+    and every at, section in @sections {
+      identical(section, SectionResult { ..other.sections[at], per_option: section.per_option })
+    }
+}
+
 pub spec fn add_up_to(rows: [QuestionResult], total: Int) -> Bool {
   every row in rows { row.total() == total }
 }

@@ -262,7 +262,17 @@ pub fn State.results_of(self, analyzing: Analyzing, number: Int?) -> Results {
 // submissions.
 pub fn State.breakdown(self, analyzing: Analyzing, number: Int?, wanted: Wanted) -> Breakdown {
   claim if succeeds and analyzing.role is :analyst { result.hides_small_groups() }
-  claim if succeeds { result.groups_add_up() }
+  claim if succeeds { result.groups_add_up() and result.whole.value.add_up() }
+  claim if succeeds and wanted.filter is some(filter) {
+    result.whole.value.report(figure => @recount_only(analyzing.form, number, filter, figure))
+  }
+
+  // Whatever an analyst asks for, they get nobody's answers, at least five people's, or
+  // everybody's.
+  claim if succeeds and analyzing.role is :analyst {
+    size = result.whole.value.submissions
+    size == 0 or size >= 5 or size == @results_of(analyzing, number).submissions
+  }
 
   form = analyzing.form
   var whole = @results_of(analyzing, number)
@@ -281,44 +291,88 @@ pub fn State.breakdown(self, analyzing: Analyzing, number: Int?, wanted: Wanted)
 
   var counting = Counting(wanted, analyzing.role, whole, catalog)
   if wanted.has_parts() {
-    @each_submission(
-      form,
-      number,
-      wanted.filter,
-      (layout, answers) => counting.add(layout, answers),
-    )
+    var scope = Scope(self, form, number, wanted.filter)
+    for row in @submissions.all_with_key(it => it.form, form) {
+      submission = row.value()
+      if scope.includes(self, submission) { counting.add(scope.layout, submission.answers) }
+    }
   }
 
   counting.finish()
 }
 
 fn State.filtered_tally(self, form: Str, number: Int?, filter: Filter) -> Tally {
-  var tally = Tally.empty()
-  @each_submission(form, number, filter, (layout, answers) => tally.add_stored(layout, answers))
+  claim every figure: Figure {
+    result.figure(figure) == @recount_only(form, number, filter, figure)
+  }
+
+  var tally = Tally.empty(), scope = Scope(self, form, number, filter)
+  spec var left = @submissions.rows_with(it => it.form, form)
+  for row in @submissions.all_with_key(it => it.form, form) {
+    invariant scope.is_for(self, form, number, filter)
+    invariant every id: Text { identical(left.get(id), _rest.rows_left().get(id)) }
+    invariant every figure: Figure {
+      tally.figure(figure) + @shares_of(left, number, filter, figure)
+        == @recount_only(form, number, filter, figure)
+    }
+
+    spec before = tally
+    submission = row.value()
+    prove submission.form == form
+    if scope.includes(self, submission) { tally.add_stored(scope.layout, submission.answers) }
+    prove every figure: Figure {
+      tally.figure(figure) == before.figure(figure) + @share_of(submission, number, filter, figure)
+    }
+
+    prove identical(left.get(row.key()), some(submission))
+    prove every figure: Figure {
+      @shares_of(left.without(row.key()), number, filter, figure)
+        == @shares_of(left, number, filter, figure) - @share_of(submission, number, filter, figure)
+    }
+
+    spec left = left.without(row.key())
+  }
+
   tally
 }
 
-fn State.each_submission<E>(
-  self,
-  form: Str,
-  number: Int?,
-  filter: Filter?,
-  visit: fn(Layout, Answers) fails E,
-) {
-  // An edition's submissions are next to each other, so only one edition is needed at a time.
-  var current = number else 1
-  var layout = Layout.of(@edition(form, current))
-  for row in @submissions.all_with_key(it => it.form, form) {
-    submission = row.value()
-    if number is some(one) and submission.edition != one { continue }
-    if submission.edition != current {
-      current = submission.edition
-      layout = Layout.of(@edition(form, current))
-    }
+// Which of a form's submissions a reply counts. An edition's submissions are next to each other, so
+// it only needs one edition at a time, which is the `current` one.
+data Scope { form: Text, number: Int?, filter: Filter?, current: Int, layout: Layout }
 
-    if filter is some(only) and not only.matches(layout, submission.answers) { continue }
-    visit(layout, submission.answers)
+spec fn Scope.is_for(self, state: State, form: Str, number: Int?, filter: Filter?) -> Bool {
+  @form == form
+    and @number == number
+    and @filter == filter
+    and identical(state.editions.row((@form, @current)), some(@layout.edition))
+}
+
+fn Scope.new(state: State, form: Str, number: Int?, filter: Filter?) -> Scope {
+  current = number else 1
+  Scope { form, number, filter, current, layout: Layout.of(state.edition(form, current)) }
+}
+
+// If this returns true, `layout` is that of the submission's edition.
+fn Scope.includes(edit self, state: State, submission: Submission) -> Bool {
+  claim if (old self).is_for(state, old @form, old @number, old @filter) {
+    @is_for(state, old @form, old @number, old @filter)
   }
+
+  claim if (old self).is_for(state, submission.form, @number, @filter) and @filter is some(filter) {
+    every figure: Figure {
+      state.share_of(submission, @number, filter, figure)
+        == if result { share(figure, @layout.edition, submission.answers) } else { 0 }
+    }
+  }
+
+  if @number is some(one) and submission.edition != one { return false }
+  if submission.edition != @current {
+    @current = submission.edition
+    @layout = Layout.of(state.edition(@form, @current))
+  }
+
+  filter = @filter else return true
+  filter.matches(@layout, submission.answers)
 }
 
 fn State.edition(self, form: Str, number: Int) -> Edition {

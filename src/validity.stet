@@ -20,6 +20,30 @@ spec fn State.recount(self, key: (Text, Int), figure: Figure) -> Int {
   })
 }
 
+// A figure of a reply with `only`, worked out from the form's stored submissions. `number` is none
+// for all editions.
+spec fn State.recount_only(self, form: Str, number: Int?, filter: Filter, figure: Figure) -> Int {
+  @shares_of(@submissions.rows_with(it => it.form, form), number, filter, figure)
+}
+
+spec fn State.shares_of(
+  self,
+  rows: SpecMap<Text, Submission>,
+  number: Int?,
+  filter: Filter,
+  figure: Figure,
+) -> Int {
+  rows.entry_list().sum(entry => @share_of(entry.value, number, filter, figure))
+}
+
+spec fn State.share_of(self, row: Submission, number: Int?, filter: Filter, figure: Figure) -> Int {
+  opaque
+
+  edition = @editions.row((row.form, row.edition)) else return 0
+  is_counted = (number is none or number == row.edition) and filter.was_given(edition, row.answers)
+  if is_counted { share(figure, edition, row.answers) } else { 0 }
+}
+
 spec fn State.has_true_tallies(self) -> Bool {
   every form: Text {
     every number: Int {
