@@ -27,6 +27,7 @@ api $FORM/submissions --json '{"edition": 1, "answers": {"has_children": false, 
 
 api $FORM/results
 api "$FORM/results?by=has_children"
+api "$FORM/results?only=has_children:no"
 ```
 
 ## Routes
@@ -39,7 +40,7 @@ api "$FORM/results?by=has_children"
 | `GET /forms` | a member | The forms that they own or analyze |
 | `GET /forms/:id` | a member who has the id | The latest edition |
 | `POST /forms/:id/submissions` | a member who has the id | Takes `edition` and `answers` |
-| `GET /forms/:id/results` | owner, analysts | Totals across all editions, which `by` and `per_option` break down |
+| `GET /forms/:id/results` | owner, analysts | Totals across all editions, which `only` narrows to one group, and `by` and `per_option` break down |
 | `GET /forms/:id/editions/:number` | owner, analysts | One edition |
 | `GET /forms/:id/editions/:number/results` | owner, analysts | Its totals alone, with the same parameters |
 | `POST /forms/:id/editions` | owner | Publishes the next edition, from a whole form |
@@ -76,17 +77,21 @@ Each question has `answered`, `skipped` and `never_asked`, with a count for each
 
 ### Breakdowns
 
-Both results routes take two query parameters, alone or together. Each only adds to the reply.
+Both results routes take three query parameters, alone or together. `only` changes which submissions are counted, and the other two just add to the reply.
+
+**`only=QUESTION:OPTION`,** such as `only=dept:sales` or `only=remote:no`, counts just the submissions that gave that answer. The reply has the same questions, sections, options, labels and order as without it. The question has to be one that `by` accepts, and the option one that those results list for it, even if it's been removed. Anything else gets 400 `bad_filter`. An option that nobody chose has every count 0. `by` and `per_option` then break down just these submissions, so `only=dept:sales&by=site` compares the sites within Sales.
 
 **`by=ID`** splits the submissions by a `choice` or `yes_no` question that's outside any section, and is listed in those results. Anything else gets 400 `bad_split`. The reply gains `groups`, such as `{"kind": "answered", "option": "sales", "label": "Sales", "results": {…}}`, whose `results` has the shape of the whole. They follow the question's options, and then come the kinds `skipped` and `never_asked`. An empty group is left out.
 
 **`per_option=true`** takes apart each section that repeats for a `choices` question, in the whole and in every group. The section gains `per_option`, with `{"id": "it", "label": "IT", "items": 12, "questions": […]}` for each option that has items. A value other than `true` or `false` gets 400.
 
-With `by` or `per_option=true`, a reply of over 16 MiB gets 400 `too_large`. A breakdown reads all of the form's submissions, which takes about 0.2 s for 20,000 ordinary ones.
+With `only`, `by` or `per_option=true`, a reply of over 16 MiB gets 400 `too_large`. Each reads all of the form's submissions, which takes about 0.1 to 0.2 s for 20,000 ordinary ones. `only` with one of the others reads them twice.
 
 ### What an analyst sees
 
 An analyst reads totals, and never a single submission or anything written as a text, a date or a list. The owner sees every group of a split. For an analyst, those of fewer than five submissions become one group of kind `pooled`, which comes last. If that's still under five, the smallest other group joins it, or the last of those that tie. `per_option` entries are never pooled.
+
+An analyst who asks with `only` for a group of one to four submissions gets 403 `small_group`, unless it holds all of the submissions in those results. With `only` and `by`, groups are pooled by their sizes among the submissions that `only` keeps.
 
 Totals stay up to date however few the submissions. **Pooling guards a single reply, and someone who compares several replies may still work out more,** such as one submission's choices and numbers.
 
@@ -112,16 +117,21 @@ Each of these is proved for every input, of the calls that return. In them, "hid
 - That items go to the right option, and that `per_option` entries add up to their section.
 - Which group joins a small pool, the order and the labels, the refusals, the 16 MiB limit and the speed.
 
+**One group alone.** With `only`, each of the figures under Results equals a recount of just those of the form's stored submissions that gave that answer, each taken once, for one edition and across all of them. The three counts add up to its submissions, or inside a section to its items. Whatever an analyst asks for, the reply as a whole counts no submission, at least five, or all that those results have. These are only tested:
+- Reading the question and the option from `only`, which values are refused, and the order of the refusals.
+- That `by` and `per_option` break down the same submissions as `only` keeps.
+- Minimums and maximums, labels and order, the 16 MiB limit and the speed.
+
 The proofs about stored rows and the recount start from an empty store, and show that every route keeps them true. Nothing checks them of a data folder as it's opened.
 
 **Nothing is changed or lost.** No route changes or removes an edition or a submission, stores a submission without counting it once, or lets anyone but the owner change a form. These are also checked at every write. Surviving crashes, a full disk, retries and races is only tested.
 
-**Who reads what.** The permission to read submissions is given only for the form's owner, and the one to read totals only for its owner and analysts. It tells the owner from an analyst. Results with no breakdown, and their refusals, don't read the stored submissions. A breakdown does, but there too an answer that's a text, a date or a list adds nothing to its question's totals but 1 to `answered`. That each route asks on behalf of its caller, and that nothing else in a breakdown or in another route tells an analyst what was written, are only tested. Totals can still give away a single submission's choices and numbers, as NOTES.md explains.
+**Who reads what.** The permission to read submissions is given only for the form's owner, and the one to read totals only for its owner and analysts. It tells the owner from an analyst. Results with none of the three parameters, and their refusals, don't read the stored submissions. A breakdown or a reply with `only` does, but there too an answer that's a text, a date or a list adds nothing to its question's totals but 1 to `answered`. That each route asks on behalf of its caller, and that nothing else in those replies or in another route tells an analyst what was written, are only tested. Totals can still give away a single submission's choices and numbers, as NOTES.md explains.
 
 **Writers don't wait for a form's history.** The catalog of all its editions is only gathered in a read. That a refused draft doesn't slow other people's submissions is only tested.
 
 Also only tested: that an id keeps its meaning across editions, that a form's id stays out of the log, and the quotas and other limits on a form.
 
-The tests draw forms with every type of question and test, several sections, and answers that are often wrong. The server's replies have to match a plain model of the spec exactly (src/model.tests), and its results and breakdowns have to match a recount of what it stored (src/recount.tests). test/largest.py and test/breakdowns.py send the largest requests to the built server.
+The tests draw forms with every type of question and test, several sections, and answers that are often wrong. The server's replies have to match a plain model of the spec exactly (src/model.tests), and its results, breakdowns and single groups have to match a recount of what it stored (src/recount.tests). test/largest.py and test/breakdowns.py send the largest requests to the built server.
 
 NOTES.md has the owner's decisions about the spec, the limits and the smaller rules.
