@@ -938,20 +938,24 @@ test "a reply with only shows one moment, while its group grows to five" with sc
     Survey { ann, bob, path } = Survey()
     sent = `{"dept":"legal","used":["it"],"each":[{"score":3}]}`
     legal = "{path}/results?only=dept:legal&by=remote&per_option=true"
-    replies = simulate(only: [], () => tasks.map_index(6, i => match i {
-      3 => ann.get(legal)
-      4 => bob.get(legal)
-      5 => ann.post("{path}/editions", form(survey_items(["sales", "ops"])))
-      else => submit(bob, path, sent)
+    replies = simulate(only: [], () => tasks.map_index(5, i => match i {
+      0 => ann.get(legal)
+      1 => ann.post("{path}/editions", form(survey_items(["sales", "ops"])))
+      else => {
+        _ = submit(bob, path, sent)  // The new edition may get there first.
+        bob.get(legal)
+      }
     }))
 
-    size = replies[3].int_at("submissions")
-    expect 2 <= size <= 5 and group_sizes(replies[3]) == ["never_asked {size}"]
-    expect option_sums(replies[3], "sections.0") == ["it {size} {3 * size}"]
-    if replies[4].status() == 200 {
-      expect replies[4].int_at("submissions") == 5 and group_sizes(replies[4]) == ["never_asked 5"]
-    } else {
-      expect refusal(replies[4]) == "403 small_group"
+    size = replies[0].int_at("submissions")
+    expect 2 <= size <= 5 and group_sizes(replies[0]) == ["never_asked {size}"]
+    expect option_sums(replies[0], "sections.0") == ["it {size} {3 * size}"]
+    for reply in replies[2..] {
+      if reply.status() == 200 {
+        expect reply.int_at("submissions") == 5 and group_sizes(reply) == ["never_asked 5"]
+      } else {
+        expect refusal(reply) == "403 small_group"
+      }
     }
   })
 }
