@@ -1,0 +1,41 @@
+# Reviews
+
+## 2027-01-06, of cb524cd, after `only` was added
+One bug was found, and it takes a very large form. No reply had a wrong figure.
+
+### Bug: a form within every limit loses its results across editions
+**Input.** Publish this form, and send it this submission. Publish it again unchanged, with one such submission each time, until edition 123 has had its own. Every request gets 201.
+
+```python
+def question(id, type, **rest): return {"id": id, "label": "Q", "type": type, **rest}
+ids = [str(n) for n in range(498)]
+options = [{"id": id, "label": "O"} for id in ids]
+form = {"title": "T", "items": [
+    {"question": question("y", "yes_no")},
+    {"question": question("l", "list")},
+    {"section": {"id": "s", "label": "S", "for_each": "l", "questions":
+        [question(f"q{n}", "choices", options=options) for n in range(20)]}}]}
+answers = {"y": True, "l": ["x"] * 5,
+    "s": [{f"q{n}": ids[at:at + 100] for n in range(20)} for at in range(0, 500, 100)]}
+```
+
+Then read `GET /forms/:id/results`, as the owner or an analyst.
+
+**The right answer** is 200, with 123 submissions, in about 370 KB. SPEC.md promises totals across editions, and the form is within NOTES.md's limits: 123 of 250 editions, 9,983 of 10,000 questions, sections and options, and under the owner's quota, which lasts until edition 173. One submission earlier, the same read gets 200 in 0.2 s.
+
+**The program** answers 507 `over_memory`, "ask for less at a time", with gigabytes of memory free. It does the same with `by=y`, with `per_option=true`, and even with `only=y:no`, which matches nobody. It goes on doing so after more editions and after a restart, and the owner can't delete anything. One edition's results and the list of submissions still work. This isn't the 504 for a huge breakdown that the owner has settled, since plain results fail too.
+
+### For the owner to decide
+README.md or NOTES.md allows each of these, so they aren't counted as bugs. All were seen on the built server.
+1. **`only` lets an analyst subtract their way to the group that it refuses.** Five people in Sales give a `pay` of 100, and one in Legal gives 77. For an analyst, `by=dept` pools all six, and `only=dept:legal` gets 403. But the plain sum is 577 and that of `only=dept:sales` is 500, which leaves the one person's 77, and likewise their choices. Should `only` also be refused when it leaves out one to four submissions? This belongs with the open question in NOTES.md.
+2. **One reply can be enough.** If `pay` is shown only to Legal, the pooled reply itself has `answered` 1 and a sum of 77. And if an edition has just one submission, that edition's results give an analyst all of its choices and numbers, however many the other editions have. Those also show whether a question that hangs on `name` being "Cy" was asked. Is that acceptable under rule 9?
+3. **The 504 can come sooner than NOTES.md says,** which is thousands of submissions with hundreds of questions. A form of four questions got it for `only` at 250 submissions. Each had 100 items and chose 100 options, and the section's one question had an `any` of 4,400 `chosen` tests. An office is unlikely to write that, and plain results still worked.
+
+### What else was tried, and held
+- 120 drawn forms of one to four editions, with 3,162 submissions. All 9,600 reads matched a recount written for this review, for the owner and an analyst, with every mix of `only`, `by` and `per_option`. Questions and options were dropped, reordered and brought back, and options had ids such as `yes`, `skipped` and `pooled`.
+- Empty, repeated, escaped and malformed parameters, the order of refusals, and editions that don't exist.
+- The edges of numbers and dates, odd text and names, repeated keys, deep JSON, and misspelled fields in a draft.
+- A stranger and an ordinary member on the owner's and analysts' routes, and a removed analyst. Bad paths didn't put a form's id in the log.
+- Retries, including 32 of one key from 16 callers and one across a new edition, and rival editions at once. After a kill during 3,000 keyed submissions and a retry of them all, each was stored once.
+- A data file that's cut short or missing, a linked data folder, and a second server on the same one. No submission was lost without an error.
+- The largest pages of submissions, and replies on both sides of 16 MiB. With 20,000 submissions, `only` took 0.04 to 0.3 s in one edition, and up to 0.6 s across 250. Beside 40 such readers, a submission took under 20 ms.
