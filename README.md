@@ -93,42 +93,45 @@ An analyst reads totals, and never a single submission or anything written as a 
 
 An analyst who asks with `only` for a group of one to four submissions gets 403 `small_group`, unless it holds all of the submissions in those results. With `only` and `by`, groups are pooled by their sizes among the submissions that `only` keeps.
 
-Totals stay up to date however few the submissions. **Pooling guards a single reply, and someone who compares several replies may still work out more,** such as one submission's choices and numbers.
+Totals stay up to date however few the submissions. **Pooling guards a single reply, and someone who compares several replies may still work out more,** such as one submission's choices and numbers. Even one reply shows a choice or a number that only one person gave, as when an edition has a single submission.
 
 ## What's proved, and what's only tested
 
-Each of these is proved for every input, of the calls that return. In them, "hidden" has a definition of its own in src/meaning.stet, which calls none of the code that evaluates conditions.
+The rules below are proved for every input. In them, "hidden" has a definition of its own in src/meaning.stet, which calls none of the code that evaluates conditions. They share two gaps:
+- They don't promise a reply. A request may still run out of time or memory, and REVIEWS.md has a very large form whose results do.
+- It's only tested that a route acts on what was asked: that it passes on the right caller, form, edition, answers and parameters, such as `only`, and sends the outcome back unchanged.
 
 **Conditions.** In every edition, a condition refers only to earlier questions, outside any section or in its own. That legal forms are accepted, and the problems of those that aren't, are only tested.
 
 **Hidden questions aren't required.** A question that's reported as required is shown, and so are its section and item, however the submission's other problems are then corrected. A submission is accepted if it answers each required question that's shown, keeps to the limits of those that are shown, has no more entries than items, and names nothing that the edition lacks. What it sends to a hidden question or section makes no difference.
 
-**Every problem is reported.** A submission is refused exactly when it has a problem. It then gets the path and the code of each, and no others, in the form's order. src/faults.stet defines those, including each type's limits. It asks the code what's shown, but what's passed over as hidden is proved to stay hidden after any correction. These are only tested:
+**Every problem is reported.** A submission is refused exactly when it has a problem. It then gets the path and the code of each, and no others, in the form's order. src/faults.stet defines those, including each type's limits. A question that goes unchecked because it's hidden stays hidden after any correction. These are only tested:
 - Parsing a number or a date, telling what's blank, finding a section's list of entries, and counting the items of a list that may yet be hidden. The proofs share those with the code.
 - That a condition which refers to a wrong answer is still decided if its other parts settle it. The proofs would let it wait for the correction.
-- The problems' messages, the `dropped` list, and that the route passes on the request's answers and the review's problems unchanged.
+- The problems' messages, and the `dropped` list.
 
 **Answers to hidden questions aren't stored.** An accepted submission has just the answers that were sent to shown questions, and its row has those and no others. No route can store a row that answers a hidden question or section, or lacks a required answer. That rests on one check at each write, that the answers were reviewed against the stored edition. That dropped and refused answers reach no other file, nor the log, and that not even a hash of a dropped one is kept, are only tested.
 
 **Results.** For each question outside a section, the three counts add up to the number of submissions, and inside one, to its items. Answered, skipped and never asked, the options' counts, the numbers' sums, and a section's `shown`, `never_shown` and `items` each equal a recount of the stored submissions, for one edition and across all of them. A question that an edition lacks counts as never asked. src/figures.stet defines the recount. Minimums and maximums, writing a sum as digits, labels, and that every question and option has its row are only tested.
 
-**Breakdowns.** In every group, the three counts add up to its submissions, or inside a section or one of its `per_option` entries, to its items. A submission that's counted adds its whole share of the recount to one group's tally, and nothing to any other's. An analyst is given no group of fewer than five submissions, unless it's the only group. That rests on one check in every split, that each group has as many submissions as the running totals said. These are only tested:
-- That each of the form's submissions is counted once, and in the right group, so that the groups add up to the whole.
+**Breakdowns.** In every group, the three counts add up to its submissions, or inside a section or one of its `per_option` entries, to its items. Counting a submission adds all of it to one group, and nothing to any other. An analyst is given no group of fewer than five submissions, unless it's the only group. That rests on one check in every split, that each group has as many submissions as the running totals said. These are only tested:
+- That the figures shown for a group equal a recount of its own submissions, so that the groups add up to the whole, and an only group holds them all.
 - That items go to the right option, and that `per_option` entries add up to their section.
 - Which group joins a small pool, the order and the labels, the refusals, the 16 MiB limit and the speed.
 
-**One group alone.** With `only`, each of the figures under Results equals a recount of just those of the form's stored submissions that gave that answer, each taken once, for one edition and across all of them. The three counts add up to its submissions, or inside a section to its items. Whatever an analyst asks for, the reply as a whole counts no submission, at least five, or all that those results have. These are only tested:
+**One group alone.** Of the submissions that are found for the form, `only` counts each one that gave that answer once, and no other. Its counts and sums equal a recount of those, for one edition and across all of them. The three counts add up to its submissions, or inside a section to its items. Whatever an analyst asks for, the reply as a whole counts no submission, at least five, or all that those results have. These are only tested:
+- That all of the form's submissions are found. The proof looks them up in the same index as the code.
 - Reading the question and the option from `only`, which values are refused, and the order of the refusals.
 - That `by` and `per_option` break down the same submissions as `only` keeps.
-- Minimums and maximums, labels and order, the 16 MiB limit and the speed.
+- Whatever is only tested of plain results, and the order, the 16 MiB limit and the speed.
 
 The proofs about stored rows and the recount start from an empty store, and show that every route keeps them true. Nothing checks them of a data folder as it's opened.
 
 **Nothing is changed or lost.** No route changes or removes an edition or a submission, stores a submission without counting it once, or lets anyone but the owner change a form. These are also checked at every write. Surviving crashes, a full disk, retries and races is only tested.
 
-**Who reads what.** The permission to read submissions is given only for the form's owner, and the one to read totals only for its owner and analysts. It tells the owner from an analyst. Results with none of the three parameters, and their refusals, don't read the stored submissions. A breakdown or a reply with `only` does, but there too an answer that's a text, a date or a list adds nothing to its question's totals but 1 to `answered`. That each route asks on behalf of its caller, and that nothing else in those replies or in another route tells an analyst what was written, are only tested. Totals can still give away a single submission's choices and numbers, as NOTES.md explains.
+**Who reads what.** The permission to read submissions is given only for the form's owner, and the one to read totals only for its owner and analysts. An analyst is never taken for the owner. Results with none of the three parameters, and their refusals, don't read the stored submissions. A breakdown or a reply with `only` does, but there too an answer that's a text, a date or a list adds nothing to its question's totals but 1 to `answered`. That nothing else in those replies or in another route tells an analyst what was written is only tested. Totals can still give away a single submission's choices and numbers, and whether its text or date met a condition, as NOTES.md explains.
 
-**Writers don't wait for a form's history.** The catalog of all its editions is only gathered in a read. That a refused draft doesn't slow other people's submissions is only tested.
+**A form's history.** Gathering the questions of all of a form's editions is never done during a write, where other writers would wait for it. That a refused draft doesn't slow other people's submissions is only tested.
 
 Also only tested: that an id keeps its meaning across editions, that a form's id stays out of the log, and the quotas and other limits on a form.
 
