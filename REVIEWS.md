@@ -39,3 +39,24 @@ README.md or NOTES.md allows each of these, so they aren't counted as bugs. All 
 - Retries, including 32 of one key from 16 callers and one across a new edition, and rival editions at once. After a kill during 3,000 keyed submissions and a retry of them all, each was stored once.
 - A data file that's cut short or missing, a linked data folder, and a second server on the same one. No submission was lost without an error.
 - The largest pages of submissions, and replies on both sides of 16 MiB. With 20,000 submissions, `only` took 0.04 to 0.3 s in one edition, and up to 0.6 s across 250. Beside 40 such readers, a submission took under 20 ms.
+
+## 2027-01-06, of 034c19a, a second look at the same code
+No new bug was found. The one above is still open, since the code hasn't changed.
+
+### For the owner to decide
+These aren't counted as bugs, since an owner could fairly accept each. All were seen on the built server.
+1. **An analyst can pad a small group, and then read it.** Of eight submissions, one is from Legal, with a `pay` of 77. The analyst gets 403 for `only=dept:legal`. They send `{"dept": "legal"}` four times themselves, and the same read then gets 200, with `pay` answered once and a sum of 77. The four stay in everyone's totals for good, and the owner can't see who sent them. Refusing an `only` that leaves out one to four, as asked above, wouldn't stop this. Is that acceptable under rule 9?
+2. **A submission that wasn't saved can look as if it was.** A member sends a submission with `idempotency-key: 1`, and then another, to a different form, with the same key. The second isn't stored, but gets the same 409 `already_done`, word for word, as a retry of a saved one. README.md warns of this. Still, a client that numbers its keys would lose answers and report success.
+3. **A `per_option` entry can be one person's answers.** If one of ten respondents chose an option, an analyst reads that person's score in its entry. NOTES.md says that entries are never pooled, so this only needs a decision if that wasn't meant.
+4. **A mistyped query gets 200.** `onyl=y:yes` or `Only=y:yes` gives everybody's totals, and nothing in a reply says whether it was filtered. A damaged `from` gives the first page of submissions again, so an export could have them twice.
+5. **Removed questions slow a breakdown.** NOTES.md promises under a second for 20,000 ordinary submissions. With four items of three questions each, `by` with `per_option` took 0.04 s. If earlier editions, with a few submissions each, had 1,000 other questions in that section, it took 1.05 s. With 9,800, `by` alone took 2.8 s.
+
+### What else was tried, and held
+- 36,000 submissions to 600 drawn forms, of which 16,960 were refused. Every problem's path, code and order, every `dropped` list and every stored row matched a model written for this review. Each form could be published again from the title and items that `GET` gave.
+- A data folder from the first version (2ab006f), killed and then opened by today's. Its 40 forms read the same and took new submissions, `only` counted the old ones, and an old retry key didn't save twice.
+- Paging while 6,000 submissions arrived, with a cursor kept over a restart, and with another form's cursor. No row was missed, and none came from another form.
+- A server whose memory was full, before and after a kill. It refused submissions, lost none, and still let the owner log in, read and remove an analyst. On a 768 MB server, 128 callers who each had 49,800 problems all got their 422.
+- Large submissions and logins beside up to 150 readers of breakdowns. The slowest took 0.4 s, and nobody was refused.
+- Breakdowns of just under 16 MiB in several shapes, results with about 5,000 sections, a refusal with 179,601 problems, and an exact sum of over 2⁶⁴ ten-thousandths.
+- Races to the limits of 250 editions and 10,000 questions, conditions 10 and 11 deep, and settings that belong to another type of question or test.
+- Analysts' names with `%`, `?`, spaces, accents and other cases, an owner who adds and removes themselves, a retry key used on another route, and a logout across a kill.
