@@ -180,7 +180,6 @@ test "a retry can't be used to guess a dropped answer" with scenarios {
   })
 }
 
-// No hash of a submission is kept, so its key is all that tells a repeat from a new one.
 test "a key is used up by its member's first saved submission, on every form" with scenarios {
   with_server(() => {
     (ann, bo) = (sign_up("ann"), sign_up("bo"))
@@ -191,13 +190,54 @@ test "a key is used up by its member's first saved submission, on every form" wi
     expect submit(client, first, `{"n":1}`).status() == 201
 
     for path in [first, second] {
-      expect submit(client, path, `{"n":2}`).text_at("error") == "already_done"
+      expect submit(client, path, `{"n":2}`).text_at("error") == "key_reused"
       expect submit(client, path, `{"n":"two"}`).status() == 422
     }
 
     expect submit(ann.with_header("idempotency-key", "once"), first, `{"n":4}`).status() == 201
     expect ann.get("{first}/results").int_at("questions.0.numbers.sum") == 5
     expect ann.get("{second}/results").int_at("submissions") == 0
+  })
+}
+
+// `rest` is any more of the members of `pay`.
+fn staff_items(rest: Str = "") -> List<Text> {
+  [question("dept", "choice", options(["sales", "ops", "legal"])), question("pay", "number", rest)]
+}
+
+test "only a repeat of the saved submission is told that it's already done" with scenarios {
+  with_server(() => {
+    (ann, bob, cy) = (sign_up("ann"), sign_up("bob"), sign_up("cy"))
+    (a, b) = (publish(ann, staff_items()), publish(ann, staff_items()))
+    client = cy.with_header("idempotency-key", "1")
+    expect submit(client, a, `{"pay":1}`).status() == 201
+    for _ in 0..2 {
+      expect refusal(submit(client, a, `{"pay":1}`)) == "409 already_done"
+      expect refusal(submit(client, a, `{"pay":2}`)) == "409 key_reused"
+      expect refusal(submit(client, b, `{"pay":1}`)) == "409 key_reused"
+      expect submit(client, a, `{"pay":"x"}`).status() == 422
+      kill()
+      start([])
+    }
+
+    expect ann.post("{a}/editions", form(staff_items())).status() == 201
+    expect refusal(submit(client, a, `{"pay":1}`)) == "409 already_done"
+    expect refusal(submit(client, a, `{"pay":1}`, edition: 2)) == "409 key_reused"
+    expect ann.get("{a}/results").int_at("submissions") == 1
+    expect ann.get("{b}/results").int_at("submissions") == 0
+    expect submit(bob.with_header("idempotency-key", "1"), b, `{"pay":1}`).status() == 201
+  })
+}
+
+test "answers to hidden questions play no part in telling a repeat" with scenarios {
+  with_server(() => {
+    (ann, cy) = (sign_up("ann"), sign_up("cy").with_header("idempotency-key", "1"))
+    path = publish(ann, staff_items(show_if(answer_is("dept", "chosen", `,"option":"legal"`))))
+    expect submit(cy, path, `{"dept":"sales","pay":1}`).json_at("dropped") == `["pay"]`
+    expect refusal(submit(cy, path, `{"pay":2,"dept":"sales"}`)) == "409 already_done"
+    expect refusal(submit(cy, path, `{"dept":"sales"}`)) == "409 already_done"
+    expect refusal(submit(cy, path, `{"dept":"ops","pay":1}`)) == "409 key_reused"
+    expect ann.get("{path}/results").int_at("submissions") == 1
   })
 }
 
