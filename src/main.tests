@@ -6,7 +6,7 @@ import server/access_test { Customer }
 import server/request_search
 import server/scenarios {
   Reply, TestClient, anonymous, as_user, checkpoint, count_writes_containing, kill, start,
-  stored_rows,
+  stored_rows, wait,
 }
 import server/two_worlds
 import ./drawn
@@ -840,6 +840,91 @@ test "replies match the model, and results match a recount of what's stored" (se
     }
 
     for published in forms { published.check(ann) }
+  })
+}
+
+// What a key saved, and at which minute. `stored` is the form, the edition and the answers' lines.
+data KeyedSubmission { minute: Int, stored: (Int, Int, List<Text>) }
+
+// The two forms are alike, and so are their editions, so the same answers suit them all.
+test "a keyed submission is called done just when it's stored, and is stored once" (seed: Int)
+    with scenarios {
+  set_time_limit(120s)
+  with_server(() => {
+    members = [sign_up("ann"), sign_up("bo")]
+    var rng = random.new(seed), saved = Map<(Int, Int), KeyedSubmission>(), minute = 0
+    draft = drawn.draft(edit rng)
+    body = json.encode_deep(draft)
+    var forms = List.filled_by(2, _ => Published {
+      path: "/forms/{members[0].post("/forms", body).text_at("id")}",
+      editions: [draft.items],
+    })
+
+    all_sent = List.filled_by(2, _ => drawn.answers(edit rng, draft.items, 0.0))
+    for _ in 0..40 {
+      at = rng.below(2)
+      edit chosen = forms[at]
+      match rng.below(16) {
+        0 => {
+          kill()
+          start([])
+        }
+        1 => {
+          expect members[0].post("{chosen.path}/editions", body).status() == 201
+          chosen.editions.push(draft.items)
+        }
+        2 | 3 => {
+          // These land on both sides of a day, and never add up to exactly one.
+          minutes = [2, 1_439, 1_441, 3_000][rng.below(4)]
+          wait(1m * minutes)
+          minute += minutes
+        }
+        else => {}
+      }
+
+      (member, key, edition) = (rng.below(2), rng.below(2), rng.between(1, chosen.editions.size))
+      sent = all_sent[rng.below(2)]
+      lines = model.expected(draft.items, sent).stored.sorted()
+      client = members[member].with_header("idempotency-key", "{key}")
+      reply = submit(client, chosen.path, sent.json(), edition)
+      if saved.get((member, key)) is some(first) and minute - first.minute < 1_440 {
+        is_same = first.stored == (at, edition, lines)
+        expect refusal(reply) == if is_same { "409 already_done" } else { "409 key_reused" }
+        expect reply.header("x-key-conflict") == reply.text_at("error")
+      } else if edition < chosen.editions.size {
+        expect refusal(reply) == "409 old_edition"
+      } else {
+        expect reply.status() == 201
+        saved[(member, key)] = KeyedSubmission { minute, stored: (at, edition, lines) }
+        chosen.stored.push(lines)
+      }
+    }
+
+    for published in forms { published.check(members[0]) }
+  })
+}
+
+test "of rivals for one key, one is stored, and no other is called done, whatever fails"
+    with scenarios {
+  with_server(() => {
+    ann = sign_up("ann")
+    (path, client) = (publish(ann, staff_items()), ann.with_header("idempotency-key", "1"))
+    sent: List<Text> = [`{"pay":1}`, `{"pay":2}`, `{"pay":1}`]
+    replies = simulate(() => tasks.map_index(3, i => submit(client, path, sent[i])))
+    retries = tasks.map_index(3, i => submit(client, path, sent[i]))
+
+    saved = ann.get("{path}/submissions")
+    expect saved.int_at("submissions.size") == 1
+    for i, answers in sent {
+      is_stored = answers == saved.json_at("submissions.0.answers")
+      expect retries[i].end is :status(201 | 409)
+      for reply in [replies[i], retries[i]] {
+        if reply.end is :status(201) { expect is_stored }
+        if reply.end is :status(409) {
+          expect reply.text_at("error") == if is_stored { "already_done" } else { "key_reused" }
+        }
+      }
+    }
   })
 }
 
