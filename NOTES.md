@@ -17,12 +17,13 @@ The owner has settled those about the brief and about breakdowns, and they're un
 9. An analyst never sees a group of fewer than five submissions, unless it holds all of them, nor anything that I wrote as a text, a date or a list.
 10. In every group, answered, skipped and never asked add up to its submissions, or inside a section to its items.
 11. A reply with `only` counts each submission that gave that answer once, and no other. Rules 9 and 10 hold of that group too.
+12. If I'm told `already_done`, the answers that I just sent to shown questions are stored in that form, once.
 
 ## Other rules
 
 ### Decided by the owner
-- Any signed-in member who has a form's id may answer it, as often as they like. A submission doesn't record who sent it, so a form that needs a name has to ask for it.
-- A respondent isn't anonymous to whoever runs the server. The log says who sent a submission and when, though not to which form, and a submission has its time.
+- Any signed-in member who has a form's id may answer it, as often as they like. Owners and analysts can't tell who sent a submission, so a form that needs a name has to ask for it.
+- A respondent isn't anonymous to whoever runs the server. The log says who sent a submission and when, though not to which form, and a submission has its time. For one with a retry key, the data also says who sent it, and that's removed after two days.
 - Anyone who can reach the server may sign up, so it belongs on the office's own network. Each new account has a quota of its own, so quotas won't stop someone who means to fill the server.
 - A name can't be an email address, since nothing here can confirm one, and an owner would trust it. An older account that has one still works, but can't be made an analyst.
 - An analyst is a member whom the form's owner names. They read its totals, but not single submissions.
@@ -47,6 +48,8 @@ The owner has settled those about the brief and about breakdowns, and they're un
 - Null, blank text and an empty list aren't answers. `false` and 0 are.
 - No test holds of a question that was skipped or never asked, so it's neither `yes` nor `no`, and `not` of such a test holds.
 - A form's id works as a private link, so it's never logged.
+- Under a used retry key, the same answers are those that would be stored. So hidden answers, the order of an object's names and how a number is written make no difference, but the order of a list or of chosen options does.
+- A key that was used before the server told repeats apart gets `already_done` for any good submission, until its day is over. That's the one exception to rule 12.
 - A `text` test compares exactly, with case and spaces.
 - If a condition hangs on an answer that's wrong, or is required and missing, its question isn't required until that's corrected. An answer that was sent to it is still checked, and if that's a good list, so is the number of its section's entries.
 - An answer to a hidden question or section isn't checked. Elsewhere, a name that the edition doesn't have is a problem. Its path has the name as it was sent, even if that looks like a path, such as `child[0].age`.

@@ -49,7 +49,7 @@ api "$FORM/results?only=has_children:no"
 | `PUT` or `DELETE /forms/:id/analysts/:name` | owner | Adds or removes an analyst |
 | `GET /healthz` | anyone | Whether the server is up |
 
-The lists of forms and submissions come in pages: pass `limit`, and a page's `next` as `from`. A page of large submissions may have fewer than `limit`, so go on until `next` is null. To retry a write safely, send it with a new `idempotency-key` header, and repeat that. A repeat gets the first reply, except that a submission which was already saved gets 409 `already_done`. So does any other good submission that the member sends under that key within a day, even to another form, and it isn't saved. So give each submission a random key.
+The lists of forms and submissions come in pages: pass `limit`, and a page's `next` as `from`. A page of large submissions may have fewer than `limit`, so go on until `next` is null. To retry a write safely, send it with a new `idempotency-key` header, and repeat that. A repeat gets the first reply, except that a submission which was already saved gets 409 `already_done`. That means that it's for the same form and edition as the saved one, and would store the same answers. Any other good submission that the member sends under that key within a day gets 409 `key_reused`, and isn't saved, so send it again under a new key.
 
 A form or a submission that has problems gets 422, with a `path`, a `code` and a `message` for each. Positions in a path count from 0. A body that isn't in the route's shape at all gets 400, which names its first bad field at most. A submission for an edition that has been replaced gets 409.
 
@@ -133,7 +133,7 @@ The proofs about stored rows and the recount start from an empty store, and show
 
 **A form's history.** Gathering the questions of all of a form's editions is never done during a write, where other writers would wait for it. That a refused draft doesn't slow other people's submissions is only tested.
 
-Also only tested: that an id keeps its meaning across editions, that a form's id stays out of the log, and the quotas and other limits on a form.
+Also only tested: that `already_done` is given just for a submission that's stored, that no owner or analyst can tell who sent one, that an id keeps its meaning across editions, that a form's id stays out of the log, and the quotas and other limits on a form.
 
 The tests draw forms with every type of question and test, several sections, and answers that are often wrong. The server's replies have to match a plain model of the spec exactly (src/model.tests), and its results, breakdowns and single groups have to match a recount of what it stored (src/recount.tests). test/largest.py and test/breakdowns.py send the largest requests to the built server.
 

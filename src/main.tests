@@ -241,6 +241,39 @@ test "answers to hidden questions play no part in telling a repeat" with scenari
   })
 }
 
+test "a key that was used on another route, or is blank, saves no submission" with scenarios {
+  with_server(() => {
+    ann = sign_up("ann")
+    keyed = ["1", "2", "3", " "].map(key => ann.with_header("idempotency-key", key))
+    path = publish(keyed[0], staff_items())
+    expect keyed[1].put("{path}/analysts/ann", "").status() == 204
+    for client in keyed[..2] {
+      expect refusal(submit(client, path, `{}`)) == "409 key_reused"
+    }
+
+    expect submit(keyed[2], path, `{}`).status() == 201
+    expect refusal(keyed[2].post("/forms", form([]))) == "409 key_reused"
+    expect refusal(submit(keyed[3], path, `{}`)) == "400 odd_key"
+    expect ann.get("{path}/results").int_at("submissions") == 1
+  })
+}
+
+test "who sent a keyed submission is forgotten after two days" with scenarios {
+  with_server(() => {
+    (ann, cy) = (sign_up("ann"), sign_up("cy"))
+    path = publish(ann, staff_items())
+    for client in [cy, cy.with_header("idempotency-key", "x".repeat(10_000))] {
+      expect submit(client, path, `{}`).status() == 201
+    }
+
+    wait(47h)
+    expect stored_rows("key_uses").size == 1
+    wait(2h)
+    expect stored_rows("key_uses").size == 0
+    expect ann.get("{path}/results").int_at("submissions") == 2
+  })
+}
+
 // Anyone can sign up, so whoever learns a form's id can read it and answer it.
 test "a form's id never reaches the log" with scenarios {
   with_server(() => {
@@ -1409,4 +1442,28 @@ test "dropped answers leave no trace of any kind" with scenarios {
     // `two_worlds` also wants Ann to read something different, so she notes which world it is.
     expect submit(ann, path, json.object().put("kids", [world]).finish()).status() == 201
   })
+}
+
+// Ann sends the submission in one world, and Cy in the other. Bo owns the form, and Di analyzes it.
+test "neither an owner nor an analyst can tell who sent a keyed submission" with scenarios {
+  set_time_limit(120s)
+  two_worlds.run(with_server, worlds => {
+    (ann, bo, cy, di) = (sign_up("ann"), sign_up("bo"), sign_up("cy"), sign_up("di"))
+    (path, own) = (publish(bo, staff_items()), publish(ann, [question("who", "text")]))
+    expect bo.put("{path}/analysts/di", "").status() == 204
+    reply = worlds.secretly_either(
+      owner: ann,
+      outsiders: [bo, di],
+      () => submit_and_sign(ann, path, own),
+      () => submit_and_sign(cy, path, own),
+    )
+
+    expect reply.status() == 201
+  })
+}
+
+// `two_worlds` wants somebody to read something different, so the sender also signs another form.
+fn submit_and_sign(sender: TestClient, path: Str, other: Str) -> Reply {
+  expect submit(sender.with_header("idempotency-key", "1"), path, `{"pay":1}`).status() == 201
+  submit(sender, other, json.object().put("who", sender.name).finish())
 }

@@ -1,9 +1,10 @@
 // The stored data, and the rules that it follows. Rows are kept in memory, and each change is
 // synced to a log on disk before its response is sent.
-part privacy, validity
+part privacy, retries, validity
 
 import bytes
 import error
+import sha256
 import server/saved_state { Tx }
 import server/store
 import ./access { Analyzing, Owning }
@@ -53,6 +54,7 @@ pub type State {
   submissions: store.Table<Text, Submission, store.InMemory, SubmissionIndexes> = store.Table(),
   tallies: store.Table<(Text, Int), Tally> = store.Table(),  // by form and edition
   bytes_used: store.Table<Text, Int> = store.Table(),        // by member
+  key_uses: store.Table<RetryKey, KeyUse, store.InMemory, KeyUseIndexes> = store.Table(),
 }
 
 pub State is store.Tables
@@ -389,7 +391,7 @@ pub State is saved_state.Stored {
   // This runs after every change. If a rule is broken, nothing is saved.
   fn rules(before: State, after: State, edit tx: Tx) {
     // A new table won't compile until it's listed here.
-    State { forms, editions, submissions, tallies, bytes_used: _ } = after
+    State { forms, editions, submissions, tallies, bytes_used: _, key_uses: _ } = after
 
     only_own_forms = forms.all_changes(before.forms, (_, old_form, new_form) => {
       new_form?.owner == tx.user_id and (old_form is none or old_form?.owner == tx.user_id)

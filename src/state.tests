@@ -179,6 +179,13 @@ test "answers are only stored under the edition that they were reviewed against"
   expect not takes_blank(question("a", "text", samples.required))
 }
 
+test "a key from before keys were remembered is still taken for a repeat" {
+  var state = State {}, tx = saved_state.fake_tx("ann", Moment.epoch())
+  id = state.add_form(edit tx, edition([question("a", "text")]))
+  _ = state.add_submission(edit tx, id, 1, blank())
+  expect not state.key_saved_other(retry_key("ann", "1"), id, 1, blank())
+}
+
 fn reply_to(state: State, analyzing: Analyzing, wanted: Wanted) -> Text {
   state.breakdown(analyzing, none, wanted).encoded(wanted)
 }
