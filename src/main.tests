@@ -794,6 +794,61 @@ test "an analyst may read a small group that holds all of its results' submissio
   })
 }
 
+// Ann owns this form, which has no submissions yet, and Bob is its analyst.
+fn Survey.of_staff() -> Survey {
+  (ann, bob) = (sign_up("ann"), sign_up("bob"))
+  path = publish(ann, staff_items())
+  expect ann.put("{path}/analysts/bob", "").status() == 204
+  Survey { ann, bob, path }
+}
+
+fn Survey.add(self, count: Int, answers: Str, edition: Int = 1) {
+  for _ in 0..count { expect submit(@bob, @path, answers, edition).status() == 201 }
+}
+
+// Returns what the analyst gets for each department alone, which is its size or else the refusal.
+fn Survey.departments_alone(self, results: Str = "results") -> List<Text> {
+  ["sales", "ops", "legal"].map(dept => {
+    reply = @bob.get("{@path}/{results}?only=dept:{dept}")
+    if reply.status() == 200 { reply.text_at("submissions") } else { refusal(reply) }
+  })
+}
+
+test "an analyst can't read alone a larger group that hides a small one" with scenarios {
+  with_server(() => {
+    survey = Survey.of_staff()
+    Survey { ann, bob, path } = survey
+    (only, refused) = ("{path}/results?only=dept", "403 small_group")
+    survey.add(5, `{"dept":"sales","pay":100}`)
+    expect survey.departments_alone() == ["5", "0", "0"]
+
+    survey.add(1, `{"dept":"legal","pay":77}`)
+    expect survey.departments_alone() == [refused, "0", refused]
+    expect refusal(bob.get("{only}:sales&by=dept")) == refused
+    expect refusal(bob.get("{only}:sales&by=nope")) == "400 bad_split"
+    expect bob.get("{only}:sales").text_at("message")
+      == "only the form's owner may read a group that by would pool"
+    expect ann.get("{only}:sales").int_at("questions.1.numbers.sum") == 500
+    expect ann.get("{only}:legal").int_at("questions.1.numbers.sum") == 77
+
+    survey.add(5, `{"dept":"ops","pay":10}`)
+    expect survey.departments_alone() == ["5", refused, refused]
+    survey.add(1, `{"dept":"ops","pay":10}`)
+    expect survey.departments_alone() == [refused, "6", refused]
+    expect bob.get("{only}:ops").int_at("questions.1.numbers.sum") == 60
+    survey.add(4, `{}`)
+    expect survey.departments_alone() == ["5", "6", refused]
+
+    // Each edition's results have a pool of their own.
+    expect ann.post("{path}/editions", form(staff_items())).status() == 201
+    survey.add(6, `{"dept":"sales"}`, edition: 2)
+    survey.add(1, `{}`, edition: 2)
+    expect survey.departments_alone("editions/2/results") == [refused, "0", "0"]
+    expect survey.departments_alone("editions/1/results") == ["5", "6", refused]
+    expect survey.departments_alone() == ["11", "6", refused]
+  })
+}
+
 test "an analyst's groups are pooled by their sizes among what only keeps" with scenarios {
   with_server(() => {
     Survey { ann, bob, path } = Survey.with_sites()
