@@ -36,6 +36,13 @@ pub fn Filter.matches(self, layout: Layout, answers: Answers) -> Bool {
   groups.heading_of(@question, layout, answers.values) is :answered(option) and option == @option
 }
 
+// When an analyst splits `all` by the filter's question, its option has a group of this size.
+pub fn Filter.is_shown_apart(self, all: Results, size: Int) -> Bool {
+  question = groups.splitting_question(all, @question) else return false
+  groups.pooled(groups.listed(question))
+    .any(group => group.heading == :answered(@option) and group.submissions == size)
+}
+
 // A small group can't be pooled when it's the whole reply, so an analyst is refused it. An empty
 // one gives away nobody's answers.
 pub fn check_may_see(role: Role, size: Int, all: Results) {

@@ -849,6 +849,38 @@ test "an analyst can't read alone a larger group that hides a small one" with sc
   })
 }
 
+test "only gives an analyst just the groups that by shows apart, so none is a few short of all" (
+  seed: Int,
+) with scenarios {
+  with_server(() => {
+    survey = Survey.of_staff()
+    Survey { ann, bob, path } = survey
+    var rng = random.new(seed)
+    sizes = List.filled_by(5, _ => [0, 0, 1, 4, 5, 5, 6, 7][rng.below(8)])
+    depts = ["sales", "ops", "legal"]
+    for at, dept in depts {
+      survey.add(sizes[at], json.object().put("dept", dept).finish())
+    }
+
+    // Some skip the question, and others are never asked it.
+    survey.add(sizes[3], `{}`)
+    expect ann.post("{path}/editions", form([])).status() == 201
+    survey.add(sizes[4], `{}`, edition: 2)
+
+    for (results, total) in [("results", sizes.sum()), ("editions/1/results", sizes[..4].sum())] {
+      apart = group_sizes(bob.get("{path}/{results}?by=dept"))
+      for at, outcome in survey.departments_alone(results) {
+        size = sizes[at]
+        if size == 0 or size == total or apart.has("{depts[at]} {size}") {
+          expect outcome == "{size}" and not (1 <= total - size <= 4 and size > 0)
+        } else {
+          expect outcome == "403 small_group"
+        }
+      }
+    }
+  })
+}
+
 test "an analyst's groups are pooled by their sizes among what only keeps" with scenarios {
   with_server(() => {
     Survey { ann, bob, path } = Survey.with_sites()

@@ -276,6 +276,12 @@ pub fn State.breakdown(self, analyzing: Analyzing, number: Int?, wanted: Wanted)
     size == 0 or size >= 5 or size == @results_of(analyzing, number).submissions
   }
 
+  // Nor does a filter give them a group that a split would pool, unless it's everybody.
+  claim if succeeds and analyzing.role is :analyst and wanted.filter is some(filter) {
+    (size, all) = (result.whole.value.submissions, @results_of(analyzing, number))
+    size == 0 or size == all.submissions or filter.is_shown_apart(all, size)
+  }
+
   form = analyzing.form
   var whole = @results_of(analyzing, number)
   catalog = if number is some(one) { Catalog.of(@edition(form, one).items) } else { @catalog(form) }
