@@ -1,9 +1,7 @@
 # Notes
 
 ## Open questions about the spec
-- **May an analyst read a group of one to four submissions with `only`?** The ticket gives `only` to analysts with no exception, but that would show them a colleague's submission, which rule 9 forbids. The rule is kept, so they get 403 `small_group`, unless the group holds all of the submissions in those results. Nothing else is refused. So they can read a group of five or more that `by` would have put in the pool, and work out a small one by comparing replies.
-
-The owner has settled those about the brief and about breakdowns, and they're under "Decided" and "Breakdowns" below.
+None. The owner's answers are under "Decided by the owner" and "Breakdowns" below.
 
 ## Rules that must always hold
 1. I'm never made to answer a question that's hidden from me.
@@ -18,6 +16,7 @@ The owner has settled those about the brief and about breakdowns, and they're un
 10. In every group, answered, skipped and never asked add up to its submissions, or inside a section to its items.
 11. A reply with `only` counts each submission that gave that answer once, and no other. Rules 9 and 10 hold of that group too.
 12. If I'm told `already_done`, the answers that I just sent to shown questions are stored in that form, once.
+13. `only` never shows an analyst a group that `by` would pool, unless it holds all of the submissions.
 
 ## Other rules
 
@@ -39,6 +38,7 @@ The owner has settled those about the brief and about breakdowns, and they're un
 - For an analyst, groups of fewer than five submissions are pooled, and the pool comes last. If it has fewer than five, the smallest other group joins it, or the last of those that tie. The owner sees every group, even if they've named themselves as an analyst.
 - `per_option=true` takes apart the items of each section that repeats for a `choices` question. Its entries are never pooled, so one may have a single item.
 - `only=QUESTION:OPTION` counts just the submissions that gave that answer. The question is one that `by` accepts, and the option is one that those results list for it, even if it's been removed. If nobody chose it, every count is 0, for an analyst too.
+- An analyst gets 403 `small_group` for just the groups that `by` alone would pool in those results, however large, unless the group holds all of the submissions.
 - With `only`, `by` and `per_option` break down just those submissions, and an analyst's groups are pooled by their sizes among those.
 - With any of the three parameters, a reply of over 16 MiB gets 400 `too_large`. `per_option=false` counts as no parameter.
 - Who may read is checked first, then `only`, and then the other parameters. A parameter that's empty or is given twice is refused. An analyst only gets `small_group` if all of them are good.

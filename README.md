@@ -91,7 +91,7 @@ With `only`, `by` or `per_option=true`, a reply of over 16 MiB gets 400 `too_lar
 
 An analyst reads totals, and never a single submission or anything written as a text, a date or a list. The owner sees every group of a split. For an analyst, those of fewer than five submissions become one group of kind `pooled`, which comes last. If that's still under five, the smallest other group joins it, or the last of those that tie. `per_option` entries are never pooled.
 
-An analyst who asks with `only` for a group of one to four submissions gets 403 `small_group`, unless it holds all of the submissions in those results. With `only` and `by`, groups are pooled by their sizes among the submissions that `only` keeps.
+An analyst who asks with `only` for a group that `by` alone would pool, on that question and in those results, gets 403 `small_group`. That includes a group of five or more that joins a small pool, but not one that's empty or holds all of the submissions. With `only` and `by`, groups are pooled by their sizes among the submissions that `only` keeps.
 
 Totals stay up to date however few the submissions. **Pooling guards a single reply, and someone who compares several replies may still work out more,** such as one submission's choices and numbers. Even one reply shows a choice or a number that only one person gave, as when an edition has a single submission.
 
@@ -119,7 +119,7 @@ The rules below are proved for every input. In them, "hidden" has a definition o
 - That items go to the right option, and that `per_option` entries add up to their section.
 - Which group joins a small pool, the order and the labels, the refusals, the 16 MiB limit and the speed.
 
-**One group alone.** Of the submissions that are found for the form, `only` counts each one that gave that answer once, and no other. Its counts and sums equal a recount of those, for one edition and across all of them. The three counts add up to its submissions, or inside a section to its items. Whatever an analyst asks for, the reply as a whole counts no submission, at least five, or all that those results have. These are only tested:
+**One group alone.** Of the submissions that are found for the form, `only` counts each one that gave that answer once, and no other. Its counts and sums equal a recount of those, for one edition and across all of them. The three counts add up to its submissions, or inside a section to its items. Whatever an analyst asks for, the reply as a whole counts no submission, at least five, or all that those results have. Unless it's none or all, the pooling that `by` uses leaves that group out of the pool. These are only tested:
 - That all of the form's submissions are found. The proof looks them up in the same index as the code.
 - Reading the question and the option from `only`, which values are refused, and the order of the refusals.
 - That `by` and `per_option` break down the same submissions as `only` keeps.

@@ -3,7 +3,7 @@ import error
 import ./access { Role }
 import ./editions { Edition, Layout }
 import ./figures { share }
-import ./groups { smallest_group }
+import ./groups
 import ./results { Results }
 import ./submissions { Answers }
 
@@ -38,19 +38,27 @@ pub fn Filter.matches(self, layout: Layout, answers: Answers) -> Bool {
 
 // When an analyst splits `all` by the filter's question, its option has a group of this size.
 pub fn Filter.is_shown_apart(self, all: Results, size: Int) -> Bool {
+  claim if result { size >= 5 }
+
   question = groups.splitting_question(all, @question) else return false
   groups.pooled(groups.listed(question))
     .any(group => group.heading == :answered(@option) and group.submissions == size)
 }
 
-// A small group can't be pooled when it's the whole reply, so an analyst is refused it. An empty
-// one gives away nobody's answers.
-pub fn check_may_see(role: Role, size: Int, all: Results) {
-  claim fails == (role is :analyst and 1 <= size <= 4 and size != all.submissions)
+// An analyst is refused any group that a split would pool, since even a large one could be taken
+// from the whole to leave a small one. An empty group gives away nobody's answers, and one that
+// holds every submission gives away no more than the whole.
+pub fn Filter.check_may_see(self, role: Role, size: Int, all: Results) {
+  claim fails
+    == (role is :analyst
+      and size != 0
+      and size != all.submissions
+      and not @is_shown_apart(all, size))
 
-  if role is :analyst and 0 < size < smallest_group and size != all.submissions {
+  if role is :owner or size == 0 or size == all.submissions { return }
+  if not @is_shown_apart(all, size) {
     fail error.forbidden(
-      "only the form's owner may read a group of fewer than five submissions",
+      "only the form's owner may read a group that by would pool",
       code: "small_group",
     )
   }

@@ -1,5 +1,6 @@
 import ./catalog { Catalog }
 import ./meaning { Kept }
+import ./results { OptionResult }
 import ./samples { answer_is, colors, edition, options, question, section, show_if }
 
 fn sample_items() -> List<Text> {
@@ -45,16 +46,23 @@ test "a filter matches just its own answer to its own question" {
   expect not all[0].matches(Layout.of(edition([])), Answers { values: Kept(), entries: Map() })
 }
 
+// Returns the sizes at which this role is refused the red cars, when all the others are blue.
 fn sizes_refused(role: Role, submissions: Int) -> List<Int> {
-  all = Results { submissions, questions: [], sections: [] }
+  var all = Results { ..blank_results(), submissions }
   List.filled_by(submissions + 1, size => size).filter(size => {
-    check_may_see(role, size, all) catch _ { return true }
+    all.questions[1].options = [
+      OptionResult { id: "red", label: "Red", count: size },
+      OptionResult { id: "blue", label: "Blue", count: submissions - size },
+    ]
+
+    Filter.of("car:red", all).check_may_see(role, size, all) catch _ { return true }
     false
   })
 }
 
-test "an analyst is refused one to four submissions, unless those are all there are" {
-  expect sizes_refused(:analyst, 9) == [1, 2, 3, 4]
+test "an analyst is refused one to four submissions, or all but those" {
+  expect sizes_refused(:analyst, 11) == [1, 2, 3, 4, 7, 8, 9, 10]
+  expect sizes_refused(:analyst, 9) == [1, 2, 3, 4, 5, 6, 7, 8]
   expect sizes_refused(:analyst, 3) == [1, 2]
   expect sizes_refused(:owner, 9) == []
 }

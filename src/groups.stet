@@ -6,7 +6,7 @@ import ./meaning { Kept }
 import ./results { QuestionResult, Results }
 import ./sheets
 
-pub const smallest_group = 5
+const smallest_group = 5
 
 // `answered` has an option's id, or "yes" or "no".
 pub type Heading = answered(Text) | skipped | never_asked | pooled
@@ -44,6 +44,7 @@ pub spec fn hide_small_ones(groups: [Group]) -> Bool {
 // Returns the groups that an analyst sees.
 pub fn pooled(groups: [Group]) -> List<Group> {
   claim hide_small_ones(result)
+  claim every group in result { group.heading is :pooled or group.submissions >= 5 }
   claim result.sum(group => group.submissions) == groups.sum(group => group.submissions)
   claim if groups.all(group => group.submissions >= 5) { result == groups }
 

@@ -775,6 +775,12 @@ test "an analyst can't read a small group by asking for it alone" with scenarios
       expect submit(bob, path, `{"dept":"legal"}`).status() == 201
     }
 
+    // Legal now hides the one who skipped the question, until there are five of those.
+    for _ in 1..5 {
+      expect refusal(bob.get(legal)) == "403 small_group"
+      expect submit(bob, path, `{}`).status() == 201
+    }
+
     expect bob.get(legal).int_at("submissions") == 5
   })
 }
@@ -1104,7 +1110,7 @@ fn Published.check_filters(
       by = listed.get(rng.below(listed.size + 1))
       for at, reader in readers {
         reply = reader.get(page + if by is some(split) { "&by={split}" } else { "" })
-        if at == 1 and 1 <= rows.size <= 4 and rows.size < all_rows.size {
+        if at == 1 and recount.is_refused_alone(editions, all_rows, id, option) {
           expect refusal(reply) == "403 small_group"
           continue
         }
@@ -1180,7 +1186,9 @@ test "a breakdown adds up while submissions and an edition arrive" with scenario
 
 test "a reply with only shows one moment, while its group grows to five" with scenarios {
   with_server(() => {
-    Survey { ann, bob, path } = Survey()
+    survey = Survey()
+    survey.add(4, `{}`)  // So Legal is the only small group.
+    Survey { ann, bob, path } = survey
     sent = `{"dept":"legal","used":["it"],"each":[{"score":3}]}`
     legal = "{path}/results?only=dept:legal&by=remote&per_option=true"
     replies = simulate(only: [], () => tasks.map_index(5, i => match i {

@@ -81,6 +81,13 @@ fn per_option_lines(section: Section, options: [Text], pages: [Page]) -> List<Te
 
 data Group { name: Text, rows: List<Row> }
 
+fn groups_of(editions: [List<Item>], rows: [Row], by: Str) -> List<Group> {
+  names = option_ids(editions, by).map(id => "answered {id}") + ["skipped", "never_asked"]
+  names
+    .map(name => Group { name, rows: rows.filter(row => group_name(row, by) == name) })
+    .filter(group => not group.rows.is_empty())
+}
+
 // Returns each group's name, and then its lines.
 pub fn split(
   editions: [List<Item>],
@@ -89,10 +96,7 @@ pub fn split(
   per_option: Bool,
   is_analyst: Bool,
 ) -> List<List<Text>> {
-  names = option_ids(editions, by).map(id => "answered {id}") + ["skipped", "never_asked"]
-  groups = names
-    .map(name => Group { name, rows: rows.filter(row => group_name(row, by) == name) })
-    .filter(group => not group.rows.is_empty())
+  groups = groups_of(editions, rows, by)
   (if is_analyst { pool(groups) } else { groups }).map(
     group => [copy group.name] + recount(editions, group.rows, per_option)
   )
@@ -101,6 +105,13 @@ pub fn split(
 // Returns the rows that gave this answer to this question.
 pub fn only(rows: [Row], id: Str, option: Str) -> List<Row> {
   rows.filter(row => group_name(row, id) == "answered {option}")
+}
+
+// Returns whether an analyst is refused those rows.
+pub fn is_refused_alone(editions: [List<Item>], rows: [Row], id: Str, option: Str) -> Bool {
+  size = only(rows, id, option).size
+  is_apart = pool(groups_of(editions, rows, id)).any(group => group.name == "answered {option}")
+  0 < size < rows.size and not is_apart
 }
 
 fn group_name(row: Row, by: Str) -> Text {

@@ -293,7 +293,7 @@ pub fn State.breakdown(self, analyzing: Analyzing, number: Int?, wanted: Wanted)
     }
 
     tally = @filtered_tally(form, number, filter)
-    filters.check_may_see(analyzing.role, tally.submissions(), whole)
+    filter.check_may_see(analyzing.role, tally.submissions(), whole)
     whole = Results.of(catalog, [tally])
   }
 
