@@ -499,9 +499,6 @@ test "a bad split is refused, but only once it's known who may read" with scenar
       }
 
       expect stranger.get("{results}?by=dept").status() == 403
-      for other in ["other=1", "other=%ff", "%ff=1", "other=%00", "other&other", "%zz"] {
-        expect ann.get("{results}?{other}").body == ann.get(results).body
-      }
     }
 
     expect refusal(ann.get("{path}/editions/1/results?by=site")) == "400 bad_split"
@@ -757,6 +754,31 @@ test "a bad filter is refused after who may read, and before the other parameter
     }
 
     expect ann.get("{path}/editions/3/results?only=dept:sales").status() == 404
+  })
+}
+
+test "an unknown parameter is refused after who may read, and before any value" with scenarios {
+  with_server(() => {
+    (Survey { ann, bob, path }, stranger) = (Survey(), sign_up("cy"))
+    for results in ["{path}/results", "{path}/editions/1/results"] {
+      for query in [
+        "onyl=dept:sales", "Only=dept:sales", "dept=sales", "per-option=true", "only=dept:legal&x=",
+        "only=nope&x=1", "by=nope&x", "per_option=maybe&x", "other=1", "other=%ff", "%ff=1",
+        "other=%00", "other&other", "%zz", "=dept:sales", "?only=dept:sales",
+      ] {
+        for reader in [ann, bob] {
+          reply = reader.get("{results}?{query}")
+          expect (query, refusal(reply)) == (query, "400 bad_request")
+          expect reply.text_at("message") == "the query parameters are only, by and per_option"
+        }
+
+        expect stranger.get("{results}?{query}").status() == 403
+      }
+
+      for blank in ["?", "?&", "?per_option=false&"] {
+        expect bob.get(results + blank).body == bob.get(results).body
+      }
+    }
   })
 }
 
