@@ -782,6 +782,38 @@ test "an unknown parameter is refused after who may read, and before any value" 
   })
 }
 
+// The name is a real one, with a drawn part of it replaced by a drawn text.
+test "a parameter is either acted on or refused, and never skipped" (seed: Int, slip: Text)
+    with scenarios {
+  with_server(() => {
+    (ann, real) = (sign_up("ann"), [("only", "dept:ops"), ("by", "dept"), ("per_option", "true")])
+    path = publish(ann, survey_items(["sales", "ops"]))
+    expect submit(ann, path, `{"dept":"sales"}`).status() == 201
+
+    var rng = random.new(seed)
+    for results in ["{path}/results", "{path}/editions/1/results"] {
+      for (meant, value) in real {
+        from = rng.between(0, meant.size)
+        name = "{meant[..from]}{slip.first_bytes(100)}{meant[rng.between(from, meant.size)..]}"
+        var others = real
+          .filter(((other, _)) => other != meant and rng.chance(0.5))
+          .map(((other, given)) => "{other}={given}")
+        without = ann.get("{results}?{others.join("&")}")
+
+        // Every byte is escaped, which doesn't change a name.
+        escaped = name.bytes.map(byte => "%{Int(byte).hex(2)}").join("")
+        others.insert(rng.between(0, others.size), "{escaped}={value}")
+        reply = ann.get("{results}?{others.join("&")}")
+        expect reply.body != without.body
+        if name == meant { expect reply.status() == 200 }
+        if not real.any(((known, _)) => known == name) {
+          expect refusal(reply) == "400 bad_request"
+        }
+      }
+    }
+  })
+}
+
 test "an analyst can't read a small group by asking for it alone" with scenarios {
   with_server(() => {
     Survey { ann, bob, path } = Survey()
