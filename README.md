@@ -77,7 +77,7 @@ Each question has `answered`, `skipped` and `never_asked`, with a count for each
 
 ### Breakdowns
 
-Both results routes take three query parameters, alone or together. `only` changes which submissions are counted, and the other two just add to the reply.
+Both results routes take three query parameters, alone or together. `only` changes which submissions are counted, and the other two just add to the reply. A parameter of any other name gets 400 `bad_request`.
 
 **`only=QUESTION:OPTION`,** such as `only=dept:sales` or `only=remote:no`, counts just the submissions that gave that answer. The reply has the same questions, sections, options, labels and order as without it. The question has to be one that `by` accepts, and the option one that those results list for it, even if it's been removed. Anything else gets 400 `bad_filter`. An option that nobody chose has every count 0. `by` and `per_option` then break down just these submissions, so `only=dept:sales&by=site` compares the sites within Sales.
 
@@ -121,7 +121,7 @@ The rules below are proved for every input. In them, "hidden" has a definition o
 
 **One group alone.** Of the submissions that are found for the form, `only` counts each one that gave that answer once, and no other. Its counts and sums equal a recount of those, for one edition and across all of them. The three counts add up to its submissions, or inside a section to its items. Whatever an analyst asks for, the reply as a whole counts no submission, at least five, or all that those results have. Unless it's none or all, the pooling that `by` uses leaves that group out of the pool. These are only tested:
 - That all of the form's submissions are found. The proof looks them up in the same index as the code.
-- Reading the question and the option from `only`, which values are refused, and the order of the refusals.
+- Reading the question and the option from `only`, which names and values are refused, and the order of the refusals.
 - That `by` and `per_option` break down the same submissions as `only` keeps.
 - Whatever is only tested of plain results, and the order, the 16 MiB limit and the speed.
 

@@ -1,4 +1,6 @@
 // The routes that show a form's totals.
+import error
+import url
 import server/http { Later, Request, Response, SignedIn }
 import server/verbs { Verbs }
 import ./access
@@ -22,6 +24,14 @@ Split is http.Query { null_is_none = false }
 // A Bool would also take values such as 1.
 type Switch = Text where it == "true" or it == "false", "must be true or false"
 data Detail is http.Query { per_option: Switch = "false" }
+
+// The library skips a name that it doesn't know, so a mistyped filter would count everybody.
+fn check_parameter_names(target: Str) {
+  (_, some(query)) = target.cut('?') else return
+  if url.parse_query(query).any(param => param.name is not "only" | "by" | "per_option") {
+    fail error.bad_request("the query parameters are only, by and per_option")
+  }
+}
 
 fn show(
   caller: SignedIn<Text>,
@@ -59,6 +69,7 @@ fn reply(
 ) -> Response {
   database.read(request, state => {
     analyzing = access.as_analyst(state, caller.id, id)
+    check_parameter_names(request.target())
     Selection { only } = selection.read() catch _ { fail filters.bad_filter() }
     filter = only.map(text => Filter.of(text, state.results_of(analyzing, number)))
     Split { by } = split.read() catch _ { fail breakdown.bad_split() }
