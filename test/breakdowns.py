@@ -7,20 +7,7 @@ import time
 from concurrent.futures import ThreadPoolExecutor
 
 sys.dont_write_bytecode = True
-from client import call, form, median_time, publish, question, send, serve, submit
-
-
-def options(count, label="O", prefix="o"):
-    return [{"id": f"{prefix}{i}", "label": label} for i in range(count)]
-
-
-def section(id, for_each, questions):
-    return {"id": id, "label": "S", "for_each": for_each, "questions": questions}
-
-
-def submit_all(path, all_answers, edition=1):
-    with ThreadPoolExecutor(16) as pool:
-        list(pool.map(lambda answers: submit(path, answers, 201, edition=edition), all_answers))
+from client import call, form, median_time, options, publish, question, section, send, serve, submit, submit_all
 
 
 def is_too_large(page, name):

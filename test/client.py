@@ -5,6 +5,7 @@ import os
 import statistics
 import subprocess
 import time
+from concurrent.futures import ThreadPoolExecutor
 
 token = ""
 
@@ -37,6 +38,14 @@ def question(id, type, **rest):
     return {"id": id, "label": "Q", "type": type, **rest}
 
 
+def options(count, label="O", prefix="o"):
+    return [{"id": f"{prefix}{i}", "label": label} for i in range(count)]
+
+
+def section(id, for_each, questions):
+    return {"id": id, "label": "S", "for_each": for_each, "questions": questions}
+
+
 def form(*items):
     return {"title": "T", "items": [{"section" if "for_each" in item else "question": item} for item in items]}
 
@@ -47,6 +56,11 @@ def publish(draft, name=None):
 
 def submit(path, answers, status, name=None, edition=1):
     return call("POST", path + "/submissions", {"edition": edition, "answers": answers}, status, name)
+
+
+def submit_all(path, all_answers, edition=1):
+    with ThreadPoolExecutor(16) as pool:
+        list(pool.map(lambda answers: submit(path, answers, 201, edition=edition), all_answers))
 
 
 def median_time(action, count):
