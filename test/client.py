@@ -5,7 +5,6 @@ import os
 import statistics
 import subprocess
 import time
-from concurrent.futures import ThreadPoolExecutor
 
 token = ""
 
@@ -14,12 +13,17 @@ def encode(value):
     return json.dumps(value, separators=(",", ":"), ensure_ascii=False).encode()
 
 
+def connect():
+    return http.client.HTTPConnection("127.0.0.1", int(os.environ["PORT"]), timeout=60)
+
+
+def headers():
+    return {"content-type": "application/json", **({"authorization": "Bearer " + token} if token else {})}
+
+
 def send(method, path, sent):
-    headers = {"content-type": "application/json"}
-    if token:
-        headers["authorization"] = "Bearer " + token
-    connection = http.client.HTTPConnection("127.0.0.1", int(os.environ["PORT"]), timeout=60)
-    connection.request(method, path, sent, headers)
+    connection = connect()
+    connection.request(method, path, sent, headers())
     reply = connection.getresponse()
     return reply.status, reply.read()
 
@@ -59,8 +63,16 @@ def submit(path, answers, status, name=None, edition=1):
 
 
 def submit_all(path, all_answers, edition=1):
-    with ThreadPoolExecutor(16) as pool:
-        list(pool.map(lambda answers: submit(path, answers, 201, edition=edition), all_answers))
+    """Sends them 16 at a time. Threads would spend most of their time waiting for each other."""
+    connections = [connect() for _ in range(16)]
+    for first in range(0, len(all_answers), 16):
+        batch = list(zip(connections, all_answers[first:first + 16]))
+        for connection, answers in batch:
+            connection.request("POST", path + "/submissions", encode({"edition": edition, "answers": answers}), headers())
+        for connection, _ in batch:
+            reply = connection.getresponse()
+            received = reply.read()
+            assert reply.status == 201, (reply.status, received[:300])
 
 
 def median_time(action, count):
