@@ -42,7 +42,7 @@ None. The owner's answers are under "Decided by the owner" and "Breakdowns" belo
 - With `only`, `by` and `per_option` break down just those submissions, and an analyst's groups are pooled by their sizes among those.
 - With any of the three parameters, a reply of over 16 MiB gets 400 `too_large`. `per_option=false` counts as no parameter.
 - Who may read is checked first, then that every parameter's name is exactly one of the three, then `only`, and then the other two. A parameter that's empty or is given twice is refused. An analyst only gets `small_group` if all of them are good.
-- A breakdown of 20,000 ordinary submissions takes under a second, and doesn't hold up respondents. The same goes for a reply with `only`. Like any read, one gets 504 after 30 s, which takes thousands of submissions that each have 100 items of hundreds of questions.
+- A breakdown of 20,000 ordinary submissions takes under a second, whatever earlier editions have removed, and doesn't hold up respondents. The same goes for a reply with `only`. Like any read, one gets 504 after 30 s, which takes thousands of submissions that each have 100 items of hundreds of questions.
 
 ### Forms, answers and limits
 - Null, blank text and an empty list aren't answers. `false` and 0 are.

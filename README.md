@@ -135,6 +135,6 @@ The proofs about stored rows and the recount start from an empty store, and show
 
 Also only tested: that `already_done` is given just for a submission that's stored, that no owner or analyst can tell who sent one, that an id keeps its meaning across editions, that a form's id stays out of the log, and the quotas and other limits on a form.
 
-The tests draw forms with every type of question and test, several sections, and answers that are often wrong. The server's replies have to match a plain model of the spec exactly (src/model.tests), and its results, breakdowns and single groups have to match a recount of what it stored (src/recount.tests). test/largest.py and test/breakdowns.py send the largest requests to the built server.
+The tests draw forms with every type of question and test, several sections, and answers that are often wrong. The server's replies have to match a plain model of the spec exactly (src/model.tests), and its results, breakdowns and single groups have to match a recount of what it stored (src/recount.tests). test/largest.py and test/breakdowns.py send the largest requests to the built server, and test/history.py times breakdowns after thousands of questions have been removed.
 
 NOTES.md has the owner's decisions about the spec, the limits and the smaller rules.

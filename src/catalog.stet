@@ -13,7 +13,8 @@ pub data KnownQuestion {
   options: Map<Text, Text>,  // Their labels, by their ids.
 }
 
-pub data KnownSection { label: Text, for_each: Text }
+// `questions` has their ids, in the catalog's order.
+pub data KnownSection { label: Text, for_each: Text, questions: List<Text> = [] }
 
 pub data Catalog {
   questions: Map<Text, KnownQuestion> = Map(),
@@ -42,15 +43,17 @@ pub fn Catalog.add(edit self, items: [Item]) {
 
 fn Catalog.add_question(edit self, question: Question, section: Text?) {
   kind = question.kind.value
-  edit known = @questions.get_or_insert_by(question.id, () => {
-    KnownQuestion {
+  if not @questions.has(question.id) {
+    if section is some(id) { @sections[id].questions.push(question.id) }
+    @questions[question.id] = KnownQuestion {
       label: question.label,
       answer_type: kind.answer_type(),
       section,
       options: Map(),
     }
-  })
+  }
 
+  edit known = @questions[question.id]
   for option in kind.options() {
     if not known.options.has(option.id) { known.options[option.id] = option.label }
   }

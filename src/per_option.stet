@@ -53,9 +53,9 @@ fn OptionTallies.listed(self, section: Text, catalog: Catalog) -> List<OptionIte
   claim every entry in result { add_up_to(entry.questions, entry.items) }
 
   tallies = @sections.get(section) else return []
-
-  // This saves going through the whole catalog for each option.
-  own = Catalog { questions: catalog.questions.filter((_, known) => known.section == section) }
-  options = catalog.questions[catalog.sections[section].for_each].options
-  options.filter_map((id, label) => OptionItems.of(id, label, own, section, try tallies.get(id)))
+  known = catalog.sections[section]
+  labels = catalog.questions[known.for_each].options
+  tallies.keys()
+    .sorted_by(id => labels.position(id) else panic("the catalog has every option"))
+    .map(id => OptionItems.of(id, labels[id], catalog, known, tallies[id]))
 }

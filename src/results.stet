@@ -123,7 +123,7 @@ pub fn Results.of(catalog: Catalog, tallies: [Tally]) -> Results {
 
   var sections = List<SectionResult>()
   for id, known in catalog.sections { sections.push(section_result(catalog, id, known, tallies)) }
-  Results { submissions, questions: question_results(catalog, none, outer), sections }
+  Results { submissions, questions: rows_outside(catalog, outer), sections }
 }
 
 fn section_result(
@@ -153,7 +153,7 @@ fn section_result(
     shown,
     never_shown: tallies.sum(tally => tally.outer.sheets) - shown,
     items: items.sum(tally => tally.sheets),
-    questions: question_results(catalog, id, items),
+    questions: rows_inside(catalog, known, items),
   }
 }
 
@@ -161,22 +161,35 @@ pub fn OptionItems.of(
   id: Str,
   label: Str,
   catalog: Catalog,
-  section: Text,
+  section: KnownSection,
   tally: SheetTally,
 ) -> OptionItems {
   claim every row in result.questions { row.total() == result.items }
 
-  OptionItems {
-    id,
-    label,
-    items: tally.sheets,
-    questions: question_results(catalog, section, [tally]),
-  }
+  OptionItems { id, label, items: tally.sheets, questions: rows_inside(catalog, section, [tally]) }
 }
 
-fn question_results(
+fn rows_outside(catalog: Catalog, tallies: [SheetTally]) -> List<QuestionResult> {
+  claim every row in result { row.total() == tallies.sum(tally => tally.sheets) }
+  claim every row in result {
+    row.reports(count => tallies.sum(tally => tally.count(row.id, count)))
+  }
+
+  claim every id, known in catalog.questions {
+    if known.section is none { result.any(row => row.id == id) }
+  }
+
+  var results = List<QuestionResult>()
+  for id, known in catalog.questions {
+    if known.section is none { results.push(question_result(id, known, tallies)) }
+  }
+
+  results
+}
+
+fn rows_inside(
   catalog: Catalog,
-  section: Text?,
+  section: KnownSection,
   tallies: [SheetTally],
 ) -> List<QuestionResult> {
   claim every row in result { row.total() == tallies.sum(tally => tally.sheets) }
@@ -184,16 +197,7 @@ fn question_results(
     row.reports(count => tallies.sum(tally => tally.count(row.id, count)))
   }
 
-  claim every id, known in catalog.questions {
-    if known.section == section { result.any(row => row.id == id) }
-  }
-
-  var results = List<QuestionResult>()
-  for id, known in catalog.questions {
-    if known.section == section { results.push(question_result(id, known, tallies)) }
-  }
-
-  results
+  section.questions.map(id => question_result(id, catalog.questions[id], tallies))
 }
 
 fn question_result(id: Str, known: KnownQuestion, tallies: [SheetTally]) -> QuestionResult {

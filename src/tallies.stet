@@ -98,10 +98,11 @@ fn QuestionTally.summarize(edit self, answer: Answer) {
   }
 }
 
-// The totals of a number of sheets.
+// The totals of a number of sheets. A question's own tally covers just the sheets whose edition has
+// it, so counting a sheet takes no time for other editions' questions. `of` makes up the rest.
 pub type SheetTally { pub readonly sheets: Size = 0, questions: Map<Text, QuestionTally> }
   claim every _, tally in @questions {
-    tally.answered + tally.skipped + tally.never_asked == @sheets
+    tally.answered + tally.skipped + tally.never_asked <= @sheets
   }
 
 pub SheetTally is store.Row
@@ -162,12 +163,11 @@ pub fn SheetTally.add_stored(edit self, questions: [Question], outer: Kept, kept
     }
   }
 
-  earlier = @sheets
   for at, question in questions {
-    invariant @sheets == earlier and every id: Text {
+    invariant @sheets == old @sheets and every id: Text {
       if has_id(questions[..at], id) {
-        @questions.get(id) is some(done) and done.total() == earlier + 1 and every count: Count {
-          done.count(count)
+        @questions.get(id) is some(done) and done.total() <= @sheets + 1 and every count: Count {
+          done.count(count) + (if count is :never_asked { @sheets + 1 - done.total() } else { 0 })
             == (old self).count(id, count) + question_share(id, count, questions, outer, kept)
         }
       } else {
@@ -175,30 +175,25 @@ pub fn SheetTally.add_stored(edit self, questions: [Question], outer: Kept, kept
       }
     }
 
-    edit tally =
-      @questions.get_or_insert_by(question.id, () => QuestionTally { never_asked: earlier })
+    edit tally = @questions.get_or_insert_by(question.id, () => QuestionTally {})
     tally.add(sheets.stored_outcome(question, outer, kept))
-  }
-
-  // What wasn't counted above is a question that this edition lacks.
-  for _, edit tally in @questions {
-    if tally.answered + tally.skipped + tally.never_asked == earlier { tally.add(:never_asked) }
   }
 
   @sheets += 1
 }
 
-// A question that these sheets don't have was never asked on any of them.
+// A question was never asked on the sheets that don't have it.
 pub spec fn SheetTally.count(self, id: Str, count: Count) -> Int {
-  if @questions.get(id) is some(tally) { return tally.count(count) }
-  if count is :never_asked { @sheets } else { 0 }
+  tally = @questions.get(id) else QuestionTally {}
+  if count is :never_asked { @sheets - tally.answered - tally.skipped } else { tally.count(count) }
 }
 
 pub fn SheetTally.of(self, id: Str) -> QuestionTally {
   claim result.total() == @sheets
   claim every count: Count { result.count(count) == @count(id, count) }
 
-  @questions.get(id) else QuestionTally { never_asked: @sheets }
+  tally = @questions.get(id) else return QuestionTally { never_asked: @sheets }
+  QuestionTally { ..tally, never_asked: @sheets - tally.answered - tally.skipped }
 }
 
 // `shown` counts submissions, and `items` has a sheet for each item in them.
