@@ -1,4 +1,5 @@
 """What the scripts share, to start the built server and call it."""
+import contextlib
 import http.client
 import json
 import os
@@ -88,15 +89,27 @@ def sign_up(name):
     global token
     token = ""
     token = call("POST", "/join", {"name": name, "password": "a long password"}, 200)["token"]
+    return token
 
 
-def serve(cases, **settings):
+def act_as(member):
+    global token
+    token = member
+
+
+@contextlib.contextmanager
+def running(**settings):
     server = subprocess.Popen([os.environ["PROGRAM"]], stdout=subprocess.PIPE, env={**os.environ, **settings})
     try:
         assert server.stdout.readline(), "the server didn't start"
-        for case in cases:
-            sign_up(case.__name__)  # Each has its own member, and so its own quota.
-            case()
+        yield
     finally:
         server.terminate()
         server.wait()
+
+
+def serve(cases, **settings):
+    with running(**settings):
+        for case in cases:
+            sign_up(case.__name__)  # Each has its own member, and so its own quota.
+            case()
