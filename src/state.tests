@@ -205,6 +205,31 @@ fn drawn_state(seed: Int) -> (State, Text, Edition) {
   (state, id, first)
 }
 
+// The limits bound how many questions and options a form has. So if editions that add none take no
+// more memory to read, no form is too large.
+test "the results of 250 editions are read in the memory of 20" (seed: Int) {
+  var (state, id, first) = drawn_state(seed)
+  var tx = saved_state.fake_tx("ann", Moment.epoch() + 1h), rng = random.new(seed)
+  sent = json.decode<Sent>(drawn.answers(edit rng, first.items, 0.0).json())
+  :accepted(accepted) = submissions.review(first, sent) else panic("it has no slips")
+  for number in 2..=max_editions {
+    _ = state.add_edition(access.as_owner(state, "ann", id), first)
+    _ = state.add_submission(edit tx, id, number, accepted)
+  }
+
+  analyzing = access.as_analyst(state, "ann", id)
+  by: Text? = if first.questions().any(asked => asked.id == "yes_no") { "yes_no" } else { none }
+  filter = by.map(question => Filter { question, option: "yes" })
+  limits = tasks.Limits { memory: 20 * (memory_of(first) + state.memory_of_tally(id, 2)) }
+  counted = tasks.isolated(limits: limits, () => state.results(analyzing).submissions)
+  expect counted == state.submissions.size()
+  _ = tasks.isolated(limits: limits, () => reply_to(state, analyzing, Wanted {
+    filter,
+    by,
+    per_option: true,
+  }))
+}
+
 test "a breakdown is refused just when it's over the limit, to the byte" (seed: Int) {
   (state, id, first) = drawn_state(seed)
   analyzing = access.as_analyst(state, "ann", id)
