@@ -17,6 +17,7 @@ None. The owner's answers are under "Decided by the owner" and "Breakdowns" belo
 11. A reply with `only` counts each submission that gave that answer once, and no other. Rules 9 and 10 hold of that group too.
 12. If I'm told `already_done`, the answers that I just sent to shown questions are stored in that form, once.
 13. `only` never shows an analyst a group that `by` would pool, unless it holds all of the submissions.
+14. No form within the limits is too large for plain results.
 
 ## Other rules
 

@@ -98,7 +98,7 @@ Totals stay up to date however few the submissions. **Pooling guards a single re
 ## What's proved, and what's only tested
 
 The rules below are proved for every input. In them, "hidden" has a definition of its own in src/meaning.stet, which calls none of the code that evaluates conditions. They share two gaps:
-- They don't promise a reply. A request may still run out of time or memory, and REVIEWS.md has a very large form whose results do.
+- They don't promise a reply. A request may still run out of time or memory. That the largest forms' plain results don't is only tested.
 - It's only tested that a route acts on what was asked: that it passes on the right caller, form, edition, answers and parameters, such as `only`, and sends the outcome back unchanged.
 
 **Conditions.** In every edition, a condition refers only to earlier questions, outside any section or in its own. That legal forms are accepted, and the problems of those that aren't, are only tested.
@@ -135,6 +135,6 @@ The proofs about stored rows and the recount start from an empty store, and show
 
 Also only tested: that `already_done` is given just for a submission that's stored, that no owner or analyst can tell who sent one, that an id keeps its meaning across editions, that a form's id stays out of the log, and the quotas and other limits on a form.
 
-The tests draw forms with every type of question and test, several sections, and answers that are often wrong. The server's replies have to match a plain model of the spec exactly (src/model.tests), and its results, breakdowns and single groups have to match a recount of what it stored (src/recount.tests). test/largest.py and test/breakdowns.py send the largest requests to the built server, and test/history.py times breakdowns after thousands of questions have been removed.
+The tests draw forms with every type of question and test, several sections, and answers that are often wrong. The server's replies have to match a plain model of the spec exactly (src/model.tests), and its results, breakdowns and single groups have to match a recount of what it stored (src/recount.tests). test/largest.py, test/totals.py and test/breakdowns.py send the largest requests to the built server, and test/history.py times breakdowns after thousands of questions have been removed.
 
 NOTES.md has the owner's decisions about the spec, the limits and the smaller rules.

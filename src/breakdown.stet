@@ -165,7 +165,7 @@ fn GroupTally.result(self, catalog: Catalog, per_option: Bool) -> GroupResult {
     :pooled => (:pooled, none)
   }
 
-  var results = Results.of(catalog, [@tally])
+  var results = Results.of(catalog, @tally)
   if per_option { @options.write_into(edit results, catalog) }
   GroupResult { kind, option, label: @group.label, results }
 }

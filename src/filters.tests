@@ -2,6 +2,7 @@ import ./catalog { Catalog }
 import ./meaning { Kept }
 import ./results { OptionResult }
 import ./samples { answer_is, colors, edition, options, question, section, show_if }
+import ./tallies { Tally }
 
 fn sample_items() -> List<Text> {
   [
@@ -13,7 +14,9 @@ fn sample_items() -> List<Text> {
   ]
 }
 
-fn blank_results() -> Results { Results.of(Catalog.of(edition(sample_items()).items), []) }
+fn blank_results() -> Results {
+  Results.of(Catalog.of(edition(sample_items()).items), Tally.empty())
+}
 
 test "a filter names a listed option of a choice or a yes-or-no" {
   (id, option) = each(("car", "red"), ("drives", "yes"), ("drives", "no"), ("lunch", "skipped"))

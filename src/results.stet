@@ -1,10 +1,10 @@
-// The totals that an analyst reads, added up from the tallies of some editions.
+// The totals that an analyst reads, as they're written out from a tally.
 import json { Json }
 import ./catalog { Catalog, KnownQuestion, KnownSection }
 import ./figures { Count, Figure }
 import ./number
 import ./questions { Type }
-import ./tallies { QuestionTally, SheetTally, Spread, Tally }
+import ./tallies { QuestionTally, SectionTally, SheetTally, Spread, Tally }
 
 pub data OptionResult { id: Text, label: Text, count: Int }
 pub data NumberResult { sum: json.Number, min: json.Number, max: json.Number }
@@ -98,9 +98,8 @@ pub spec fn add_up_to(rows: [QuestionResult], total: Int) -> Bool {
   every row in rows { row.total() == total }
 }
 
-pub fn Results.of(catalog: Catalog, tallies: [Tally]) -> Results {
-  claim result.report(figure => tallies.sum(tally => tally.figure(figure)))
-  claim result.submissions == tallies.sum(tally => tally.outer.sheets)
+pub fn Results.of(catalog: Catalog, tally: Tally) -> Results {
+  claim result.report(figure => tally.figure(figure))
   claim every row in result.questions { row.total() == result.submissions }
   claim every id, known in catalog.questions {
     if known.section is none { result.questions.any(row => row.id == id) }
@@ -112,47 +111,28 @@ pub fn Results.of(catalog: Catalog, tallies: [Tally]) -> Results {
 
   claim every section in result.sections { section.per_option is none }
 
-  outer = tallies.map(tally => tally.outer)
-  submissions = outer.sum(tally => tally.sheets)
-  prove every id: Text {
-    every count: Count {
-      outer.sum(tally => tally.count(id, count))
-        == tallies.sum(tally => tally.figure(:question(id, count)))
-    }
-  }
-
   var sections = List<SectionResult>()
-  for id, known in catalog.sections { sections.push(section_result(catalog, id, known, tallies)) }
-  Results { submissions, questions: rows_outside(catalog, outer), sections }
+  for id, known in catalog.sections { sections.push(section_result(catalog, id, known, tally)) }
+  Results {
+    submissions: tally.submissions(),
+    questions: rows_outside(catalog, tally.outer),
+    sections,
+  }
 }
 
-fn section_result(
-  catalog: Catalog,
-  id: Text,
-  known: KnownSection,
-  tallies: [Tally],
-) -> SectionResult {
-  claim result.id == id and result.reports(figure => tallies.sum(tally => tally.figure(figure)))
+fn section_result(catalog: Catalog, id: Text, known: KnownSection, tally: Tally) -> SectionResult {
+  claim result.id == id and result.reports(figure => tally.figure(figure))
   claim every row in result.questions { row.total() == result.items }
   claim result.per_option is none
 
-  parts = tallies.map(tally => tally.section(id))
-  shown = parts.sum(part => part.shown)
-  items = parts.map(part => part.items)
-  prove every question: Text {
-    every count: Count {
-      items.sum(tally => tally.count(question, count))
-        == tallies.sum(tally => tally.figure(:inside(id, question, count)))
-    }
-  }
-
+  SectionTally { shown, items } = tally.section(id)
   SectionResult {
     id,
     label: known.label,
     for_each: known.for_each,
     shown,
-    never_shown: tallies.sum(tally => tally.outer.sheets) - shown,
-    items: items.sum(tally => tally.sheets),
+    never_shown: tally.submissions() - shown,
+    items: items.sheets,
     questions: rows_inside(catalog, known, items),
   }
 }
@@ -166,87 +146,64 @@ pub fn OptionItems.of(
 ) -> OptionItems {
   claim every row in result.questions { row.total() == result.items }
 
-  OptionItems { id, label, items: tally.sheets, questions: rows_inside(catalog, section, [tally]) }
+  OptionItems { id, label, items: tally.sheets, questions: rows_inside(catalog, section, tally) }
 }
 
-fn rows_outside(catalog: Catalog, tallies: [SheetTally]) -> List<QuestionResult> {
-  claim every row in result { row.total() == tallies.sum(tally => tally.sheets) }
-  claim every row in result {
-    row.reports(count => tallies.sum(tally => tally.count(row.id, count)))
-  }
-
+fn rows_outside(catalog: Catalog, tally: SheetTally) -> List<QuestionResult> {
+  claim every row in result { row.total() == tally.sheets }
+  claim every row in result { row.reports(count => tally.count(row.id, count)) }
   claim every id, known in catalog.questions {
     if known.section is none { result.any(row => row.id == id) }
   }
 
   var results = List<QuestionResult>()
   for id, known in catalog.questions {
-    if known.section is none { results.push(question_result(id, known, tallies)) }
+    if known.section is none { results.push(question_result(id, known, tally)) }
   }
 
   results
 }
 
-fn rows_inside(
-  catalog: Catalog,
-  section: KnownSection,
-  tallies: [SheetTally],
-) -> List<QuestionResult> {
-  claim every row in result { row.total() == tallies.sum(tally => tally.sheets) }
-  claim every row in result {
-    row.reports(count => tallies.sum(tally => tally.count(row.id, count)))
-  }
+fn rows_inside(catalog: Catalog, section: KnownSection, tally: SheetTally) -> List<QuestionResult> {
+  claim every row in result { row.total() == tally.sheets }
+  claim every row in result { row.reports(count => tally.count(row.id, count)) }
 
-  section.questions.map(id => question_result(id, catalog.questions[id], tallies))
+  section.questions.map(id => question_result(id, catalog.questions[id], tally))
 }
 
-fn question_result(id: Str, known: KnownQuestion, tallies: [SheetTally]) -> QuestionResult {
-  claim result.id == id and result.total() == tallies.sum(tally => tally.sheets)
-  claim result.reports(count => tallies.sum(tally => tally.count(id, count)))
+fn question_result(id: Str, known: KnownQuestion, tally: SheetTally) -> QuestionResult {
+  claim result.id == id and result.total() == tally.sheets
+  claim result.reports(count => tally.count(id, count))
 
-  parts = tallies.map(tally => tally.of(id))
+  counted = tally.of(id)
   QuestionResult {
     id,
     label: known.label,
     answer_type: known.answer_type,
-    answered: parts.sum(part => part.answered),
-    skipped: parts.sum(part => part.skipped),
-    never_asked: parts.sum(part => part.never_asked),
-    options: option_results(known, parts),
-    numbers: number_result(parts),
+    answered: counted.answered,
+    skipped: counted.skipped,
+    never_asked: counted.never_asked,
+    options: option_results(known, counted),
+    numbers: counted.numbers.map(number_result),
   }
 }
 
-fn option_results(known: KnownQuestion, parts: [QuestionTally]) -> List<OptionResult>? {
+fn option_results(known: KnownQuestion, counted: QuestionTally) -> List<OptionResult>? {
   labels: Map<Text, Text> = match known.answer_type {
     :yes_no => Map.of_pairs([("yes", "Yes"), ("no", "No")])
     :choice | :choices => known.options
     :text | :number | :date | :list => return none
   }
 
-  labels.map((id, label) => OptionResult {
-    id,
-    label,
-    count: parts.sum(part => part.picks.get(id) else 0),
-  })
+  labels.map((id, label) => OptionResult { id, label, count: counted.picks.get(id) else 0 })
 }
 
-// Returns none unless someone has answered with a number.
-fn number_result(parts: [QuestionTally]) -> NumberResult? {
-  spec sum = parts.sum(part => part.count(:sum))
-  claim if result is some(numbers) { numbers.has_sum(sum) } else { sum == 0 }
+fn number_result(spread: Spread) -> NumberResult {
+  claim result.has_sum(spread.sum)
 
-  var joined: Spread? = none
-  for at, part in parts {
-    invariant (joined?.sum else 0) == parts[..at].sum(done => done.count(:sum))
-
-    if part.numbers is some(spread) { joined = spread.joined(joined) }
-  }
-
-  all = try joined
   NumberResult {
-    sum: number.to_json(all.sum),
-    min: number.to_json(all.min.units),
-    max: number.to_json(all.max.units),
+    sum: number.to_json(spread.sum),
+    min: number.to_json(spread.min.units),
+    max: number.to_json(spread.max.units),
   }
 }

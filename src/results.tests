@@ -17,7 +17,7 @@ fn tally_of(published: Edition, all_sent: [Str]) -> Tally {
 }
 
 fn results_of(items: [Text], all_sent: [Str]) -> Results {
-  Results.of(Catalog.of(edition(items).items), [tally_of(edition(items), all_sent)])
+  Results.of(Catalog.of(edition(items).items), tally_of(edition(items), all_sent))
 }
 
 fn counts(result: QuestionResult) -> (Int, Int, Int) {
@@ -78,7 +78,7 @@ test "a form with no submissions has a row of zeros for each question" {
 }
 
 test "counting stored submissions again gives the running totals, across editions" (seed: Int) {
-  var rng = random.new(seed), catalog = Catalog {}, running = List<Tally>(), again = Tally.empty()
+  var rng = random.new(seed), catalog = Catalog {}, running = Tally.empty(), again = Tally.empty()
   for _ in 0..3 {
     :accepted(published) =
       Edition.of(drawn.draft(edit rng), catalog) else panic("a legal form is refused")
@@ -91,8 +91,8 @@ test "counting stored submissions again gives the running totals, across edition
       again.add_stored(Layout.of(published), accepted.answers)
     }
 
-    running.push(tally)
+    running.merge(tally)
   }
 
-  expect json.encode(Results.of(catalog, [again])) == json.encode(Results.of(catalog, running))
+  expect json.encode(Results.of(catalog, again)) == json.encode(Results.of(catalog, running))
 }

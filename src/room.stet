@@ -5,6 +5,7 @@ import error
 import json
 import ./catalog { Catalog }
 import ./results { Results }
+import ./tallies { Tally }
 
 pub const max_reply_size = 16 << 20
 
@@ -18,7 +19,7 @@ pub fn Room.new(size: Int, whole: Results, catalog: Catalog, group_count: Int) -
   var room = Room { left: size, section_sizes: Map() }
   room.reserve(json.encode(whole).size)
 
-  blank = Results.of(catalog, [])
+  blank = Results.of(catalog, Tally.empty())
   room.reserve(group_count * json.encode(blank).size)
   for section in blank.sections {
     room.section_sizes[section.id] = json.encode(section.questions).size

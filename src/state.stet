@@ -231,19 +231,21 @@ pub fn State.results(self, analyzing: Analyzing) -> Results {
   }
 
   form = @forms.get(analyzing.form) else panic("a form is never removed")
-  tallies = List.filled_by(form.latest, at => @tally(analyzing.form, at + 1))
-  prove every figure: Figure {
-    if @is_valid() {
-      tallies.sum(tally => tally.figure(figure))
-        == range_list(0, count).sum(at => @recount((analyzing.form, at + 1), figure))
+
+  // A request hasn't the memory for a copy of every edition's tally at once.
+  var total = Tally.empty()
+  for at in 0..form.latest {
+    invariant if @is_valid() {
+      every figure: Figure {
+        total.figure(figure)
+          == range_list(0, at).sum(done => @recount((analyzing.form, done + 1), figure))
+      }
     }
-  } by {
-    prove every at in 0..count {
-      tallies[at].figure(figure) == @recount((analyzing.form, at + 1), figure)
-    }
+
+    total.merge(@tally(analyzing.form, at + 1))
   }
 
-  Results.of(@catalog(analyzing.form), tallies)
+  Results.of(@catalog(analyzing.form), total)
 }
 
 pub fn State.edition_results(self, analyzing: Analyzing, number: Int) -> Results {
@@ -252,7 +254,7 @@ pub fn State.edition_results(self, analyzing: Analyzing, number: Int) -> Results
   }
 
   edition = error.found(@editions.get((analyzing.form, number)))
-  Results.of(Catalog.of(edition.items), [@tally(analyzing.form, number)])
+  Results.of(Catalog.of(edition.items), @tally(analyzing.form, number))
 }
 
 // `number` is none for all editions.
@@ -294,7 +296,7 @@ pub fn State.breakdown(self, analyzing: Analyzing, number: Int?, wanted: Wanted)
 
     tally = @filtered_tally(form, number, filter)
     filter.check_may_see(analyzing.role, tally.submissions(), whole)
-    whole = Results.of(catalog, [tally])
+    whole = Results.of(catalog, tally)
   }
 
   var counting = Counting(wanted, analyzing.role, whole, catalog)

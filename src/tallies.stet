@@ -98,6 +98,25 @@ fn QuestionTally.summarize(edit self, answer: Answer) {
   }
 }
 
+fn QuestionTally.merge(edit self, other: QuestionTally) {
+  claim @has_merged(old self, other)
+
+  for option, times in other.picks {
+    invariant every id: Text {
+      (@picks.get(id) else 0)
+        == ((old @picks).get(id) else 0)
+          + if _rest.has(id) { 0 } else { other.picks.get(id) else 0 }
+    }
+
+    @picks.get_or_insert(option, 0) += times
+  }
+
+  @answered += other.answered
+  @skipped += other.skipped
+  @never_asked += other.never_asked
+  if other.numbers is some(spread) { @numbers = spread.joined(@numbers) }
+}
+
 // The totals of a number of sheets. A question's own tally covers just the sheets whose edition has
 // it, so counting a sheet takes no time for other editions' questions. `of` makes up the rest.
 pub type SheetTally { pub readonly sheets: Size = 0, questions: Map<Text, QuestionTally> }
@@ -180,6 +199,25 @@ pub fn SheetTally.add_stored(edit self, questions: [Question], outer: Kept, kept
   }
 
   @sheets += 1
+}
+
+fn SheetTally.merge(edit self, other: SheetTally) {
+  claim @has_merged(old self, other)
+
+  for id, tally in other.questions {
+    invariant @sheets == old @sheets and every question: Text {
+      if other.questions.get(question) is some(added) and not _rest.has(question) {
+        @questions.get(question) is some(done)
+          and done.has_merged((old @questions).get(question) else QuestionTally {}, added)
+      } else {
+        identical(@questions.get(question), (old @questions).get(question))
+      }
+    }
+
+    @questions.get_or_insert(id, QuestionTally {}).merge(tally)
+  }
+
+  @sheets += other.sheets
 }
 
 // A question was never asked on the sheets that don't have it.
@@ -333,5 +371,30 @@ pub fn Tally.add_stored(edit self, layout: Layout, answers: Answers) {
       else panic("a submission has only its edition's sections")
     edit tally = @sections.get_or_insert(id, SectionTally { items: SheetTally.empty() })
     tally.add_stored(section.questions, answers.values, entries)
+  }
+}
+
+// Adds the totals of other submissions, to any of the form's editions.
+pub fn Tally.merge(edit self, other: Tally) {
+  claim every figure: Figure {
+    @figure(figure) == (old self).figure(figure) + other.figure(figure)
+  }
+
+  @outer.merge(other.outer)
+  spec outer = @outer
+  for id, section in other.sections {
+    invariant identical(@outer, outer) and every name: Text {
+      if other.sections.get(name) is some(added) and not _rest.has(name) {
+        @sections.get(name) is some(done)
+          and done.shown == (old self).section(name).shown + added.shown
+          and done.items.has_merged((old self).section(name).items, added.items)
+      } else {
+        identical(@sections.get(name), (old @sections).get(name))
+      }
+    }
+
+    edit tally = @sections.get_or_insert(id, SectionTally { items: SheetTally.empty() })
+    tally.shown += section.shown
+    tally.items.merge(section.items)
   }
 }

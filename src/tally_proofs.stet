@@ -42,6 +42,19 @@ spec fn SheetTally.has_added_stored(
   }
 }
 
+spec fn QuestionTally.has_merged(self, before: QuestionTally, other: QuestionTally) -> Bool {
+  @total() == before.total() + other.total()
+    and every count: Count { @count(count) == before.count(count) + other.count(count) }
+}
+
+spec fn SheetTally.has_merged(self, before: SheetTally, other: SheetTally) -> Bool {
+  @sheets == before.sheets + other.sheets and every id: Text {
+    every count: Count {
+      @count(id, count) == before.count(id, count) + other.count(id, count)
+    }
+  }
+}
+
 spec fn Tally.has_section_added(
   self,
   before: Tally,
