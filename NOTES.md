@@ -28,6 +28,7 @@ None. The owner's answers are under "Decided by the owner" and "Breakdowns" belo
 - A name can't be an email address, since nothing here can confirm one, and an owner would trust it. An older account that has one still works, but can't be made an analyst.
 - An analyst is a member whom the form's owner names. They read its totals, but not single submissions.
 - Totals are always up to date, however few the submissions. So an analyst who reads them before and after a submission can work out its choices and numbers, and which questions it was shown, including those that hang on a text or a date. Pooling guards a single reply, and someone who compares several replies may still work out more.
+- Even one reply or `per_option` entry may show one person's number. A group's size counts every submission, even an analyst's own, so they can pad a small group and then read it.
 - A section repeats for the answer to an earlier question, which is either a list that the respondent writes or the options that they choose. Sections don't nest.
 - An answer to a hidden question isn't an error. It's dropped, and the reply says where it was.
 - If an edition doesn't have a question, its submissions count as never asked.
@@ -43,7 +44,7 @@ None. The owner's answers are under "Decided by the owner" and "Breakdowns" belo
 - With `only`, `by` and `per_option` break down just those submissions, and an analyst's groups are pooled by their sizes among those.
 - With any of the three parameters, a reply of over 16 MiB gets 400 `too_large`. `per_option=false` counts as no parameter.
 - Who may read is checked first, then that every parameter's name is exactly one of the three, then `only`, and then the other two. A parameter that's empty or is given twice is refused. An analyst only gets `small_group` if all of them are good.
-- A breakdown of 20,000 ordinary submissions takes under a second, whatever earlier editions have removed, and doesn't hold up respondents. The same goes for a reply with `only`. Like any read, one gets 504 after 30 s, which takes thousands of submissions that each have 100 items of hundreds of questions.
+- A breakdown of 20,000 ordinary submissions takes under a second, whatever earlier editions have removed, and doesn't hold up respondents. The same goes for a reply with `only`. Like any read, one gets 504 after 30 s, which takes thousands of submissions that each have 100 items of hundreds of questions, or a thousand or fewer if a condition has thousands of tests.
 
 ### Forms, answers and limits
 - Null, blank text and an empty list aren't answers. `false` and 0 are.

@@ -49,7 +49,9 @@ api "$FORM/results?only=has_children:no"
 | `PUT` or `DELETE /forms/:id/analysts/:name` | owner | Adds or removes an analyst |
 | `GET /healthz` | anyone | Whether the server is up |
 
-The lists of forms and submissions come in pages: pass `limit`, and a page's `next` as `from`. A page of large submissions may have fewer than `limit`, so go on until `next` is null. To retry a write safely, send it with a new `idempotency-key` header, and repeat that. A repeat gets the first reply, except that a submission which was already saved gets 409 `already_done`. That means that it's for the same form and edition as the saved one, and would store the same answers. Any other good submission that the member sends under that key within a day gets 409 `key_reused`, and isn't saved, so send it again under a new key.
+The lists of forms and submissions come in pages: pass `limit`, and a page's `next` as `from`. A page of large submissions may have fewer than `limit`, so go on until `next` is null. A damaged `from` starts again at the first page.
+
+To retry a write safely, send it with a new `idempotency-key` header, and repeat that. A repeat gets the first reply, except that a submission which was already saved gets 409 `already_done`. That means that it's for the same form and edition as the saved one, and would store the same answers. Any other good submission that the member sends under that key within a day gets 409 `key_reused`, and isn't saved, so send it again under a new key.
 
 A form or a submission that has problems gets 422, with a `path`, a `code` and a `message` for each. Positions in a path count from 0. A body that isn't in the route's shape at all gets 400, which names its first bad field at most. A submission for an edition that has been replaced gets 409.
 
@@ -85,7 +87,7 @@ Both results routes take three query parameters, alone or together. `only` chang
 
 **`per_option=true`** takes apart each section that repeats for a `choices` question, in the whole and in every group. The section gains `per_option`, with `{"id": "it", "label": "IT", "items": 12, "questions": […]}` for each option that has items. A value other than `true` or `false` gets 400.
 
-With `only`, `by` or `per_option=true`, a reply of over 16 MiB gets 400 `too_large`. Each reads all of the form's submissions, which takes about 0.1 to 0.2 s for 20,000 ordinary ones. `only` with one of the others reads them twice.
+With `only`, `by` or `per_option=true`, a reply of over 16 MiB gets 400 `too_large`. Each reads all of the form's submissions, which takes about 0.1 to 0.2 s for 20,000 ordinary ones. `only` with one of the others reads them twice. A read gets 504 after 30 s, and a condition with thousands of tests can bring that with a thousand submissions or fewer.
 
 ### What an analyst sees
 
@@ -93,7 +95,7 @@ An analyst reads totals, and never a single submission or anything written as a 
 
 An analyst who asks with `only` for a group that `by` alone would pool, on that question and in those results, gets 403 `small_group`. That includes a group of five or more that joins a small pool, but not one that's empty or holds all of the submissions. With `only` and `by`, groups are pooled by their sizes among the submissions that `only` keeps.
 
-Totals stay up to date however few the submissions. **Pooling guards a single reply, and someone who compares several replies may still work out more,** such as one submission's choices and numbers. Even one reply shows a choice or a number that only one person gave, as when an edition has a single submission.
+Totals stay up to date however few the submissions. **Pooling guards a single reply, and someone who compares several replies may still work out more,** such as one submission's choices and numbers. Even one reply shows a choice or a number that only one person gave, as when an edition has a single submission, or a `per_option` entry has a single item. And an analyst can pad a small group with submissions of their own, and then read it.
 
 ## What's proved, and what's only tested
 

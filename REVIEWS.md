@@ -1,4 +1,5 @@
 # Reviews
+Each review describes the commit that it names. The bug and the points for the owner in those of 2027-01-06 have all been fixed or settled since, and README.md and NOTES.md say what holds today.
 
 ## 2027-01-06, of cb524cd, after `only` was added
 One bug was found, and it takes a very large form. No reply had a wrong figure.
