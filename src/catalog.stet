@@ -21,6 +21,14 @@ pub data Catalog {
   sections: Map<Text, KnownSection> = Map(),
 }
 
+spec fn Catalog.lists_sections_in_full(self) -> Bool {
+  every id, known in @questions {
+    if known.section is some(section) {
+      @sections.get(section) is some(found) and found.questions.has(id)
+    }
+  }
+}
+
 pub fn Catalog.of(items: [Item]) -> Catalog {
   var catalog = Catalog {}
   catalog.add(items)
@@ -29,6 +37,8 @@ pub fn Catalog.of(items: [Item]) -> Catalog {
 
 // What's already there keeps its words and its place, so add the newest edition first.
 pub fn Catalog.add(edit self, items: [Item]) {
+  claim if (old self).lists_sections_in_full() { @lists_sections_in_full() }
+
   for item in items {
     match item {
       :question(question) => @add_question(question, none)
@@ -42,6 +52,8 @@ pub fn Catalog.add(edit self, items: [Item]) {
 }
 
 fn Catalog.add_question(edit self, question: Question, section: Text?) {
+  claim if (old self).lists_sections_in_full() { @lists_sections_in_full() }
+
   kind = question.kind.value
   if not @questions.has(question.id) {
     if section is some(id) { @sections[id].questions.push(question.id) }

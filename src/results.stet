@@ -167,6 +167,7 @@ fn rows_outside(catalog: Catalog, tally: SheetTally) -> List<QuestionResult> {
 fn rows_inside(catalog: Catalog, section: KnownSection, tally: SheetTally) -> List<QuestionResult> {
   claim every row in result { row.total() == tally.sheets }
   claim every row in result { row.reports(count => tally.count(row.id, count)) }
+  claim every id in section.questions { result.any(row => row.id == id) }
 
   section.questions.map(id => question_result(id, catalog.questions[id], tally))
 }

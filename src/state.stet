@@ -299,6 +299,7 @@ pub fn State.breakdown(self, analyzing: Analyzing, number: Int?, wanted: Wanted)
     whole = Results.of(catalog, tally)
   }
 
+  prove whole.add_up()  // Without this step, the proof needs a long search.
   var counting = Counting(wanted, analyzing.role, whole, catalog)
   if wanted.has_parts() {
     var scope = Scope(self, form, number, wanted.filter)
