@@ -124,6 +124,7 @@ The rules below are proved for every input. In them, "hidden" has a definition o
 **One group alone.** Of the submissions that are found for the form, `only` counts each one that gave that answer once, and no other. Its counts and sums equal a recount of those, for one edition and across all of them. The three counts add up to its submissions, or inside a section to its items. Whatever an analyst asks for, the reply as a whole counts no submission, at least five, or all that those results have. Unless it's none or all, the pooling that `by` uses leaves that group out of the pool. These are only tested:
 - That all of the form's submissions are found. The proof looks them up in the same index as the code.
 - Reading the question and the option from `only`, which names and values are refused, and the order of the refusals.
+- That an analyst is refused just the groups that a reply with `by` pools. The proof shares the listing and pooling of groups with the code.
 - That `by` and `per_option` break down the same submissions as `only` keeps.
 - Whatever is only tested of plain results, and the order, the 16 MiB limit and the speed.
 
