@@ -12,20 +12,14 @@ import server/two_worlds
 import ./drawn
 import ./editions { Item }
 import ./model
-import ./problems { Problem }
-import ./recount { Row }
-import ./samples { answer_is, colors, form, options, question, required, section, show_if }
-
-fn with_server(scenario: fn()) { scenarios.run(main, scenario) }
-
-fn sign_up(name: Str) -> TestClient {
-  as_user(name).with_login(anonymous().post("/join", "name={name}&password={name}+password", :form))
+import ./recount
+import ./samples { answer_is, colors, form, question, required, section, show_if }
+import ./scenes/helpers {
+  Published, Survey, counts, fields, group_sizes, option_counts, option_sums, outcomes, publish,
+  refusal, sign_up, spread, staff_items, submit, survey_items,
 }
 
-// Returns the new form's path.
-fn publish(owner: TestClient, items: [Text]) -> Text {
-  "/forms/{owner.post("/forms", form(items, "{owner.name}'s form")).text_at("id")}"
-}
+pub fn with_server(scenario: fn()) { scenarios.run(main, scenario) }
 
 test "a form outlasts a crash, and any member who has its id can read it" with scenarios {
   with_server(() => {
@@ -72,10 +66,6 @@ test "a draft with problems is refused" with scenarios {
     reply = ann.post("/forms", form([question("a", "text"), question("a", "date")]))
     expect reply.status() == 422 and reply.text_at("problems.0.path") == "items[1].question.id"
   })
-}
-
-fn submit(client: TestClient, path: Str, answers: Str, edition: Int = 1) -> Reply {
-  client.post("{path}/submissions", "\{\"edition\":{edition},\"answers\":{answers}\}")
 }
 
 test "only the owner reads submissions, and a refused one isn't among them" with scenarios {
@@ -200,11 +190,6 @@ test "a key is used up by its member's first saved submission, on every form" wi
   })
 }
 
-// `rest` is any more of the members of `pay`.
-fn staff_items(rest: Str = "") -> List<Text> {
-  [question("dept", "choice", options(["sales", "ops", "legal"])), question("pay", "number", rest)]
-}
-
 test "only a repeat of the saved submission is told that it's already done" with scenarios {
   with_server(() => {
     (ann, bob, cy) = (sign_up("ann"), sign_up("bob"), sign_up("cy"))
@@ -314,12 +299,6 @@ test "totals outlast a crash, and a respondent can't read them" with scenarios {
   })
 }
 
-fn counts(results: Reply, at: Int) -> Text {
-  ["id", "answered", "skipped", "never_asked"]
-    .map(field => results.text_at("questions.{at}.{field}"))
-    .join(" ")
-}
-
 test "totals cover every edition, and one that lacks a question never asked it" with scenarios {
   with_server(() => {
     (ann, bo) = (sign_up("ann"), sign_up("bo"))
@@ -352,70 +331,6 @@ test "totals cover every edition, and one that lacks a question never asked it" 
     first = ann.get("{path}/editions/1/results")
     expect first.int_at("submissions") == 2 and counts(first, 1) == "gone 1 1 0"
     expect ann.get("{path}/editions/3/results").status() == 404
-  })
-}
-
-fn survey_items(departments: [Text]) -> List<Text> {
-  [
-    question("dept", "choice", options(departments)),
-    question("remote", "yes_no", show_if(answer_is("dept", "chosen", `,"option":"sales"`))),
-    question("used", "choices", options(["it", "hr", "post"])),
-    section("each", "used", [
-      question("score", "number", required),
-      question("why", "text", show_if(answer_is("score", "number", `,"max":2`))),
-    ]),
-  ]
-}
-
-// Ann owns a form with 13 submissions, and Bob is its analyst.
-data Survey { ann: TestClient, bob: TestClient, path: Text }
-
-fn Survey.new() -> Survey {
-  (ann, bob) = (sign_up("ann"), sign_up("bob"))
-  path = publish(ann, survey_items(["sales", "ops", "legal"]))
-  expect ann.put("{path}/analysts/bob", "").status() == 204
-  for (count, answers) in [
-    (
-      5,
-      `{"dept":"sales","remote":true,"used":["it","hr"],"each":[{"score":1,"why":"slow"},{"score":5}]}`[..],
-    ),
-    (5, `{"dept":"ops","remote":true,"used":["hr","it"],"each":[{"score":2},{"score":4}]}`),
-    (2, `{"dept":"legal","used":["it"],"each":[{"score":3}]}`),
-    (1, `{}`),
-  ] {
-    for _ in 0..count { expect submit(bob, path, answers).status() == 201 }
-  }
-
-  Survey { ann, bob, path }
-}
-
-fn Survey.add_site(self) {
-  items = survey_items(["legal", "ops", "sales"])
-    + [question("site", "choice", options(["north", "south"]))]
-  expect @ann.post("{@path}/editions", form(items)).status() == 201
-  for _ in 0..2 {
-    expect submit(@bob, @path, `{"site":"north"}`, edition: 2).status() == 201
-  }
-}
-
-// Returns these fields of the object at `place`, with spaces between.
-fn fields(reply: Reply, place: Str, names: [Str]) -> Text {
-  names.map(name => reply.text_at("{place}.{name}")).join(" ")
-}
-
-fn outcomes(reply: Reply, place: Str) -> Text {
-  fields(reply, place, ["answered", "skipped", "never_asked"])
-}
-
-fn spread(reply: Reply, place: Str) -> Text {
-  fields(reply, "{place}.numbers", ["sum", "min", "max"])
-}
-
-// Returns each group as its option or else its kind, and its size.
-fn group_sizes(reply: Reply) -> List<Text> {
-  json.parse(reply.body).at("groups").list(f: group => {
-    name = group.at("option").opt_text() else group.at("kind").text()
-    "{name} {group.at("results").at("submissions").int()}"
   })
 }
 
@@ -481,8 +396,6 @@ test "groups span editions, in the newest order, and outlast a restart" with sce
   })
 }
 
-fn refusal(reply: Reply) -> Text { "{reply.status()} {reply.text_at("error")}" }
-
 test "a bad split is refused, but only once it's known who may read" with scenarios {
   with_server(() => {
     survey = Survey()
@@ -507,13 +420,6 @@ test "a bad split is refused, but only once it's known who may read" with scenar
     inside =
       publish(ann, [question("kids", "list"), section("kid", "kids", [question("tall", "yes_no")])])
     expect refusal(ann.get("{inside}/results?by=tall")) == "400 bad_split"
-  })
-}
-
-// Returns each option of the section at `place` as its id, its items and the sum of its scores.
-fn option_sums(reply: Reply, place: Str) -> List<Text> {
-  List.filled_by(reply.int_at("{place}.per_option.size"), at => {
-    fields(reply, "{place}.per_option.{at}", ["id", "items", "questions.0.numbers.sum"])
   })
 }
 
@@ -593,55 +499,6 @@ test "a breakdown of over 16 MiB is refused, going by the groups that its reader
 
     // The groups that a filter leaves out take no room.
     expect group_sizes(ann.get("{split}&only=q:o7")) == ["o7 1"]
-  })
-}
-
-fn site_survey_items(departments: [Text], has_site: Bool) -> List<Text> {
-  var items: List<Text> = [
-    question("dept", "choice", options(departments)),
-    question("remote", "yes_no", show_if(answer_is("dept", "chosen", `,"option":"sales"`))),
-    question("used", "choices", options(["it", "hr"])),
-    section("each", "used", [question("score", "number", required)]),
-  ]
-
-  if has_site {
-    items.insert(2, question("site", "choice", options(["north", "south"])))
-  }
-
-  items
-}
-
-// This form has 23 submissions, and none of them is from Legal.
-fn Survey.with_sites() -> Survey {
-  (ann, bob) = (sign_up("ann"), sign_up("bob"))
-  path = publish(ann, site_survey_items(["sales", "ops", "legal"], has_site: true))
-  expect ann.put("{path}/analysts/bob", "").status() == 204
-  for (count, answers) in [
-    (
-      6,
-      `{"dept":"sales","remote":true,"site":"north","used":["it","hr"],"each":[{"score":1},{"score":5}]}`[..],
-    ),
-    (5, `{"dept":"sales","remote":false,"site":"south","used":["hr"],"each":[{"score":3}]}`),
-    (7, `{"dept":"ops","remote":false,"site":"north","used":["it"],"each":[{"score":4}]}`),
-    (5, `{"site":"south"}`),
-  ] {
-    for _ in 0..count { expect submit(bob, path, answers).status() == 201 }
-  }
-
-  Survey { ann, bob, path }
-}
-
-fn Survey.drop_ops_and_site(self) {
-  items = site_survey_items(["sales", "legal"], has_site: false)
-  expect @ann.post("{@path}/editions", form(items)).status() == 201
-  for _ in 0..5 {
-    expect submit(@bob, @path, `{"dept":"sales"}`, edition: 2).status() == 201
-  }
-}
-
-fn option_counts(reply: Reply, place: Str) -> List<Text> {
-  List.filled_by(reply.int_at("{place}.options.size"), at => {
-    fields(reply, "{place}.options.{at}", ["id", "count"])
   })
 }
 
@@ -854,18 +711,6 @@ test "an analyst may read a small group that holds all of its results' submissio
   })
 }
 
-// Ann owns this form, which has no submissions yet, and Bob is its analyst.
-fn Survey.of_staff() -> Survey {
-  (ann, bob) = (sign_up("ann"), sign_up("bob"))
-  path = publish(ann, staff_items())
-  expect ann.put("{path}/analysts/bob", "").status() == 204
-  Survey { ann, bob, path }
-}
-
-fn Survey.add(self, count: Int, answers: Str, edition: Int = 1) {
-  for _ in 0..count { expect submit(@bob, @path, answers, edition).status() == 201 }
-}
-
 // Returns what the analyst gets for each department alone, which is its size or else the refusal.
 fn Survey.departments_alone(self, results: Str = "results") -> List<Text> {
   ["sales", "ops", "legal"].map(dept => {
@@ -949,45 +794,6 @@ test "an analyst's groups are pooled by their sizes among what only keeps" with 
     expect group_sizes(ann.get(sites)) == ["north 7", "south 1"]
     expect group_sizes(bob.get(sites)) == ["pooled 8"]
   })
-}
-
-// What a test has published of one form, and what the model says is stored of each submission.
-data Published { path: Text, editions: List<List<Item>>, stored: List<List<Text>> = [] }
-
-fn Published.submit_drawn(edit self, edit rng: random.Rng, client: TestClient) {
-  items = @editions[@editions.size - 1]
-  sent = drawn.answers(edit rng, items, if rng.chance(0.7) { 0.0 } else { 0.1 })
-  modeled = model.expected(items, sent)
-  reply = submit(client, @path, sent.json(), @editions.size)
-  if modeled.problems == [] {
-    expect reply.status() == 201 and reply.json_at("dropped") == json.encode(modeled.dropped)
-    @stored.push(modeled.stored.sorted())
-  } else {
-    found = json.decode<List<Problem>>(reply.json_at("problems"))
-    expect reply.status() == 422 and samples.places(found) == modeled.problems
-  }
-}
-
-fn Published.stored_rows(self, owner: TestClient, edition: Int?) -> List<Row> {
-  page = json.parse(owner.get("{@path}/submissions?limit=200").body)
-  page.at("submissions")
-    .list(f: row => (row.at("edition").int(), row.at("answers").tree()))
-    .filter(((number, _)) => edition is none or edition == number)
-    .map(((number, answers)) => Row { items: @editions[number - 1], answers })
-}
-
-fn Published.check(self, owner: TestClient) {
-  all_rows = @stored_rows(owner, none)
-  expect all_rows.map(row => model.stored_lines(row.answers)) == @stored
-
-  for at, items in @editions {
-    rows = @stored_rows(owner, at + 1)
-    results = json.parse(owner.get("{@path}/editions/{at + 1}/results").body)
-    expect recount.reported(results.root()) == recount.recount([items], rows)
-  }
-
-  results = json.parse(owner.get("{@path}/results").body)
-  expect recount.reported(results.root()) == recount.recount(@editions, all_rows)
 }
 
 // The two forms have many of the same ids, so totals that were mixed up would show.
