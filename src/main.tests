@@ -15,8 +15,8 @@ import ./model
 import ./recount
 import ./samples { answer_is, colors, form, question, required, section, show_if }
 import ./scenes/helpers {
-  Published, Survey, counts, fields, group_sizes, option_counts, option_sums, outcomes, publish,
-  refusal, sign_up, spread, staff_items, submit, survey_items,
+  Published, Survey, fields, group_sizes, option_counts, option_sums, outcomes, publish, refusal,
+  sign_up, spread, staff_items, submit, survey_items,
 }
 
 pub fn with_server(scenario: fn()) { scenarios.run(main, scenario) }
@@ -322,14 +322,14 @@ test "totals cover every edition, and one that lacks a question never asked it" 
 
     all = ann.get("{path}/results")
     expect all.int_at("submissions") == 3 and all.int_at("questions.1.numbers.sum") == 3
-    expect [counts(all, 0), counts(all, 1), counts(all, 2)]
+    expect List.filled_by(3, at => outcomes(all, "questions.{at}"))
       == ["new 0 1 2", "kept 2 1 0", "gone 1 1 1"]
 
     // A question's type is remembered after it's been removed.
     expect ann.post("{path}/editions", form([question("gone", "date")])).status() == 422
 
     first = ann.get("{path}/editions/1/results")
-    expect first.int_at("submissions") == 2 and counts(first, 1) == "gone 1 1 0"
+    expect first.int_at("submissions") == 2 and outcomes(first, "questions.1") == "gone 1 1 0"
     expect ann.get("{path}/editions/3/results").status() == 404
   })
 }
@@ -345,10 +345,10 @@ test "the owner sees every group of a split, beside the same whole" with scenari
     expect split.json_at("groups.3").starts_with(`{"kind":"skipped","results":{`)
 
     (ops, skipped) = ("groups.1.results", "groups.3.results")
-    expect outcomes(split, "{ops}.questions.1") == "0 0 5"
+    expect outcomes(split, "{ops}.questions.1") == "remote 0 0 5"
     expect split.int_at("{ops}.sections.0.items") == 10
     expect spread(split, "{ops}.sections.0.questions.0") == "30 2 4"
-    expect outcomes(split, "{ops}.sections.0.questions.1") == "0 5 5"
+    expect outcomes(split, "{ops}.sections.0.questions.1") == "why 0 5 5"
     expect split.int_at("{skipped}.sections.0.never_shown") == 1
     expect split.json_at("{skipped}.sections.0.questions.0")
       == `{"id":"score","label":"A question","type":"number","answered":0,"skipped":0,"never_asked":0}`
@@ -369,7 +369,7 @@ test "an analyst sees small groups only in a pool" with scenarios {
     split = bob.get("{path}/results?by=dept")
     expect group_sizes(split) == ["sales 5", "pooled 8"]
     expect split.json_at("groups.1").starts_with(`{"kind":"pooled","results":{`)
-    expect outcomes(split, "groups.1.results.questions.0") == "7 1 0"
+    expect outcomes(split, "groups.1.results.questions.0") == "dept 7 1 0"
     score = "groups.1.results.sections.0.questions.0"
     expect split.int_at("{score}.answered") == 12 and spread(split, score) == "36 2 4"
   })
@@ -387,8 +387,8 @@ test "groups span editions, in the newest order, and outlast a restart" with sce
 
     split = bob.get("{path}/results?by=dept")
     expect group_sizes(split) == ["ops 5", "sales 5", "pooled 5"]
-    expect outcomes(split, "groups.0.results.questions.3") == "0 0 5"
-    expect outcomes(split, "groups.2.results.questions.3") == "2 0 3"
+    expect outcomes(split, "groups.0.results.questions.2") == "site 0 0 5"
+    expect outcomes(split, "groups.2.results.questions.2") == "site 2 0 3"
     expect group_sizes(ann.get("{path}/results?by=site")) == ["north 2", "never_asked 13"]
     expect group_sizes(bob.get("{path}/results?by=site")) == ["pooled 15"]
     expect group_sizes(bob.get("{path}/editions/2/results?by=site")) == ["pooled 2"]
@@ -434,9 +434,9 @@ test "a section's items are counted for their option, wherever it was in the lis
     (first, second) = ("sections.0.per_option.0", "sections.0.per_option.1")
     expect apart.json_at(first).starts_with(`{"id":"it","label":"IT","items":12,"questions":[`)
     expect spread(apart, "{first}.questions.0") == "31 1 4"
-      and outcomes(apart, "{first}.questions.1") == "5 0 7"
+      and outcomes(apart, "{first}.questions.1") == "why 5 0 7"
     expect spread(apart, "{second}.questions.0") == "35 2 5"
-      and outcomes(apart, "{second}.questions.1") == "0 5 5"
+      and outcomes(apart, "{second}.questions.1") == "why 0 5 5"
 
     both = ann.get("{results}?per_option=true&by=dept")
     expect both.json_at("sections") == apart.json_at("sections")
@@ -479,13 +479,12 @@ test "a breakdown of over 16 MiB is refused, going by the groups that its reader
     with scenarios {
   set_time_limit(120s)
   with_server(() => {
-    (ann, bob) = (sign_up("ann"), sign_up("bob"))
     many = List.filled_by(
       500,
       i => json.object().put("id", "o{i}").put("label", "x".repeat(400)).finish(),
     )
-    path = publish(ann, [question("q", "choice", `,"options":[` + many.join(",") + "]")])
-    expect ann.put("{path}/analysts/bob", "").status() == 204
+    Survey { ann, bob, path } =
+      Survey.of([question("q", "choice", `,"options":[` + many.join(",") + "]")])
     split = "{path}/results?by=q"
     expect ann.get(split).json_at("groups") == "[]"
 
@@ -507,7 +506,7 @@ test "only gives the results of one group, as a split has them" with scenarios {
     Survey { ann, bob, path } = Survey.with_sites()
     sales = ann.get("{path}/results?only=dept:sales")
     expect sales.int_at("submissions") == 11 and not sales.contains(`"groups"`)
-    expect counts(sales, 0) == "dept 11 0 0"
+    expect outcomes(sales, "questions.0") == "dept 11 0 0"
     expect option_counts(sales, "questions.0") == ["sales 11", "ops 0", "legal 0"]
     expect option_counts(sales, "questions.2") == ["north 6", "south 5"]
     expect sales.int_at("sections.0.items") == 17
@@ -527,7 +526,8 @@ test "only leaves out those who skipped its question, or were never asked it" wi
 
     south = ann.get("{path}/results?only=site:south")
     expect south.int_at("submissions") == 10
-    expect [counts(south, 0), counts(south, 1)] == ["dept 5 5 0", "remote 5 0 5"]
+    expect [outcomes(south, "questions.0"), outcomes(south, "questions.1")]
+      == ["dept 5 5 0", "remote 5 0 5"]
     expect fields(south, "sections.0", ["shown", "never_shown"]) == "5 5"
   })
 }
@@ -551,9 +551,9 @@ test "an option that nobody chose has every count 0" with scenarios {
     for reader in [ann, bob] {
       legal = reader.get("{path}/results?only=dept:legal")
       expect legal.status() == 200 and legal.int_at("submissions") == 0
-      expect List.filled_by(4, at => counts(legal, at))
+      expect List.filled_by(4, at => outcomes(legal, "questions.{at}"))
         == ["dept 0 0 0", "remote 0 0 0", "site 0 0 0", "used 0 0 0"]
-      expect outcomes(legal, "sections.0.questions.0") == "0 0 0"
+      expect outcomes(legal, "sections.0.questions.0") == "score 0 0 0"
         and not legal.contains(`"numbers"`)
       expect reader.get("{path}/results?only=dept:legal&by=site").json_at("groups") == "[]"
     }
@@ -572,7 +572,8 @@ test "only spans editions, takes what's been removed, and outlasts a restart" wi
 
     sales = ann.get("{path}/results?only=dept:sales")
     expect sales.int_at("submissions") == 16
-    expect [counts(sales, 1), counts(sales, 3)] == ["remote 11 5 0", "site 11 0 5"]
+    expect [outcomes(sales, "questions.1"), outcomes(sales, "questions.3")]
+      == ["remote 11 5 0", "site 11 0 5"]
     expect ann.get("{path}/results?only=dept:ops").int_at("submissions") == 7
     expect ann.get("{path}/results?only=site:north").int_at("submissions") == 13
     expect ann.get("{path}/editions/1/results?only=dept:sales").int_at("submissions") == 11
@@ -721,7 +722,7 @@ fn Survey.departments_alone(self, results: Str = "results") -> List<Text> {
 
 test "an analyst can't read alone a larger group that hides a small one" with scenarios {
   with_server(() => {
-    survey = Survey.of_staff()
+    survey = Survey.of(staff_items())
     Survey { ann, bob, path } = survey
     (only, refused) = ("{path}/results?only=dept", "403 small_group")
     survey.add(5, `{"dept":"sales","pay":100}`)
@@ -745,7 +746,7 @@ test "an analyst can't read alone a larger group that hides a small one" with sc
     expect survey.departments_alone() == ["5", "6", refused]
 
     // Each edition's results have a pool of their own.
-    expect ann.post("{path}/editions", form(staff_items())).status() == 201
+    survey.add_edition(staff_items())
     survey.add(6, `{"dept":"sales"}`, edition: 2)
     survey.add(1, `{}`, edition: 2)
     expect survey.departments_alone("editions/2/results") == [refused, "0", "0"]
@@ -758,8 +759,8 @@ test "only gives an analyst just the groups that by shows apart, so none is a fe
   seed: Int,
 ) with scenarios {
   with_server(() => {
-    survey = Survey.of_staff()
-    Survey { ann, bob, path } = survey
+    survey = Survey.of(staff_items())
+    Survey { bob, path, .. } = survey
     var rng = random.new(seed)
     sizes = List.filled_by(5, _ => [0, 0, 1, 4, 5, 5, 6, 7][rng.below(8)])
     depts = ["sales", "ops", "legal"]
@@ -769,7 +770,7 @@ test "only gives an analyst just the groups that by shows apart, so none is a fe
 
     // Some skip the question, and others are never asked it.
     survey.add(sizes[3], `{}`)
-    expect ann.post("{path}/editions", form([])).status() == 201
+    survey.add_edition([])
     survey.add(sizes[4], `{}`, edition: 2)
 
     for (results, total) in [("results", sizes.sum()), ("editions/1/results", sizes[..4].sum())] {
@@ -1088,7 +1089,8 @@ test "respondents and rival editions can all arrive at once" with scenarios {
     expect statuses[2..].all(status => status == 201 or status == 409)
     saved = statuses[2..].count(status => status == 201)
     results = ann.get("{path}/results")
-    expect [counts(results, 0), counts(results, 1)] == ["b 0 0 {saved}", "a {saved} 0 0"]
+    expect [outcomes(results, "questions.0"), outcomes(results, "questions.1")]
+      == ["b 0 0 {saved}", "a {saved} 0 0"]
   })
 }
 

@@ -33,14 +33,9 @@ pub fn fields(reply: Reply, place: Str, names: [Str]) -> Text {
   names.map(name => reply.text_at("{place}.{name}")).join(" ")
 }
 
-pub fn counts(results: Reply, at: Int) -> Text {
-  ["id", "answered", "skipped", "never_asked"]
-    .map(field => results.text_at("questions.{at}.{field}"))
-    .join(" ")
-}
-
+// Returns a question's id, and then its answered, skipped and never asked.
 pub fn outcomes(reply: Reply, place: Str) -> Text {
-  fields(reply, place, ["answered", "skipped", "never_asked"])
+  fields(reply, place, ["id", "answered", "skipped", "never_asked"])
 }
 
 pub fn spread(reply: Reply, place: Str) -> Text {
@@ -75,8 +70,8 @@ pub fn staff_items(rest: Str = "") -> List<Text> {
   [question("dept", "choice", options(["sales", "ops", "legal"])), question("pay", "number", rest)]
 }
 
-pub fn survey_items(departments: [Text]) -> List<Text> {
-  [
+pub fn survey_items(departments: [Text], has_site: Bool = false) -> List<Text> {
+  var items: List<Text> = [
     question("dept", "choice", options(departments)),
     question("remote", "yes_no", show_if(answer_is("dept", "chosen", `,"option":"sales"`))),
     question("used", "choices", options(["it", "hr", "post"])),
@@ -84,15 +79,6 @@ pub fn survey_items(departments: [Text]) -> List<Text> {
       question("score", "number", required),
       question("why", "text", show_if(answer_is("score", "number", `,"max":2`))),
     ]),
-  ]
-}
-
-pub fn site_survey_items(departments: [Text], has_site: Bool) -> List<Text> {
-  var items: List<Text> = [
-    question("dept", "choice", options(departments)),
-    question("remote", "yes_no", show_if(answer_is("dept", "chosen", `,"option":"sales"`))),
-    question("used", "choices", options(["it", "hr"])),
-    section("each", "used", [question("score", "number", required)]),
   ]
 
   if has_site {
@@ -102,75 +88,59 @@ pub fn site_survey_items(departments: [Text], has_site: Bool) -> List<Text> {
   items
 }
 
-// Ann owns a form with 13 submissions, and Bob is its analyst.
+// Ann owns the form, and Bob is its analyst.
 pub data Survey { ann: TestClient, bob: TestClient, path: Text }
 
-// Ann owns this form, which has no submissions yet, and Bob is its analyst.
-pub fn Survey.of_staff() -> Survey {
+// This form has no submissions yet.
+pub fn Survey.of(items: [Text]) -> Survey {
   (ann, bob) = (sign_up("ann"), sign_up("bob"))
-  path = publish(ann, staff_items())
+  path = publish(ann, items)
   expect ann.put("{path}/analysts/bob", "").status() == 204
   Survey { ann, bob, path }
+}
+
+pub fn Survey.add_edition(self, items: [Text]) {
+  expect @ann.post("{@path}/editions", form(items)).status() == 201
 }
 
 pub fn Survey.add(self, count: Int, answers: Str, edition: Int = 1) {
   for _ in 0..count { expect submit(@bob, @path, answers, edition).status() == 201 }
 }
 
+// This form has 13 submissions, of which two are from Legal.
 pub fn Survey.new() -> Survey {
-  (ann, bob) = (sign_up("ann"), sign_up("bob"))
-  path = publish(ann, survey_items(["sales", "ops", "legal"]))
-  expect ann.put("{path}/analysts/bob", "").status() == 204
-  for (count, answers) in [
-    (
-      5,
-      `{"dept":"sales","remote":true,"used":["it","hr"],"each":[{"score":1,"why":"slow"},{"score":5}]}`[..],
-    ),
-    (5, `{"dept":"ops","remote":true,"used":["hr","it"],"each":[{"score":2},{"score":4}]}`),
-    (2, `{"dept":"legal","used":["it"],"each":[{"score":3}]}`),
-    (1, `{}`),
-  ] {
-    for _ in 0..count { expect submit(bob, path, answers).status() == 201 }
-  }
-
-  Survey { ann, bob, path }
+  survey = Survey.of(survey_items(["sales", "ops", "legal"]))
+  survey.add(
+    5,
+    `{"dept":"sales","remote":true,"used":["it","hr"],"each":[{"score":1,"why":"slow"},{"score":5}]}`,
+  )
+  survey.add(5, `{"dept":"ops","remote":true,"used":["hr","it"],"each":[{"score":2},{"score":4}]}`)
+  survey.add(2, `{"dept":"legal","used":["it"],"each":[{"score":3}]}`)
+  survey.add(1, `{}`)
+  survey
 }
 
 pub fn Survey.add_site(self) {
-  items = survey_items(["legal", "ops", "sales"])
-    + [question("site", "choice", options(["north", "south"]))]
-  expect @ann.post("{@path}/editions", form(items)).status() == 201
-  for _ in 0..2 {
-    expect submit(@bob, @path, `{"site":"north"}`, edition: 2).status() == 201
-  }
+  @add_edition(survey_items(["legal", "ops", "sales"], has_site: true))
+  @add(2, `{"site":"north"}`, edition: 2)
 }
 
 // This form has 23 submissions, and none of them is from Legal.
 pub fn Survey.with_sites() -> Survey {
-  (ann, bob) = (sign_up("ann"), sign_up("bob"))
-  path = publish(ann, site_survey_items(["sales", "ops", "legal"], has_site: true))
-  expect ann.put("{path}/analysts/bob", "").status() == 204
-  for (count, answers) in [
-    (
-      6,
-      `{"dept":"sales","remote":true,"site":"north","used":["it","hr"],"each":[{"score":1},{"score":5}]}`[..],
-    ),
-    (5, `{"dept":"sales","remote":false,"site":"south","used":["hr"],"each":[{"score":3}]}`),
-    (7, `{"dept":"ops","remote":false,"site":"north","used":["it"],"each":[{"score":4}]}`),
-    (5, `{"site":"south"}`),
-  ] {
-    for _ in 0..count { expect submit(bob, path, answers).status() == 201 }
-  }
-
-  Survey { ann, bob, path }
+  survey = Survey.of(survey_items(["sales", "ops", "legal"], has_site: true))
+  survey.add(
+    6,
+    `{"dept":"sales","remote":true,"site":"north","used":["it","hr"],"each":[{"score":1},{"score":5}]}`,
+  )
+  survey.add(5, `{"dept":"sales","remote":false,"site":"south","used":["hr"],"each":[{"score":3}]}`)
+  survey.add(7, `{"dept":"ops","remote":false,"site":"north","used":["it"],"each":[{"score":4}]}`)
+  survey.add(5, `{"site":"south"}`)
+  survey
 }
 
 pub fn Survey.drop_ops_and_site(self) {
-  items = site_survey_items(["sales", "legal"], has_site: false)
-  expect @ann.post("{@path}/editions", form(items)).status() == 201
-  for _ in 0..5 {
-    expect submit(@bob, @path, `{"dept":"sales"}`, edition: 2).status() == 201
-  }
+  @add_edition(survey_items(["sales", "legal"]))
+  @add(5, `{"dept":"sales"}`, edition: 2)
 }
 
 // Drawn forms, which are checked against the model and a recount.
