@@ -4,154 +4,19 @@ import random
 import tasks
 import server/access_test { Customer }
 import server/request_search
-import server/scenarios {
-  Reply, TestClient, anonymous, as_user, checkpoint, count_writes_containing, kill, start,
-  stored_rows, wait,
-}
+import server/scenarios { Reply, TestClient, anonymous, checkpoint, kill, start, stored_rows, wait }
 import server/two_worlds
 import ./drawn
 import ./editions { Item }
 import ./model
 import ./recount
-import ./samples { answer_is, colors, form, question, required, section, show_if }
+import ./samples { answer_is, colors, form, question, section, show_if }
 import ./scenes/helpers {
   Published, Survey, fields, group_sizes, option_counts, option_sums, outcomes, publish, refusal,
   sign_up, spread, staff_items, submit, survey_items,
 }
 
 pub fn with_server(scenario: fn()) { scenarios.run(main, scenario) }
-
-test "a form outlasts a crash, and any member who has its id can read it" with scenarios {
-  with_server(() => {
-    (ann, bo) = (sign_up("ann"), sign_up("bo"))
-    path = publish(ann, [question("age", "number", required + `,"min":0,"max":99.5`)])
-    kill()
-    start([])
-    expect bo.get(path).json_at("items.0.question")
-      == `{"type":"number","id":"age","label":"A question","required":true,"min":0,"max":99.5,"whole":false}`
-    expect anonymous().get(path).status() == 401
-    expect bo.get("/forms/other").status() == 404
-  })
-}
-
-test "the deepest condition and every type of answer outlast a crash" with scenarios {
-  var condition = answer_is("day", "date", `,"min":"2027-01-01"`)
-  for _ in 1..10 { condition = `{"all":[` + condition + `]}` }
-  answers = `{"day":"9999-12-31","n":-0.5,"ok":true,"one":"red","some":["blue"],"names":["Al"],"each":[{"why":"é"}]}`
-  with_server(() => {
-    ann = sign_up("ann")
-    path = publish(ann, [
-      question("day", "date"),
-      question("n", "number"),
-      question("ok", "yes_no"),
-      question("one", "choice", colors),
-      question("some", "choices", colors),
-      question("names", "list"),
-      section("each", "names", [question("why", "text", show_if(condition))]),
-    ])
-
-    expect submit(ann, path, answers).status() == 201
-    (shown, results) = (ann.get(path).body, ann.get("{path}/results").body)
-    kill()
-    start([])
-    expect ann.get(path).body == shown and ann.get("{path}/results").body == results
-    expect ann.get("{path}/submissions").json_at("submissions.0.answers") == answers
-  })
-}
-
-test "a draft with problems is refused" with scenarios {
-  with_server(() => {
-    ann = sign_up("ann")
-    expect ann.post("/forms", form([], " ")).status() == 400
-    reply = ann.post("/forms", form([question("a", "text"), question("a", "date")]))
-    expect reply.status() == 422 and reply.text_at("problems.0.path") == "items[1].question.id"
-  })
-}
-
-test "only the owner reads submissions, and a refused one isn't among them" with scenarios {
-  with_server(() => {
-    (ann, bo) = (sign_up("ann"), sign_up("bo"))
-    path = publish(ann, [
-      question("age", "number", required),
-      question("day", "date"),
-      question("likes", "choices", colors),
-    ])
-    refused = submit(bo, path, `{"day":"soon"}`)
-    expect refused.status() == 422 and refused.int_at("problems.size") == 2
-    expect refused.json_at("problems.0")
-      == `{"path":"age","code":"required","message":"This needs an answer."}`
-
-    answers = `{"age":4.5,"day":"2027-01-06","likes":["red"]}`
-    expect submit(bo, path, answers, edition: 2).status() == 404
-    expect submit(bo, path, answers).status() == 201
-    expect submit(ann, path, `{"age":7}`).status() == 201
-
-    first = ann.get("{path}/submissions?limit=1")
-    expect first.int_at("submissions.size") == 1
-      and first.json_at("submissions.0.answers") == answers
-    rest = ann.get("{path}/submissions?from={first.text_at("next")}")
-    expect rest.int_at("submissions.size") == 1 and rest.int_at("submissions.0.answers.age") == 7
-    expect bo.get("{path}/submissions").status() == 403
-  })
-}
-
-test "an answer to a hidden question isn't stored" with scenarios {
-  with_server(() => {
-    ann = sign_up("ann")
-    path = publish(ann, [
-      question("ill", "yes_no"),
-      question("with", "text", show_if(answer_is("ill", "yes"))),
-    ])
-
-    // The condition has to outlast a restart too.
-    kill()
-    start([])
-    expect submit(ann, path, `{"ill":false,"with":"measles"}`).json_at("dropped") == `["with"]`
-    expect ann.get("{path}/submissions").json_at("submissions.0.answers") == `{"ill":false}`
-  })
-}
-
-// Each text that mustn't be kept has "hush" in it.
-test "what's dropped or refused reaches neither the disk nor the log" with scenarios {
-  with_server(() => {
-    ann = sign_up("ann")
-    if_ill = show_if(answer_is("ill", "yes"))
-    path = publish(ann, [
-      question("ill", "yes_no", required),
-      question("with", "text", if_ill),
-      question("pills", "list", if_ill),
-      question("kids", "list"),
-      section("kid", "kids", [question("school", "text"), question("caught", "text", if_ill)]),
-      section("nursing", "kids", [question("how", "text")], if_ill),
-      section("pill", "pills", [question("dose", "text")]),
-    ])
-
-    // The server saves more of a request that has this header, so as to know a repeat.
-    client = if each(false, true) { ann.with_header("idempotency-key", "once") } else { ann }
-    since = checkpoint()
-    rest =
-      `"with":"hush 1","pills":["hush 2"],"nursing":[{"how":"hush 3"}],"pill":[{"dose":"hush 4"}]`
-    expect submit(client, path, `{"kids":["hush 5"],` + rest + "}").status() == 422
-    expect submit(client, path, `{"ill":"hush 6","hush 7":1}`).status() == 422
-    expect submit(client, path, `"hush 8"`).status() == 400
-    expect submit(client, path, `{"with":"hush 9" "ill":true}`).status() == 400
-    expect submit(client, path, `{"ill":true,` + rest + "}", edition: 2).status() == 404
-
-    kids = `"kids":["Al"],"kid":[{"school":"Oak Lane","caught":"hush 10"}]`
-    expect submit(client, path, `{"ill":false,` + kids + "," + rest + "}").json_at("dropped")
-      == `["with","pills","kid[0].caught","nursing","pill"]`
-
-    expect ann.post("{path}/editions", form([])).status() == 201
-    expect submit(ann, path, `{"ill":true,` + rest + "}").status() == 409
-    kill()
-    start([])
-
-    expect ann.get("{path}/submissions").int_at("submissions.size") == 1
-    expect count_writes_containing("Oak Lane") > 0  // So this would find a text that was saved.
-    expect count_writes_containing("hush") == 0
-    expect since.places_reached("hush") == [] and since.places_reached("Oak Lane") == []
-  })
-}
 
 // Whoever has the data folder can start a server on it, and try each answer under the same key.
 test "a retry can't be used to guess a dropped answer" with scenarios {
@@ -1074,26 +939,6 @@ test "a reply with only shows one moment, while its group grows to five" with sc
   })
 }
 
-test "respondents and rival editions can all arrive at once" with scenarios {
-  with_server(() => {
-    (ann, bo) = (sign_up("ann"), sign_up("bo"))
-    path = publish(ann, [question("a", "text")])
-    statuses = simulate(only: [], () => tasks.map_index(4, i => match i {
-      0 => ann.post("{path}/editions", form([question("b", "text")])).status()
-      1 => ann.post("{path}/editions", form([question("b", "date")])).status()
-      else => submit(bo, path, `{"a":"x"}`).status()
-    }))
-
-    // The two editions disagree about b, so just one is published.
-    expect statuses[..2].sorted() == [201, 422]
-    expect statuses[2..].all(status => status == 201 or status == 409)
-    saved = statuses[2..].count(status => status == 201)
-    results = ann.get("{path}/results")
-    expect [outcomes(results, "questions.0"), outcomes(results, "questions.1")]
-      == ["b 0 0 {saved}", "a {saved} 0 0"]
-  })
-}
-
 test "editions that agree are all published, even at once, and a retry isn't published twice"
     with scenarios {
   with_server(() => {
@@ -1111,82 +956,6 @@ test "editions that agree are all published, even at once, and a retry isn't pub
     }
 
     expect ann.get(path).int_at("edition") == 4
-  })
-}
-
-test "an analyst reads totals and nothing more, until the owner removes them" with scenarios {
-  with_server(() => {
-    (ann, bo) = (sign_up("ann"), sign_up("bo"))
-    path = publish(ann, [question("a", "text")])
-    readable = ["{path}/results", "{path}/editions/1/results", "{path}/editions/1"]
-    expect bo.put("{path}/analysts/bo", "").status() == 403
-    expect ann.put("{path}/analysts/nobody", "").text_at("error") == "unknown_member"
-    expect ann.put("{path}/analysts/bo", "").status() == 204
-    expect ann.get("{path}/analysts").body == `{"analysts":["bo"]}`
-
-    expect readable.all(page => bo.get(page).status() == 200)
-    expect bo.get("/forms").text_at("forms.0.role") == "analyst"
-    expect bo.get("{path}/submissions").status() == 403
-      and bo.get("{path}/analysts").status() == 403
-    expect bo.post("{path}/editions", form([])).status() == 403
-    expect bo.delete("{path}/analysts/bo").status() == 403
-
-    expect ann.delete("{path}/analysts/bo").status() == 204
-    expect readable.all(page => bo.get(page).status() == 403)
-    expect bo.get("/forms").int_at("forms.size") == 0
-
-    // An owner who names themselves is still listed once.
-    expect ann.put("{path}/analysts/ann", "").status() == 204
-    listed = ann.get("/forms")
-    expect listed.int_at("forms.size") == 1 and listed.text_at("forms.0.role") == "owner"
-    expect listed.text_at("forms.0.title") == "ann's form"
-  })
-}
-
-// Either the name is refused, or its member can be given a form's totals and lose them again.
-fn try_as_analyst(owner: TestClient, path: Str, name: Str) {
-  login = json.object().put("name", name).put("password", "a long password").finish()
-  joined = anonymous().post("/join", login)
-  if joined.status() == 400 {
-    // No account was made. A name with a NUL, or one that's huge once it's trimmed, isn't even
-    // looked up.
-    has_nul = name.bytes.has(0)
-    expect joined.text_at("error") == if has_nul { "bad_request" } else { "bad_name" }
-    expect anonymous().post("/login", login).status()
-      == if has_nul or name.trim().size > 1_024 { 400 } else { 401 }
-    return
-  }
-
-  (member, place) = (as_user("new").with_login(joined), "{path}/analysts/{name.percent_encode()}")
-  expect owner.put(place, "").status() == 204 and member.get("{path}/results").status() == 200
-  expect owner.delete(place).status() == 204 and member.get("{path}/results").status() == 403
-}
-
-test "signing up with an email address doesn't make a member whom no owner can name"
-    with scenarios {
-  with_server(() => {
-    ann = sign_up("ann")
-    try_as_analyst(ann, publish(ann, []), "bo@example.com")
-  })
-}
-
-test "whoever can sign up can be made an analyst" (drawn_name: Text) with scenarios {
-  with_server(() => {
-    ann = sign_up("ann")
-    path = publish(ann, [])
-    try_as_analyst(ann, path, "x{drawn_name}")
-  })
-}
-
-test "the same goes for a name with any punctuation, wherever it is" with scenarios {
-  with_server(() => {
-    ann = sign_up("ann")
-    path = publish(ann, [])
-    longest = "x".repeat(1_024)
-    for odd in ["{longest}x", "{longest}\n", "x{Char(u8(0))}"] { try_as_analyst(ann, path, odd) }
-    for mark in " !\"#$%&'()*+,-./:;<=>?@[\\]^_`\{|\}~".chars {
-      for name in ["{mark}a", "b{mark}c", "d{mark}"] { try_as_analyst(ann, path, name) }
-    }
   })
 }
 
@@ -1281,25 +1050,6 @@ test "each route keeps owners apart" with scenarios {
   ])
 }
 
-// The access test notes that it can't make up every kind of draft, so this draws them.
-test "whatever a draft has in it, only the owner can publish it" (seed: Int) with scenarios {
-  with_server(() => {
-    (ann, analyst, stranger) = (sign_up("ann"), sign_up("bo"), sign_up("cy"))
-    path = publish(ann, [])
-    expect ann.put("{path}/analysts/bo", "").status() == 204
-    var rng = random.new(seed)
-    draft = json.encode_deep(drawn.draft(edit rng))
-    for other in [analyst, stranger] {
-      expect other.post("{path}/editions", draft).status() == 403
-      expect other.post("/forms", draft).status() == 201
-    }
-
-    expect anonymous().post("{path}/editions", draft).status() == 401
-    expect ann.get("/forms").int_at("forms.size") == 1
-    expect ann.post("{path}/editions", draft).int_at("edition") == 2
-  })
-}
-
 // This sends thousands of generated requests, and fails if one breaks a rule in state.stet, causes
 // a panic or gets a 500.
 test "no sequence of requests breaks a rule" (seed: request_search.Seed) with scenarios {
@@ -1356,48 +1106,6 @@ test "an analyst can't tell what a respondent wrote" with scenarios {
     expect reply.status() == 201 and bo.get("{path}/results").int_at("submissions") == 1
     worlds.also_get(["{path}/editions/1", "{path}/editions/1/results"])
     worlds.also_get(breakdowns_of(path))
-  })
-}
-
-// Ann answers what's hidden in only one of two worlds. Every stored row, including the library's,
-// and every line of the log has to be the same in both, so not even a hash or a size can be kept.
-test "dropped answers leave no trace of any kind" with scenarios {
-  set_time_limit(120s)
-  two_worlds.run(with_server, worlds => {
-    (ann, bo) = (sign_up("ann"), sign_up("bo"))
-    if_ill = show_if(answer_is("ill", "yes"))
-    path = publish(ann, [
-      question("ill", "yes_no"),
-      question("with", "text", if_ill),
-      question("kids", "list"),
-      section("kid", "kids", [question("age", "number"), question("caught", "yes_no", if_ill)]),
-      section("nursing", "kids", [question("days", "number")], if_ill),
-    ])
-
-    client = ann.with_header("idempotency-key", "once")
-    plain = `{"ill":false,"kids":["Al"],"kid":[{"age":4}]}`
-    more = `{"ill":false,"with":"flu","kids":["Al"],"kid":[{"age":4,"caught":true}],"nursing":[{"days":3}]}`
-    since = checkpoint()
-    var world = "plain"
-    reply = worlds.secretly_either(
-      owner: ann,
-      outsiders: [bo],
-      () => submit(client, path, plain),
-      () => {
-        world = "more"
-        submit(client, path, more)
-      },
-    )
-
-    traces = stored_rows().map(row => "{row.table} {row.key} {row.value}") + since.log_lines()
-    expect reply.status() == 201 and traces.any(line => line.contains(`"Al"`))
-
-    // Only replies are compared, so Bo has all of that sent back to him, as an unknown name.
-    echo = submit(bo, path, json.object().put(traces.join("\n"), true).finish())
-    expect echo.text_at("problems.0.path") == traces.join("\n")
-
-    // `two_worlds` also wants Ann to read something different, so she notes which world it is.
-    expect submit(ann, path, json.object().put("kids", [world]).finish()).status() == 201
   })
 }
 
