@@ -4,14 +4,17 @@ import format
 import json { Tree }
 import random { Rng }
 import time
+import ./catalog { Catalog }
 import ./conditions { Chosen, Condition, DateRange, ExactText, Expected, NumberRange, Test }
-import ./editions { Draft, Item }
+import ./editions { Draft, Edition, Item }
 import ./number { Number }
 import ./questions {
   ChoiceRules, ChoicesRules, DateRules, Kind, ListRules, NumberRules, Option, Question, TextRules,
   Type,
 }
 import ./sections { Section }
+import ./sheets { Sent }
+import ./submissions { Accepted }
 
 const words: List<Text> = ["é", "Al", "al", "Bea", "Al "]
 const colors: List<Text> = ["red", "green", "blue"]
@@ -52,6 +55,12 @@ pub fn draft(edit rng: Rng) -> Draft {
   }
 
   Draft { title: "A form", items }
+}
+
+// `earlier` has what the form's earlier editions asked.
+pub fn accepted_edition(edit rng: Rng, earlier: Catalog = Catalog {}) -> Edition {
+  :accepted(edition) = Edition.of(draft(edit rng), earlier) else panic("a legal form is refused")
+  edition
 }
 
 fn section(edit rng: Rng, id: Str, outside: [Question]) -> Section {
@@ -158,6 +167,12 @@ pub fn answers(edit rng: Rng, items: [Item], slips: F64) -> Tree {
   }
 
   sent
+}
+
+pub fn accepted_submission(edit rng: Rng, edition: Edition) -> Accepted {
+  sent = json.decode<Sent>(answers(edit rng, edition.items, 0.0).json())
+  :accepted(accepted) = submissions.review(edition, sent) else panic("it has no slips")
+  accepted
 }
 
 fn entries(edit rng: Rng, repeated: Section, item_count: Int, slips: F64) -> Tree {

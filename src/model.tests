@@ -3,7 +3,6 @@
 import json { Tree }
 import random
 import time
-import ./catalog { Catalog }
 import ./conditions { Condition, Expected }
 import ./drawn
 import ./editions { Edition, Item }
@@ -257,8 +256,7 @@ fn compare(edition: Edition, sent: Tree) -> Modeled {
 
 fn compare_drawn(seed: Int) -> List<Modeled> {
   var rng = random.new(seed), all = List<Modeled>()
-  :accepted(edition) =
-    Edition.of(drawn.draft(edit rng), Catalog {}) else panic("a legal form is refused")
+  edition = drawn.accepted_edition(edit rng)
   for slips in [0.0, 0.0, 0.05, 0.05, 0.1, 0.2, 0.4] {
     all.push(compare(edition, drawn.answers(edit rng, edition.items, slips)))
   }
@@ -297,8 +295,7 @@ fn problems_of(edition: Edition, sent: Tree) -> List<Text> {
 // change how many items a section has. It mustn't bring up anything else that was there all along.
 fn spoil_each_answer(seed: Int) {
   var rng = random.new(seed)
-  :accepted(edition) =
-    Edition.of(drawn.draft(edit rng), Catalog {}) else panic("a legal form is refused")
+  edition = drawn.accepted_edition(edit rng)
   corrected = drawn.answers(edit rng, edition.items, 0.3)
   later = problems_of(edition, corrected)
   for question in edition.questions() {

@@ -80,13 +80,11 @@ test "a form with no submissions has a row of zeros for each question" {
 test "counting stored submissions again gives the running totals, across editions" (seed: Int) {
   var rng = random.new(seed), catalog = Catalog {}, running = Tally.empty(), again = Tally.empty()
   for _ in 0..3 {
-    :accepted(published) =
-      Edition.of(drawn.draft(edit rng), catalog) else panic("a legal form is refused")
+    published = drawn.accepted_edition(edit rng, catalog)
     catalog.add(published.items)
     var tally = Tally(published)
     for _ in 0..rng.below(6) {
-      sent = json.decode<Sent>(drawn.answers(edit rng, published.items, 0.0).json())
-      :accepted(accepted) = submissions.review(published, sent) else panic("it has no slips")
+      accepted = drawn.accepted_submission(edit rng, published)
       tally.add(accepted)
       again.add_stored(Layout.of(published), accepted.answers)
     }

@@ -47,7 +47,7 @@ pub fn edition(items: [Text]) -> Edition {
   }
 }
 
-// Returns each problem as its path and its code, such as "age too_small".
+// Returns each problem as its path and its code, such as "age below_min".
 pub fn places(problems: [Problem]) -> List<Text> {
   problems.map(problem => "{problem.path} {problem.code.name}")
 }

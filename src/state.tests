@@ -112,8 +112,7 @@ test "a member is charged for all the memory that they take, and little more" (s
   var state = State {}, tx = saved_state.fake_tx("ann", Moment.epoch()), rng = random.new(seed)
   var id = "", rows = 0
   for number in 1..=3 {
-    :accepted(next) =
-      Edition.of(drawn.draft(edit rng), Catalog {}) else panic("a legal form is refused")
+    next = drawn.accepted_edition(edit rng)
     if number == 1 {
       id = state.add_form(edit tx, next)
     } else {
@@ -122,8 +121,7 @@ test "a member is charged for all the memory that they take, and little more" (s
 
     count = rng.below(5)
     for _ in 0..count {
-      sent = json.decode<Sent>(drawn.answers(edit rng, next.items, 0.0).json())
-      :accepted(accepted) = submissions.review(next, sent) else panic("it has no slips")
+      accepted = drawn.accepted_submission(edit rng, next)
       _ = state.add_submission(edit tx, id, number, accepted)
     }
 
@@ -193,12 +191,10 @@ fn reply_to(state: State, analyzing: Analyzing, wanted: Wanted) -> Text {
 // Returns a State in which Ann has a drawn form with a few submissions, its id and its edition.
 fn drawn_state(seed: Int) -> (State, Text, Edition) {
   var state = State {}, tx = saved_state.fake_tx("ann", Moment.epoch()), rng = random.new(seed)
-  :accepted(first) =
-    Edition.of(drawn.draft(edit rng), Catalog {}) else panic("a legal form is refused")
+  first = drawn.accepted_edition(edit rng)
   id = state.add_form(edit tx, first)
   for _ in 0..rng.below(8) {
-    sent = json.decode<Sent>(drawn.answers(edit rng, first.items, 0.0).json())
-    :accepted(accepted) = submissions.review(first, sent) else panic("it has no slips")
+    accepted = drawn.accepted_submission(edit rng, first)
     _ = state.add_submission(edit tx, id, 1, accepted)
   }
 
@@ -210,8 +206,7 @@ fn drawn_state(seed: Int) -> (State, Text, Edition) {
 test "the results of 250 editions are read in the memory of 20" (seed: Int) {
   var (state, id, first) = drawn_state(seed)
   var tx = saved_state.fake_tx("ann", Moment.epoch() + 1h), rng = random.new(seed)
-  sent = json.decode<Sent>(drawn.answers(edit rng, first.items, 0.0).json())
-  :accepted(accepted) = submissions.review(first, sent) else panic("it has no slips")
+  accepted = drawn.accepted_submission(edit rng, first)
   for number in 2..=max_editions {
     _ = state.add_edition(access.as_owner(state, "ann", id), first)
     _ = state.add_submission(edit tx, id, number, accepted)
