@@ -3,7 +3,7 @@
 import json
 import random
 import tasks
-import server/scenarios { TestClient, kill, start, stored_rows }
+import server/scenarios { Reply, TestClient, kill, start, stored_rows }
 import ../drawn
 import ../editions { Item }
 import ../main { with_server }
@@ -99,6 +99,51 @@ test "a section's items are counted for their option, wherever it was in the lis
     pooled = bob.get("{results}?per_option=true&by=dept")
     expect option_sums(pooled, "groups.1.results.sections.0") == ["it 7 26", "hr 5 10"]
     expect not pooled.contains("slow")
+  })
+}
+
+// A `choices` question `c`, from its options' ids and labels.
+fn labeled_choices(all: [(Str, Str)]) -> Text {
+  listed = all.map(((id, label)) => json.object().put("id", id).put("label", label).finish())
+  question("c", "choices", `,"options":[` + listed.join(",") + "]")
+}
+
+fn all_outcomes(reply: Reply, place: Str) -> List<Text> {
+  List.filled_by(
+    reply.int_at("{place}.questions.size"),
+    at => outcomes(reply, "{place}.questions.{at}"),
+  )
+}
+
+test "per_option spans editions that drop a section and bring it back changed" with scenarios {
+  with_server(() => {
+    (u, v, w) = (question("u", "number"), question("v", "number"), question("w", "number"))
+    survey =
+      Survey.of([labeled_choices([("a", "A"), ("b", "B"), ("z", "Z")]), section("s", "c", [u, v])])
+    (Survey { bob, path, .. }, cy) = (survey, sign_up("cy"))
+    expect submit(cy, path, `{"c":["z","a"],"s":[{"u":7,"v":1},{"u":-2}]}`).status() == 201
+    survey.add_edition([labeled_choices([("a", "A"), ("b", "B")])])
+    expect submit(cy, path, `{"c":["b"]}`, edition: 2).status() == 201
+    survey.add_edition([labeled_choices([("b", "Bee"), ("a", "Ay")]), section("s", "c", [w, u])])
+    expect submit(cy, path, `{"c":["a","b"],"s":[{"w":3,"u":0.5},null]}`, edition: 3).status()
+      == 201
+
+    apart = bob.get("{path}/results?per_option=true")
+    expect apart.int_at("submissions") == 3
+    expect fields(apart, "sections.0", ["shown", "never_shown", "items"]) == "2 1 4"
+    expect all_outcomes(apart, "sections.0") == ["w 1 1 2", "u 3 1 0", "v 1 1 2"]
+    expect spread(apart, "sections.0.questions.1") == "5.5 -2 7"
+
+    entries = "sections.0.per_option"
+    expect List.filled_by(apart.int_at("{entries}.size"), at => {
+      fields(apart, "{entries}.{at}", ["label", "items"])
+    }) == ["Bee 1", "Ay 2", "Z 1"]
+
+    expect all_outcomes(apart, "{entries}.1") == ["w 1 0 1", "u 2 0 0", "v 0 1 1"]
+
+    kill()
+    start([])
+    expect bob.get("{path}/results?per_option=true").body == apart.body
   })
 }
 

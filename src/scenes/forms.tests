@@ -1,6 +1,6 @@
 // Publishing forms and editions, and reading them back.
 import tasks
-import server/scenarios { anonymous, kill, start }
+import server/scenarios { Reply, anonymous, kill, start }
 import ../main { with_server }
 import ../samples { answer_is, colors, form, question, required, section, show_if }
 import ./helpers { outcomes, publish, sign_up, submit }
@@ -49,6 +49,26 @@ test "a draft with problems is refused" with scenarios {
     expect ann.post("/forms", form([], " ")).status() == 400
     reply = ann.post("/forms", form([question("a", "text"), question("a", "date")]))
     expect reply.status() == 422 and reply.text_at("problems.0.path") == "items[1].question.id"
+  })
+}
+
+fn titles(page: Reply) -> List<Text> {
+  List.filled_by(page.int_at("forms.size"), at => page.text_at("forms.{at}.title"))
+}
+
+test "a member's forms are listed in pages, oldest first" with scenarios {
+  with_server(() => {
+    di = sign_up("di")
+    for title in ["A", "B", "C"] { expect di.post("/forms", form([], title)).status() == 201 }
+
+    first = di.get("/forms?limit=2")
+    rest = di.get("/forms?limit=2&from={first.text_at("next")}")
+    expect titles(first) == ["A", "B"]
+    expect titles(rest) == ["C"] and rest.json_at("next") == "null"
+    expect titles(di.get("/forms?limit=2&from=nonsense")) == ["A", "B"]
+    expect titles(di.get("/forms?x=1")) == ["A", "B", "C"]
+    expect [0, 1, 200, 201].map(limit => di.get("/forms?limit={limit}").status())
+      == [400, 200, 200, 400]
   })
 }
 

@@ -1,11 +1,28 @@
 // Accounts, and what an owner, an analyst and any other member may do.
 import json
 import random
-import server/scenarios { TestClient, anonymous, as_user }
+import server/scenarios { TestClient, anonymous, as_user, kill, start }
 import ../drawn
 import ../main { with_server }
 import ../samples { form, question }
 import ./helpers { publish, sign_up }
+
+test "logging out ends that session and no other, even after a restart" with scenarios {
+  with_server(() => {
+    first = sign_up("di")
+    expect anonymous().post("/login", "name=di&password=not+her+password", :form).status() == 401
+    login = anonymous().post("/login", "name=di&password=di+password", :form)
+    expect login.status() == 200
+    second = as_user("di").with_login(login)
+
+    expect first.post("/logout", "").status() == 204
+    for _ in 0..2 {
+      expect first.get("/forms").status() == 401 and second.get("/forms").status() == 200
+      kill()
+      start([])
+    }
+  })
+}
 
 test "an analyst reads totals and nothing more, until the owner removes them" with scenarios {
   with_server(() => {

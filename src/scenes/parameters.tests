@@ -2,7 +2,7 @@
 import random
 import server/scenarios
 import ../main { with_server }
-import ../samples { question, section }
+import ../samples { options, question, section }
 import ./helpers { Survey, publish, refusal, sign_up, submit, survey_items }
 
 test "an unknown parameter is refused after who may read, and before any value" with scenarios {
@@ -134,6 +134,62 @@ test "per_option is true or false, and nothing else" with scenarios {
         expect (value, refusal(ann.get("{results}?by=dept&per_option={value}")))
           == (value, "400 bad_request")
         expect stranger.get("{results}?per_option={value}").status() == 403
+      }
+    }
+  })
+}
+
+// Five submissions are from Sales, and one is from Legal.
+fn Survey.with_small_group() -> Survey {
+  survey = Survey.of([question("dept", "choice", options(["sales", "legal"]))])
+  survey.add(5, `{"dept":"sales"}`)
+  survey.add(1, `{"dept":"legal"}`)
+  survey
+}
+
+test "a small group is refused only once every parameter is good" with scenarios {
+  with_server(() => {
+    Survey { bob, path, .. } = Survey.with_small_group()
+    legal = "{path}/results?only=dept:legal"
+    expect refusal(bob.get(legal)) == "403 small_group"
+    expect refusal(bob.get("{legal}&by=")) == "400 bad_split"
+    expect refusal(bob.get("{legal}&per_option=maybe")) == "400 bad_request"
+    expect refusal(bob.get("{legal}&by=nope&per_option=maybe")) == "400 bad_request"
+  })
+}
+
+test "a missing edition gets 404 as soon as a parameter has to be looked up in it" with scenarios {
+  with_server(() => {
+    Survey { bob, path, .. } = Survey.with_small_group()
+    missing = "{path}/editions/2/results"
+    for (query, expected) in [
+      ("x=1", "400 bad_request"),
+      ("per_option=maybe", "400 bad_request"),
+      ("by=nope&per_option=maybe", "400 bad_request"),
+      ("only=%zz", "400 bad_filter"),
+      ("by=dept&by=dept", "400 bad_split"),
+      ("only=nope", "404 not_found"),
+      ("by=nope", "404 not_found"),
+      ("only=nope&by=%zz&per_option=maybe", "404 not_found"),
+    ] {
+      expect (query, refusal(bob.get("{missing}?{query}"))) == (query, expected)
+    }
+  })
+}
+
+test "values that can't be read are refused in the same order, wherever they are in the query"
+    with scenarios {
+  with_server(() => {
+    Survey { bob, path, .. } = Survey.with_small_group()
+    for (earlier, later, expected) in [
+      ("only=%ff", "by=%ff", "400 bad_filter"),
+      ("only=dept:sales&only=dept:sales", "by=%zz", "400 bad_filter"),
+      ("only=dept:nope", "per_option=%ff", "400 bad_filter"),
+      ("by=dept&by=dept", "per_option=%ff", "400 bad_split"),
+      ("by=%zz", "only=dept%3Asales&per_option=maybe", "400 bad_split"),
+    ] {
+      for query in ["{earlier}&{later}", "{later}&{earlier}"] {
+        expect (query, refusal(bob.get("{path}/results?{query}"))) == (query, expected)
       }
     }
   })

@@ -7,7 +7,7 @@ import server/two_worlds
 import ../drawn
 import ../main { with_server }
 import ../model
-import ../samples { answer_is, form, question, show_if }
+import ../samples { answer_is, form, options, question, show_if }
 import ./helpers { Published, publish, refusal, sign_up, staff_items, submit }
 
 test "a key is used up by its member's first saved submission, on every form" with scenarios {
@@ -51,6 +51,19 @@ test "only a repeat of the saved submission is told that it's already done" with
     expect ann.get("{a}/results").int_at("submissions") == 1
     expect ann.get("{b}/results").int_at("submissions") == 0
     expect submit(bob.with_header("idempotency-key", "1"), b, `{"pay":1}`).status() == 201
+  })
+}
+
+test "a repeat may write its numbers and order its names differently, but not its choices"
+    with scenarios {
+  with_server(() => {
+    (ann, cy) = (sign_up("ann"), sign_up("cy").with_header("idempotency-key", "1"))
+    path = publish(ann, [question("n", "number"), question("c", "choices", options(["a", "b"]))])
+    expect submit(cy, path, `{"n":10,"c":["a","b"]}`).status() == 201
+    expect refusal(submit(cy, path, `{"n":10.0,"c":["a","b"]}`)) == "409 already_done"
+    expect refusal(submit(cy, path, `{"c":["a","b"],"n":1e1}`)) == "409 already_done"
+    expect refusal(submit(cy, path, `{"n":10,"c":["b","a"]}`)) == "409 key_reused"
+    expect ann.get("{path}/results").int_at("submissions") == 1
   })
 }
 

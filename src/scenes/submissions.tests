@@ -3,6 +3,7 @@ import json
 import server/scenarios { checkpoint, count_writes_containing, kill, start, stored_rows }
 import server/two_worlds
 import ../main { with_server }
+import ../problems { Problem }
 import ../samples { answer_is, colors, form, question, required, section, show_if }
 import ./helpers { publish, sign_up, submit }
 
@@ -30,6 +31,25 @@ test "only the owner reads submissions, and a refused one isn't among them" with
     rest = ann.get("{path}/submissions?from={first.text_at("next")}")
     expect rest.int_at("submissions.size") == 1 and rest.int_at("submissions.0.answers.age") == 7
     expect bo.get("{path}/submissions").status() == 403
+  })
+}
+
+test "a text is counted in characters, an empty list is skipped, and a name isn't a path"
+    with scenarios {
+  with_server(() => {
+    (ann, cy) = (sign_up("ann"), sign_up("cy"))
+    path = publish(ann, [
+      question("t", "text"),
+      question("l", "list", `,"min_items":2`),
+      section("s", "l", [question("age", "number")]),
+    ])
+
+    longest = "é".repeat(1_000)
+    expect submit(cy, path, `{"t":"` + longest + `","l":[]}`).status() == 201
+    refused = submit(cy, path, `{"s[0].age":4,"t":"` + longest + `é","l":["x"]}`)
+    expect refused.status() == 422
+    expect samples.places(json.decode<List<Problem>>(refused.json_at("problems")))
+      == ["t too_long", "l too_few", "s[0].age unknown_question"]
   })
 }
 
