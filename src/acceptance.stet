@@ -1,8 +1,9 @@
 // Proves what `review` claims of a whole submission, from what soundness.stet proves of one sheet.
+import ./answers { Kept }
 import ./conditions { Truth }
 import ./editions { Edition }
 import ./faults { entry_faults, item_faults, section_faults, sheet_faults, submission_faults }
-import ./meaning { Kept, entries_come_from, entries_of, obey_section }
+import ./meaning { entries_come_from, entries_of, obey_section }
 import ./sections { Section }
 import ./sheets { Sent, Sheet, are_answers_of }
 import ./soundness { has_no_faults, is_settled, tells_apart }

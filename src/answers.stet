@@ -20,6 +20,9 @@ pub type Answer =
   | choices(List<Text>)
   | list(List<Text>)
 
+// The stored answers outside any section, or a section's for one item.
+pub type Kept = Map<Text, Answer>
+
 // Returns the JSON that `read` takes for this answer.
 pub fn Answer.as_sent(self) -> json.Tree {
   match self {

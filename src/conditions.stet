@@ -2,8 +2,8 @@
 import format
 import json { Json }
 import time
-import ./answers { Answer }
-import ./meaning { Kept }
+import ./answers { Answer, Kept }
+import ./meaning
 import ./number { Number }
 import ./questions { Id, Kind, Label, is_in_order }
 import ./sheets { Outcome, Sheet }

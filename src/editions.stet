@@ -150,21 +150,21 @@ pub fn Layout.of(take edition: Edition) -> Layout {
 }
 
 // What has been found so far, on a pass through a draft from top to bottom.
-type Review {
+type DraftCheck {
   ids: Set<Text> = Set(),
   earlier: List<Question> = [],  // The questions that a condition may refer to from here.
   problems: List<Problem> = [],
 }
 
-spec fn Review.is_clean(self) -> Bool { @problems.is_empty() }
+spec fn DraftCheck.is_clean(self) -> Bool { @problems.is_empty() }
 
-spec fn Review.is_sound(self) -> Bool {
+spec fn DraftCheck.is_sound(self) -> Bool {
   (every question in @earlier { @ids.has(question.id) })
     and (not @is_clean() or refer_backward(@earlier))
 }
 
 // Only problems have been added since `before`.
-spec fn Review.only_reported(self, before: Review) -> Bool {
+spec fn DraftCheck.only_reported(self, before: DraftCheck) -> Bool {
   @problems.size >= before.problems.size
     and identical(@ids, before.ids)
     and identical(@earlier, before.earlier)
@@ -172,7 +172,7 @@ spec fn Review.only_reported(self, before: Review) -> Bool {
 
 // Since `before`, just the ids that `is_used` picks have been added, and a repeated one is a
 // problem.
-spec fn Review.took_ids(self, before: Review, is_used: fn(Text) -> Bool) -> Bool {
+spec fn DraftCheck.took_ids(self, before: DraftCheck, is_used: fn(Text) -> Bool) -> Bool {
   every id: Text {
     @ids.has(id) == (before.ids.has(id) or is_used(id))
       and not (@is_clean() and before.ids.has(id) and is_used(id))
@@ -182,10 +182,10 @@ spec fn Review.took_ids(self, before: Review, is_used: fn(Text) -> Bool) -> Bool
 fn problems_in(items: [Item]) -> List<Problem> {
   claim if result.is_empty() { refer_only_to_earlier(items) and have_own_ids(items) }
 
-  var review = Review {}
+  var checking = DraftCheck {}
   for at, item in items {
-    invariant review.is_sound() and review.earlier == questions_in(items[..at])
-    invariant if review.is_clean() {
+    invariant checking.is_sound() and checking.earlier == questions_in(items[..at])
+    invariant if checking.is_clean() {
       every done in 0..at {
         if items[done] is :section(section) { can_follow(questions_in(items[..done]), section) }
       }
@@ -193,34 +193,34 @@ fn problems_in(items: [Item]) -> List<Problem> {
 
     invariant every done in 0..at {
       every id: Text {
-        if items[done].uses_id(id) { review.ids.has(id) }
+        if items[done].uses_id(id) { checking.ids.has(id) }
       }
     }
 
-    invariant if review.is_clean() { have_own_ids(items[..at]) }
+    invariant if checking.is_clean() { have_own_ids(items[..at]) }
 
     match item {
-      :question(question) => review.check_question(question, "items[{at}].question")
-      :section(section) => review.check_section(section, "items[{at}].section")
+      :question(question) => checking.check_question(question, "items[{at}].question")
+      :section(section) => checking.check_section(section, "items[{at}].section")
     }
   }
 
-  if review.ids.size > max_questions {
-    review.report(
+  if checking.ids.size > max_questions {
+    checking.report(
       "items",
       :too_many,
       "An edition has at most {max_questions} questions and sections.",
     )
   }
 
-  review.problems
+  checking.problems
 }
 
-fn Review.report(edit self, path: Str, code: Code, message: Str) {
+fn DraftCheck.report(edit self, path: Str, code: Code, message: Str) {
   @problems.push(Problem { path, code, message })
 }
 
-fn Review.check_id(edit self, id: Str, path: Str) {
+fn DraftCheck.check_id(edit self, id: Str, path: Str) {
   if @ids.has(id) {
     @report("{path}.id", :duplicate_id, "The id {id} is already in use.")
   }
@@ -228,7 +228,7 @@ fn Review.check_id(edit self, id: Str, path: Str) {
   @ids.add(id)
 }
 
-fn Review.check_question(edit self, question: Question, path: Str) {
+fn DraftCheck.check_question(edit self, question: Question, path: Str) {
   claim if (old self).is_sound() { @is_sound() }
   claim @earlier == old @earlier + [question] and @problems.size >= old @problems.size
   claim @took_ids(old self, id => id == question.id)
@@ -249,7 +249,7 @@ fn Review.check_question(edit self, question: Question, path: Str) {
   @earlier.push(question)
 }
 
-fn Review.check_section(edit self, section: Section, path: Str) {
+fn DraftCheck.check_section(edit self, section: Section, path: Str) {
   claim if (old self).is_sound() { @is_sound() }
   claim @earlier == old @earlier and @problems.size >= old @problems.size
   claim if (old self).is_sound() and @is_clean() { can_follow(@earlier, section) }
@@ -283,7 +283,7 @@ fn Review.check_section(edit self, section: Section, path: Str) {
   @earlier.truncate(outside)
 }
 
-fn Review.check_condition(edit self, condition: Condition, path: Str, depth: Int) {
+fn DraftCheck.check_condition(edit self, condition: Condition, path: Str, depth: Int) {
   claim @only_reported(old self)
   claim if @is_clean() {
     every id: Text {
@@ -305,7 +305,7 @@ fn Review.check_condition(edit self, condition: Condition, path: Str, depth: Int
   }
 }
 
-fn Review.check_parts(edit self, parts: [Condition], path: Str, depth: Int) {
+fn DraftCheck.check_parts(edit self, parts: [Condition], path: Str, depth: Int) {
   claim @only_reported(old self)
   claim if @is_clean() {
     every part in parts {

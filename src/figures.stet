@@ -1,8 +1,8 @@
 // The figures in the results, and what one stored submission adds to each. These are only for
 // proofs, and don't look at a sheet or a tally.
-import ./answers { Answer }
+import ./answers { Answer, Kept }
 import ./editions { Edition }
-import ./meaning { Kept, entries_of, is_shown }
+import ./meaning { entries_of, is_shown }
 import ./questions { Question }
 import ./submissions { Answers }
 

@@ -1,5 +1,5 @@
+import ./answers { Kept }
 import ./catalog { Catalog }
-import ./meaning { Kept }
 import ./results { OptionResult }
 import ./samples { answer_is, colors, edition, options, question, section, show_if }
 import ./tallies { Tally }

@@ -6,7 +6,7 @@ import server/verbs { Verbs }
 import ./access { Role }
 import ./catalog { Catalog }
 import ./editions { Draft, Edition, Item }
-import ./paging { Wanted }
+import ./paging { PageQuery }
 import ./problems
 import ./state { database, State }
 
@@ -54,10 +54,10 @@ data FormView { id: Text, title: Text, edition: Int, role: Role }
 data FormPage { forms: List<FormView>, next: Text? }
 FormPage is Json { writes_null = true }
 
-fn list(caller: SignedIn<Text>, request: Request, wanted: Wanted) -> FormPage {
+fn list(caller: SignedIn<Text>, request: Request, query: PageQuery) -> FormPage {
   database.read(request, state => {
     rows = state.forms.all_with_key(it => it.member, caller.id)
-    page = rows.page(wanted.from, wanted.limit, (id, form) => {
+    page = rows.page(query.from, query.limit, (id, form) => {
       title = state.editions.read((id, form.latest), edition => Text(edition.title))
         else panic("a form's latest edition is stored")
       FormView { id, title, edition: form.latest, role: try access.role_in(form, caller.id) }

@@ -1,8 +1,7 @@
 // Which groups a reply has when its submissions are split by a question, and which of them an
 // analyst only sees pooled.
-import ./answers { Answer }
+import ./answers { Kept }
 import ./editions { Layout }
-import ./meaning { Kept }
 import ./results { QuestionResult, Results }
 import ./sheets
 

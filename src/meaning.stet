@@ -1,7 +1,7 @@
 // What the spec means by hidden, and by a good submission, said of stored answers alone. These are
 // only for proofs. They call none of the code that evaluates a condition, so a slip there can't
 // change them too.
-import ./answers { Answer }
+import ./answers { Answer, Kept }
 import ./conditions { Condition, Expected }
 import ./editions { Edition }
 import ./faults { answer_faults, says }
@@ -10,9 +10,6 @@ import ./questions { Question }
 import ./sections { Section }
 import ./sheets { Sent, has_answer }
 import ./submissions { Answers }
-
-// The stored answers outside any section, or a section's for one item.
-pub type Kept = Map<Text, Answer>
 
 pub spec fn is_shown(show_if: Condition?, outer: Kept, own: Kept) -> Bool {
   if show_if is some(condition) { holds(condition, outer, own) } else { true }

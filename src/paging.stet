@@ -4,4 +4,4 @@ import server/http
 pub type PageSize = Int where 1 <= it <= 200
 
 // `from` is the `next` of the page before.
-pub data Wanted is http.Query { from: Text = "", limit: PageSize = 50 }
+pub data PageQuery is http.Query { from: Text = "", limit: PageSize = 50 }

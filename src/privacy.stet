@@ -1,13 +1,14 @@
-// Proves that totals with no breakdown give away nothing of a stored submission that isn't in the
-// tallies. Nothing calls this code.
+// Proves that plain results give away nothing of a stored submission that isn't in the tallies.
+// Nothing calls this code.
 part of state
 
-type ResultsReply = replied(Results) | refused(error.Error)
+type PlainReply = replied(Results) | refused(error.Error)
 
-// What either route for results gives this member. `number` is none for all editions.
-fn State.results_reply(self, member: Str, form: Str, number: Int?) -> ResultsReply {
+// What either route for results gives this member when it has no parameters. `number` is none for
+// all editions.
+fn State.plain_reply(self, member: Str, form: Str, number: Int?) -> PlainReply {
   {
-    ResultsReply.replied(@results_of(access.as_analyst(self, member, form), number))
+    PlainReply.replied(@results_of(access.as_analyst(self, member, form), number))
   } catch refusal {
     :refused(refusal)
   }
@@ -24,8 +25,8 @@ pub fn results_ignore_submissions(
 ) -> ProofOnly<Bool> fails nothing {
   claim result
 
-  before = state.results_reply(member, form, number)
+  before = state.plain_reply(member, form, number)
   state.submissions.put(id, other)
-  after = state.results_reply(member, form, number)
+  after = state.plain_reply(member, form, number)
   proof_only(identical(before, after))
 }

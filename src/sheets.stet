@@ -1,10 +1,10 @@
 // A sheet says what came of each question in a list: those outside any section, or a section's for
 // one item.
 import json
-import ./answers { Answer }
+import ./answers { Answer, Kept }
 import ./conditions { Condition, Truth }
 import ./faults { answer_faults, faults_in, says }
-import ./meaning { Kept }
+import ./meaning
 import ./order { has_id, never_look_ahead }
 import ./problems { Problem }
 import ./questions { Kind, Question }
@@ -114,17 +114,17 @@ fn outcome_of(question: Question, shown: Truth, sent: Sent) -> Outcome {
   }
 }
 
-pub spec fn are_answers_of(kept: Map<Text, Answer>, sheet: Sheet) -> Bool {
+pub spec fn are_answers_of(kept: Kept, sheet: Sheet) -> Bool {
   every id: Text {
     if sheet.get(id) is some(:answered(answer)) { kept.get(id) == answer } else { not kept.has(id) }
   }
 }
 
 // Returns the part of a sheet that's stored.
-pub fn answers_in(sheet: Sheet) -> Map<Text, Answer> {
+pub fn answers_in(sheet: Sheet) -> Kept {
   claim are_answers_of(result, sheet)
 
-  var kept = Map<Text, Answer>()
+  var kept = Kept()
   for id, outcome in sheet {
     if outcome is :answered(answer) { kept[id] = answer }
   }

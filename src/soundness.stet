@@ -1,10 +1,10 @@
 // Proves that the code's three-valued conditions, and the sheets that it fills by them, agree with
 // meaning.stet.
 import json
-import ./answers { Answer }
+import ./answers { Answer, Kept }
 import ./conditions { Condition, Truth }
 import ./faults { question_faults, sheet_faults }
-import ./meaning { Kept, answer_to, come_from, obey }
+import ./meaning { answer_to, come_from, obey }
 import ./order { mentions, never_look_ahead, refers_to }
 import ./questions { Kind, Question }
 import ./sections { Section }

@@ -5,7 +5,7 @@ import server/http { Created, Reply, Request, Response, SignedIn }
 import server/jobs
 import server/verbs { Verbs }
 import ./access
-import ./paging { Wanted }
+import ./paging { PageQuery }
 import ./problems
 import ./sheets { Sent }
 import ./state { database, retry_key, RetryKey, State }
@@ -83,10 +83,10 @@ data SubmissionView { id: Text, edition: Int, at: Moment, answers: json.Tree }
 data SubmissionPage { submissions: List<SubmissionView>, next: Text? }
 SubmissionPage is Json { writes_null = true }
 
-fn list(caller: SignedIn<Text>, request: Request, id: Str, wanted: Wanted) -> SubmissionPage {
+fn list(caller: SignedIn<Text>, request: Request, id: Str, query: PageQuery) -> SubmissionPage {
   database.read(request, state => {
     rows = state.submissions_of(access.as_owner(state, caller.id, id))
-    page = rows.page(wanted.from, wanted.limit, (submission_id, row) => {
+    page = rows.page(query.from, query.limit, (submission_id, row) => {
       shown = row.answers.as_sent()
       SubmissionView { id: submission_id, edition: row.edition, at: row.at, answers: shown }
     })

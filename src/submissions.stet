@@ -1,7 +1,7 @@
 // Checking a whole submission against an edition.
 import json
 import ./acceptance
-import ./answers { Answer }
+import ./answers { Kept }
 import ./editions { Edition }
 import ./faults { faults_in, submission_faults }
 import ./findings { Findings }
@@ -21,7 +21,7 @@ pub type Accepted {
   claim @filled.tells_apart(@answers, @edition)
 
 // What's stored of a submission. `entries` has just the sections that were shown.
-pub data Answers { values: Map<Text, Answer>, entries: Map<Text, List<Map<Text, Answer>>> }
+pub data Answers { values: Kept, entries: Map<Text, List<Kept>> }
 
 // Returns the answers in the shape that they were sent in.
 pub fn Answers.as_sent(self) -> json.Tree {
@@ -30,7 +30,7 @@ pub fn Answers.as_sent(self) -> json.Tree {
   shown
 }
 
-fn object_of(values: Map<Text, Answer>) -> json.Tree {
+fn object_of(values: Kept) -> json.Tree {
   json.from_members(values.map((id, answer) => (id, answer.as_sent())))
 }
 
@@ -93,7 +93,7 @@ pub spec fn Filled.tells_apart(self, answers: Answers, edition: Edition) -> Bool
 fn Filled.answers(self) -> Answers {
   claim @has_answers(result)
 
-  var entries = Map<Text, List<Map<Text, Answer>>>()
+  var entries = Map<Text, List<Kept>>()
   for id, filled in @entries {
     if not filled.is_empty() { entries[id] = filled.map(sheets.answers_in) }
   }

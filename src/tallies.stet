@@ -3,10 +3,10 @@
 part tally_proofs
 
 import server/store
-import ./answers { Answer }
+import ./answers { Answer, Kept }
 import ./editions { Edition, Layout }
 import ./figures { Count, Figure, answer_share, one_if, question_share, share }
-import ./meaning { Kept, entries_of }
+import ./meaning { entries_of }
 import ./number { Number }
 import ./order { has_id, never_look_ahead }
 import ./questions { Question }
