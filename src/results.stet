@@ -183,7 +183,7 @@ fn question_result(id: Str, known: KnownQuestion, tally: SheetTally) -> Question
     answer_type: known.answer_type,
     answered: counted.answered,
     skipped: counted.skipped,
-    never_asked: counted.never_asked,
+    never_asked: tally.never_asked(id),
     options: option_results(known, counted),
     numbers: counted.numbers.map(number_result),
   }

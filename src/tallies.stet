@@ -22,21 +22,26 @@ pub fn Spread.joined(self, other: Spread?) -> Spread {
   Spread { sum: @sum + more.sum, min: min(@min, more.min), max: max(@max, more.max) }
 }
 
+// What came of a question on the sheets whose edition has it. So `hidden` is only a part of what a
+// reply calls never asked, which is `SheetTally.never_asked`. No reply needs it, but dropping it
+// would change the stored tallies, and what their owners are charged for them.
 pub data QuestionTally {
   answered: Size = 0,
   skipped: Size = 0,
-  never_asked: Size = 0,
+  hidden: Size = 0,
   picks: Map<Text, Int> = Map(),  // How often each option was chosen, or "yes" and "no".
   numbers: Spread? = none,
 }
 
-pub spec fn QuestionTally.total(self) -> Int { @answered + @skipped + @never_asked }
+pub QuestionTally is store.Row { hidden as "never_asked" }
+
+spec fn QuestionTally.total(self) -> Int { @answered + @skipped + @hidden }
 
 pub spec fn QuestionTally.count(self, count: Count) -> Int {
   match count {
     :answered => @answered
     :skipped => @skipped
-    :never_asked => @never_asked
+    :never_asked => @hidden
     :picked(option) => @picks.get(option) else 0
     :sum => if @numbers is some(spread) { spread.sum } else { 0 }
   }
@@ -46,7 +51,7 @@ pub spec fn QuestionTally.count(self, count: Count) -> Int {
 spec fn is_counted(outcome: Outcome, before: QuestionTally, after: QuestionTally) -> Bool {
   after.answered == before.answered + (if outcome is :answered(_) { 1 } else { 0 })
     and after.skipped == before.skipped + (if outcome is :skipped { 1 } else { 0 })
-    and after.never_asked == before.never_asked + (if outcome is :never_asked { 1 } else { 0 })
+    and after.hidden == before.hidden + (if outcome is :never_asked { 1 } else { 0 })
     and after.total() == before.total() + 1
 }
 
@@ -68,7 +73,7 @@ fn QuestionTally.add(edit self, outcome: Outcome) {
       @summarize(answer)
     }
     :skipped => @skipped += 1
-    :never_asked => @never_asked += 1
+    :never_asked => @hidden += 1
     :missing | :invalid(_) | :undecided => panic("an accepted submission has no problems")
   }
 }
@@ -113,16 +118,14 @@ fn QuestionTally.merge(edit self, other: QuestionTally) {
 
   @answered += other.answered
   @skipped += other.skipped
-  @never_asked += other.never_asked
+  @hidden += other.hidden
   if other.numbers is some(spread) { @numbers = spread.joined(@numbers) }
 }
 
 // The totals of a number of sheets. A question's own tally covers just the sheets whose edition has
-// it, so counting a sheet takes no time for other editions' questions. `of` makes up the rest.
+// it, so counting a sheet takes no time for other editions' questions.
 pub type SheetTally { pub readonly sheets: Size = 0, questions: Map<Text, QuestionTally> }
-  claim every _, tally in @questions {
-    tally.answered + tally.skipped + tally.never_asked <= @sheets
-  }
+  claim every _, tally in @questions { tally.answered + tally.skipped + tally.hidden <= @sheets }
 
 pub SheetTally is store.Row
 
@@ -220,18 +223,26 @@ fn SheetTally.merge(edit self, other: SheetTally) {
   @sheets += other.sheets
 }
 
-// A question was never asked on the sheets that don't have it.
 pub spec fn SheetTally.count(self, id: Str, count: Count) -> Int {
   tally = @questions.get(id) else QuestionTally {}
   if count is :never_asked { @sheets - tally.answered - tally.skipped } else { tally.count(count) }
 }
 
 pub fn SheetTally.of(self, id: Str) -> QuestionTally {
-  claim result.total() == @sheets
-  claim every count: Count { result.count(count) == @count(id, count) }
+  claim result.answered + result.skipped + @never_asked(id) == @sheets
+  claim every count: Count {
+    count is :never_asked or result.count(count) == @count(id, count)
+  }
 
-  tally = @questions.get(id) else return QuestionTally { never_asked: @sheets }
-  QuestionTally { ..tally, never_asked: @sheets - tally.answered - tally.skipped }
+  @questions.get(id) else QuestionTally {}
+}
+
+// A question was never asked where it was hidden, and on the sheets whose edition lacks it.
+pub fn SheetTally.never_asked(self, id: Str) -> Size {
+  claim result == @count(id, :never_asked)
+
+  tally = @questions.get(id) else return @sheets
+  @sheets - tally.answered - tally.skipped
 }
 
 // `shown` counts submissions, and `items` has a sheet for each item in them.
