@@ -122,7 +122,7 @@ pub fn Counting.add(edit self, layout: Layout, answers: Answers) {
 
   by = @wanted.by else return
   edit counted = @groups[@place_of(groups.heading_of(by, layout, answers.values))]
-  counted.tally.add_stored(layout, answers)
+  counted.tally.add_from_answers(layout, answers)
   if @wanted.per_option { counted.options.add(layout, answers, @catalog, edit @room) }
 }
 

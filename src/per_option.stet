@@ -31,7 +31,7 @@ pub fn OptionTallies.add(
         SheetTally.empty()
       })
 
-      tally.add_stored(section.questions, answers.values, kept)
+      tally.add_from_answers(section.questions, answers.values, kept)
     }
   }
 }

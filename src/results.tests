@@ -10,7 +10,7 @@ fn tally_of(published: Edition, all_sent: [Str]) -> Tally {
   for sent in all_sent {
     :accepted(accepted) =
       submissions.review(published, json.decode<Sent>(sent)) else panic("{sent} is refused")
-    tally.add(accepted)
+    tally.add_from_review(accepted)
   }
 
   tally
@@ -85,8 +85,8 @@ test "counting stored submissions again gives the running totals, across edition
     var tally = Tally(published)
     for _ in 0..rng.below(6) {
       accepted = drawn.accepted_submission(edit rng, published)
-      tally.add(accepted)
-      again.add_stored(Layout.of(published), accepted.answers)
+      tally.add_from_review(accepted)
+      again.add_from_answers(Layout.of(published), accepted.answers)
     }
 
     running.merge(tally)

@@ -205,7 +205,7 @@ pub fn State.add_submission(
   id = tx.new_id()
   @submissions.insert(id, Submission { form, edition, at: tx.now, answers })
   size_before = @memory_of_tally(form, edition)
-  if not @tallies.update((form, edition), tally => tally.add(accepted)) {
+  if not @tallies.update((form, edition), tally => tally.add_from_review(accepted)) {
     panic("every edition has a tally")
   }
 
@@ -330,7 +330,7 @@ fn State.filtered_tally(self, form: Str, number: Int?, filter: Filter) -> Tally 
     spec before = tally
     submission = row.value()
     prove submission.form == form
-    if scope.includes(self, submission) { tally.add_stored(scope.layout, submission.answers) }
+    if scope.includes(self, submission) { tally.add_from_answers(scope.layout, submission.answers) }
     prove every figure: Figure {
       tally.figure(figure) == before.figure(figure) + @share_of(submission, number, filter, figure)
     }

@@ -62,7 +62,7 @@ test "each submission is counted once, for its own edition" {
   })
 
   expect not is_allowed("bo", (state, id) => {
-    _ = state.tallies.update((id, 1), tally => tally.add(blank()))
+    _ = state.tallies.update((id, 1), tally => tally.add_from_review(blank()))
   })
 
   expect not is_allowed("bo", (state, id) => {

@@ -1,5 +1,9 @@
-// Running totals of one edition's submissions, so that reading them doesn't mean reading those. A
-// breakdown makes its own from the stored submissions, and those can mix editions.
+// Totals of submissions. There are two ways to count one, which come to the same figures:
+// - `add_from_review` keeps an edition's running totals, so that reading them doesn't mean reading
+//   its submissions. It runs while other writers wait, so it takes the outcomes that the review
+//   has already worked out.
+// - `add_from_answers` is for a breakdown, whose tallies can mix editions. Only answers are stored,
+//   so it has to evaluate the conditions again.
 part tally_proofs
 
 import server/store
@@ -145,7 +149,7 @@ fn SheetTally.new(questions: [Question]) -> SheetTally {
   SheetTally { questions: Map.of(questions, question => (Text(question.id), QuestionTally {})) }
 }
 
-fn SheetTally.add(edit self, sheet: Sheet) {
+fn SheetTally.add_from_review(edit self, sheet: Sheet) {
   claim @sheets == old @sheets + 1
   claim every id, before in old @questions {
     @questions.has(id) and is_counted(sheet[id], before, @questions[id])
@@ -175,7 +179,7 @@ fn SheetTally.add(edit self, sheet: Sheet) {
 pub fn SheetTally.empty() -> SheetTally { SheetTally { questions: Map() } }
 
 // Counts a stored sheet, whose edition may have other questions than those of the sheets before it.
-pub fn SheetTally.add_stored(edit self, questions: [Question], outer: Kept, kept: Kept) {
+pub fn SheetTally.add_from_answers(edit self, questions: [Question], outer: Kept, kept: Kept) {
   proved require never_look_ahead(questions)
   claim @sheets == old @sheets + 1
   claim every id: Text {
@@ -248,24 +252,26 @@ pub fn SheetTally.never_asked(self, id: Str) -> Size {
 // `shown` counts submissions, and `items` has a sheet for each item in them.
 pub data SectionTally { shown: Size = 0, items: SheetTally }
 
-fn SectionTally.add(edit self, filled: [Sheet]) {
+fn SectionTally.empty() -> SectionTally { SectionTally { items: SheetTally.empty() } }
+
+fn SectionTally.add_from_review(edit self, filled: [Sheet]) {
   claim @has_added(old self, filled)
 
   if not filled.is_empty() { @shown += 1 }
   for at, sheet in filled {
     invariant @items.has_added(old @items, filled[..at])
 
-    @items.add(sheet)
+    @items.add_from_review(sheet)
   }
 }
 
-fn SectionTally.add_stored(edit self, questions: [Question], outer: Kept, entries: [Kept]) {
+fn SectionTally.add_from_answers(edit self, questions: [Question], outer: Kept, entries: [Kept]) {
   proved require never_look_ahead(questions)
   claim @shown == old @shown + one_if(not entries.is_empty())
   claim @items.has_added_stored(old @items, questions, outer, entries)
 
   if not entries.is_empty() { @shown += 1 }
-  for kept in entries { @items.add_stored(questions, outer, kept) }
+  for kept in entries { @items.add_from_answers(questions, outer, kept) }
 }
 
 pub data Tally { outer: SheetTally, sections: Map<Text, SectionTally> }
@@ -322,13 +328,11 @@ pub fn Tally.new(edition: Edition) -> Tally {
 
 pub fn Tally.submissions(self) -> Size { @outer.sheets }
 
-// A section that this edition doesn't have was never shown.
-pub fn Tally.section(self, id: Str) -> SectionTally {
-  @sections.get(id) else SectionTally { items: SheetTally.empty() }
-}
+// A section that has no tally here was never shown in any of these submissions.
+pub fn Tally.section(self, id: Str) -> SectionTally { @sections.get(id) else SectionTally.empty() }
 
 // The submission has to be for the edition that this was made from.
-pub fn Tally.add(edit self, accepted: Accepted) {
+pub fn Tally.add_from_review(edit self, accepted: Accepted) {
   claim @submissions() == (old self).submissions() + 1
   claim if (old self).is_for(accepted.edition) {
     @is_for(accepted.edition) and every figure: Figure {
@@ -337,8 +341,8 @@ pub fn Tally.add(edit self, accepted: Accepted) {
     }
   }
 
-  @outer.add(accepted.filled.sheet)
-  for id, edit section in @sections { section.add(accepted.filled.entries[id]) }
+  @outer.add_from_review(accepted.filled.sheet)
+  for id, edit section in @sections { section.add_from_review(accepted.filled.entries[id]) }
   prove @outer.has_added(old @outer, [accepted.filled.sheet])
   prove every id: Text { @sections.has(id) == (old @sections).has(id) }
   prove every id, section in old @sections {
@@ -362,12 +366,12 @@ pub fn Tally.empty() -> Tally {
 }
 
 // Counts a stored submission to any of a form's editions.
-pub fn Tally.add_stored(edit self, layout: Layout, answers: Answers) {
+pub fn Tally.add_from_answers(edit self, layout: Layout, answers: Answers) {
   claim every figure: Figure {
     @figure(figure) == (old self).figure(figure) + share(figure, layout.edition, answers)
   }
 
-  @outer.add_stored(layout.questions, Kept(), answers.values)
+  @outer.add_from_answers(layout.questions, Kept(), answers.values)
   spec outer = @outer
   for id, entries in answers.entries {
     invariant identical(@outer, outer) and every other: Text {
@@ -380,8 +384,8 @@ pub fn Tally.add_stored(edit self, layout: Layout, answers: Answers) {
 
     section = layout.sections.first_where(found => found.id == id)
       else panic("a submission has only its edition's sections")
-    edit tally = @sections.get_or_insert(id, SectionTally { items: SheetTally.empty() })
-    tally.add_stored(section.questions, answers.values, entries)
+    edit tally = @sections.get_or_insert(id, SectionTally.empty())
+    tally.add_from_answers(section.questions, answers.values, entries)
   }
 }
 
@@ -404,7 +408,7 @@ pub fn Tally.merge(edit self, other: Tally) {
       }
     }
 
-    edit tally = @sections.get_or_insert(id, SectionTally { items: SheetTally.empty() })
+    edit tally = @sections.get_or_insert(id, SectionTally.empty())
     tally.shown += section.shown
     tally.items.merge(section.items)
   }
