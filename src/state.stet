@@ -1,6 +1,7 @@
-// The stored data, and the rules that it follows. Rows are kept in memory, and each change is
-// synced to a log on disk before its response is sent.
-part privacy, retries, validity
+// The stored data, the changes that are made to it, and the rules that those follow. Rows are kept
+// in memory, and each change is synced to a log on disk before its response is sent. Whatever else
+// needs the private tables has a part of its own.
+part privacy, quotas, retries, scope, totals, validity
 
 import bytes
 import error
@@ -21,8 +22,6 @@ import ./tallies { Tally }
 
 const max_editions = 250
 const max_analysts = 1_000
-const member_quota = 256 << 20  // bytes of memory
-const row_overhead = 1_024      // What an edition or a submission costs, beyond its own size.
 
 pub data Form {
   owner: Text,
@@ -60,35 +59,6 @@ pub type State {
 pub State is store.Tables
 
 pub const database = saved_state.Database<State>.new()
-
-fn State.charge(edit self, member: Str, size: Int) {
-  used = (@bytes_used.get(member) else 0) + size + row_overhead
-  if used > member_quota {
-    fail error.conflict("you've used all of your storage", code: "over_quota")
-  }
-
-  @bytes_used.put(member, used)
-}
-
-// Rows are kept in memory, where short answers take many times the size of their JSON. The estimate
-// may change with the toolchain, which is harmless, since a row is never measured again.
-fn memory_of<T: Owned>(value: T) -> Int {
-  bytes.memory_size(value) else panic("a row is plain data")
-}
-
-// A tally grows when an option is first chosen. The owner pays for that, even past their quota,
-// since refusing a respondent would tell them something about the totals.
-fn State.charge_for_growth(edit self, form: Str, growth: Int) {
-  if growth == 0 { return }
-  owner = @forms.read(form, row => Text(row.owner)) else panic("a form is never removed")
-  @bytes_used.put(owner, (@bytes_used.get(owner) else 0) + growth)
-}
-
-fn State.memory_of_tally(self, form: Str, number: Int) -> Int {
-  @tallies.read((form, number), tally => memory_of(tally)) else panic("every edition has a tally")
-}
-
-fn cost_of(edition: Edition) -> Int { memory_of(edition) + memory_of(Tally(edition)) }
 
 fn State.insert_edition(edit self, form: Text, number: Int, take edition: Edition) {
   claim if (old self).has_true_rows() { @has_true_rows() }
@@ -219,171 +189,6 @@ pub fn State.submissions_of(
   owning: Owning,
 ) -> store.Iter<Text, Submission, store.InMemory, store.ByIndex<Text>> {
   @submissions.all_with_key(it => it.form, owning.form)
-}
-
-// Returns the totals across all of a form's editions.
-pub fn State.results(self, analyzing: Analyzing) -> Results {
-  spec count = @forms.row(analyzing.form)?.latest else 0
-  claim if @is_valid() {
-    result.report(
-      figure => range_list(0, count).sum(at => @recount((analyzing.form, at + 1), figure))
-    )
-  }
-
-  form = @forms.get(analyzing.form) else panic("a form is never removed")
-
-  // A request hasn't the memory for a copy of every edition's tally at once.
-  var total = Tally.empty()
-  for at in 0..form.latest {
-    invariant if @is_valid() {
-      every figure: Figure {
-        total.figure(figure)
-          == range_list(0, at).sum(done => @recount((analyzing.form, done + 1), figure))
-      }
-    }
-
-    total.merge(@tally(analyzing.form, at + 1))
-  }
-
-  Results.of(@catalog(analyzing.form), total)
-}
-
-pub fn State.edition_results(self, analyzing: Analyzing, number: Int) -> Results {
-  claim if succeeds and @is_valid() {
-    result.report(figure => @recount((analyzing.form, number), figure))
-  }
-
-  edition = error.found(@editions.get((analyzing.form, number)))
-  Results.of(Catalog.of(edition.items), @tally(analyzing.form, number))
-}
-
-// `number` is none for all editions.
-pub fn State.results_of(self, analyzing: Analyzing, number: Int?) -> Results {
-  if number is some(one) { @edition_results(analyzing, one) } else { @results(analyzing) }
-}
-
-// Returns the same results, filtered or broken down. This reads every one of the form's
-// submissions.
-pub fn State.breakdown(self, analyzing: Analyzing, number: Int?, wanted: Wanted) -> Breakdown {
-  claim if succeeds and analyzing.role is :analyst { result.hides_small_groups() }
-  claim if succeeds { result.groups_add_up() and result.whole.value.add_up() }
-  claim if succeeds and wanted.filter is some(filter) {
-    result.whole.value.report(figure => @recount_only(analyzing.form, number, filter, figure))
-  }
-
-  // Whatever an analyst asks for, they get nobody's answers, at least five people's, or
-  // everybody's.
-  claim if succeeds and analyzing.role is :analyst {
-    size = result.whole.value.submissions
-    size == 0 or size >= 5 or size == @results_of(analyzing, number).submissions
-  }
-
-  // Nor does a filter give them a group that a split would pool, unless it's everybody.
-  claim if succeeds and analyzing.role is :analyst and wanted.filter is some(filter) {
-    (size, all) = (result.whole.value.submissions, @results_of(analyzing, number))
-    size == 0 or size == all.submissions or filter.is_shown_apart(all, size)
-  }
-
-  form = analyzing.form
-  var whole = @results_of(analyzing, number)
-  catalog = if number is some(one) { Catalog.of(@edition(form, one).items) } else { @catalog(form) }
-
-  // Pooling needs its groups' sizes in advance, so a filter's totals are counted before its parts.
-  if wanted.filter is some(filter) {
-    if wanted.by is some(by) and groups.splitting_question(whole, by) is none {
-      fail breakdown.bad_split()
-    }
-
-    tally = @filtered_tally(form, number, filter)
-    filter.check_may_see(analyzing.role, tally.submissions(), whole)
-    whole = Results.of(catalog, tally)
-  }
-
-  prove whole.add_up()  // Without this step, the proof needs a long search.
-  var counting = Counting(wanted, analyzing.role, whole, catalog)
-  if wanted.has_parts() {
-    var scope = Scope(self, form, number, wanted.filter)
-    for row in @submissions.all_with_key(it => it.form, form) {
-      submission = row.value()
-      if scope.includes(self, submission) { counting.add(scope.layout, submission.answers) }
-    }
-  }
-
-  counting.finish()
-}
-
-fn State.filtered_tally(self, form: Str, number: Int?, filter: Filter) -> Tally {
-  claim every figure: Figure {
-    result.figure(figure) == @recount_only(form, number, filter, figure)
-  }
-
-  var tally = Tally.empty(), scope = Scope(self, form, number, filter)
-  spec var left = @submissions.rows_with(it => it.form, form)
-  for row in @submissions.all_with_key(it => it.form, form) {
-    invariant scope.is_for(self, form, number, filter)
-    invariant every id: Text { identical(left.get(id), _rest.rows_left().get(id)) }
-    invariant every figure: Figure {
-      tally.figure(figure) + @shares_of(left, number, filter, figure)
-        == @recount_only(form, number, filter, figure)
-    }
-
-    spec before = tally
-    submission = row.value()
-    prove submission.form == form
-    if scope.includes(self, submission) { tally.add_from_answers(scope.layout, submission.answers) }
-    prove every figure: Figure {
-      tally.figure(figure) == before.figure(figure) + @share_of(submission, number, filter, figure)
-    }
-
-    prove identical(left.get(row.key()), some(submission))
-    prove every figure: Figure {
-      @shares_of(left.without(row.key()), number, filter, figure)
-        == @shares_of(left, number, filter, figure) - @share_of(submission, number, filter, figure)
-    }
-
-    spec left = left.without(row.key())
-  }
-
-  tally
-}
-
-// Which of a form's submissions a reply counts. An edition's submissions are next to each other, so
-// it only needs one edition at a time, which is the `current` one.
-data Scope { form: Text, number: Int?, filter: Filter?, current: Int, layout: Layout }
-
-spec fn Scope.is_for(self, state: State, form: Str, number: Int?, filter: Filter?) -> Bool {
-  @form == form
-    and @number == number
-    and @filter == filter
-    and identical(state.editions.row((@form, @current)), some(@layout.edition))
-}
-
-fn Scope.new(state: State, form: Str, number: Int?, filter: Filter?) -> Scope {
-  current = number else 1
-  Scope { form, number, filter, current, layout: Layout.of(state.edition(form, current)) }
-}
-
-// If this returns true, `layout` is that of the submission's edition.
-fn Scope.includes(edit self, state: State, submission: Submission) -> Bool {
-  claim if (old self).is_for(state, old @form, old @number, old @filter) {
-    @is_for(state, old @form, old @number, old @filter)
-  }
-
-  claim if (old self).is_for(state, submission.form, @number, @filter) and @filter is some(filter) {
-    every figure: Figure {
-      state.share_of(submission, @number, filter, figure)
-        == if result { share(figure, @layout.edition, submission.answers) } else { 0 }
-    }
-  }
-
-  if @number is some(one) and submission.edition != one { return false }
-  if submission.edition != @current {
-    @current = submission.edition
-    @layout = Layout.of(state.edition(@form, @current))
-  }
-
-  filter = @filter else return true
-  filter.matches(@layout, submission.answers)
 }
 
 fn State.edition(self, form: Str, number: Int) -> Edition {
