@@ -135,6 +135,9 @@ pub fn Edition.sections(self) -> List<Section> {
   @items.filter_map(item => if item is :section(section) { some(section) } else { none })
 }
 
+// Which of a form's editions a reply covers.
+pub type Span = all_editions | edition(Int)
+
 // An edition with its two lists made once, for going through many of its submissions.
 pub type Layout {
   pub readonly edition: Edition,

@@ -4,11 +4,10 @@ part of state
 
 type PlainReply = replied(Results) | refused(error.Error)
 
-// What either route for results gives this member when it has no parameters. `number` is none for
-// all editions.
-fn State.plain_reply(self, member: Str, form: Str, number: Int?) -> PlainReply {
+// What either route for results gives this member when it has no parameters.
+fn State.plain_reply(self, member: Str, form: Str, span: Span) -> PlainReply {
   {
-    PlainReply.replied(@results_of(access.as_analyst(self, member, form), number))
+    PlainReply.replied(@results(access.as_analyst(self, member, form), span))
   } catch refusal {
     :refused(refusal)
   }
@@ -19,14 +18,14 @@ pub fn results_ignore_submissions(
   edit state: State,
   member: Str,
   form: Str,
-  number: Int?,
+  span: Span,
   id: Str,
   other: Submission,
 ) -> ProofOnly<Bool> fails nothing {
   claim result
 
-  before = state.plain_reply(member, form, number)
+  before = state.plain_reply(member, form, span)
   state.submissions.put(id, other)
-  after = state.plain_reply(member, form, number)
+  after = state.plain_reply(member, form, span)
   proof_only(identical(before, after))
 }

@@ -5,6 +5,7 @@ import server/http { Later, Request, Response, SignedIn }
 import server/verbs { Verbs }
 import ./access
 import ./breakdown { Wanted }
+import ./editions { Span }
 import ./filters { Filter }
 import ./state { database }
 
@@ -41,7 +42,7 @@ fn show(
   split: Later<Split>,
   detail: Later<Detail>,
 ) -> Response {
-  reply(caller, request, id, none, selection, split, detail)
+  reply(caller, request, id, :all_editions, selection, split, detail)
 }
 
 fn show_edition(
@@ -53,16 +54,15 @@ fn show_edition(
   split: Later<Split>,
   detail: Later<Detail>,
 ) -> Response {
-  reply(caller, request, id, number, selection, split, detail)
+  reply(caller, request, id, :edition(number), selection, split, detail)
 }
 
-// `number` is none for all editions. The JSON is written inside the read, where a large reply
-// doesn't hold up other requests.
+// The JSON is written inside the read, where a large reply doesn't hold up other requests.
 fn reply(
   caller: SignedIn<Text>,
   request: Request,
   id: Str,
-  number: Int?,
+  span: Span,
   selection: Later<Selection>,
   split: Later<Split>,
   detail: Later<Detail>,
@@ -71,13 +71,11 @@ fn reply(
     analyzing = access.as_analyst(state, caller.id, id)
     check_parameter_names(request.target())
     Selection { only } = selection.read() catch _ { fail filters.bad_filter() }
-    filter = only.map(text => Filter.of(text, state.results_of(analyzing, number)))
+    filter = only.map(text => Filter.of(text, state.results(analyzing, span)))
     Split { by } = split.read() catch _ { fail breakdown.bad_split() }
     wanted = Wanted { filter, by, per_option: detail.read().per_option == "true" }
-    if wanted.is_plain() {
-      return http.json_of(200, state.results_of(analyzing, number))
-    }
+    if wanted.is_plain() { return http.json_of(200, state.results(analyzing, span)) }
 
-    http.json(200, state.breakdown(analyzing, number, wanted).encoded(wanted))
+    http.json(200, state.breakdown(analyzing, span, wanted).encoded(wanted))
   })
 }

@@ -11,7 +11,7 @@ import server/store
 import ./access { Analyzing, Owning }
 import ./breakdown { Breakdown, Counting, Wanted }
 import ./catalog { Catalog }
-import ./editions { Edition, Layout }
+import ./editions { Edition, Layout, Span }
 import ./figures { Figure, share }
 import ./filters { Filter }
 import ./groups

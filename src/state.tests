@@ -185,7 +185,7 @@ test "a key from before keys were remembered is still taken for a repeat" {
 }
 
 fn reply_to(state: State, analyzing: Analyzing, wanted: Wanted) -> Text {
-  state.breakdown(analyzing, none, wanted).encoded(wanted)
+  state.breakdown(analyzing, :all_editions, wanted).encoded(wanted)
 }
 
 // Returns a State in which Ann has a drawn form with a few submissions, its id and its edition.
@@ -216,7 +216,8 @@ test "the results of 250 editions are read in the memory of 20" (seed: Int) {
   by: Text? = if first.questions().any(asked => asked.id == "yes_no") { "yes_no" } else { none }
   filter = by.map(question => Filter { question, option: "yes" })
   limits = tasks.Limits { memory: 20 * (memory_of(first) + state.memory_of_tally(id, 2)) }
-  counted = tasks.isolated(limits: limits, () => state.results(analyzing).submissions)
+  counted =
+    tasks.isolated(limits: limits, () => state.results(analyzing, :all_editions).submissions)
   expect counted == state.submissions.size()
   _ = tasks.isolated(limits: limits, () => reply_to(state, analyzing, Wanted {
     filter,
@@ -238,7 +239,7 @@ test "a breakdown is refused just when it's over the limit, to the byte" (seed: 
   }) fails error.Error { status: 400, .. }
 
   // One that's far too large is refused before it's been built.
-  expect state.breakdown(analyzing, none, Wanted {
+  expect state.breakdown(analyzing, :all_editions, Wanted {
     ..wanted,
     max_size: reply.size / 3,
   }) fails error.Error { status: 400, .. }

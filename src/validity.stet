@@ -20,27 +20,36 @@ spec fn State.recount(self, key: (Text, Int), figure: Figure) -> Int {
   })
 }
 
-// A figure of a reply with `only`, worked out from the form's stored submissions. `number` is none
-// for all editions.
-spec fn State.recount_only(self, form: Str, number: Int?, filter: Filter, figure: Figure) -> Int {
-  @shares_of(@submissions.rows_with(it => it.form, form), number, filter, figure)
+// The same figure of the plain results, which may be across all of the form's editions.
+spec fn State.recount_span(self, form: Str, span: Span, figure: Figure) -> Int {
+  match span {
+    :all_editions =>
+      range_list(0, @forms.row(form)?.latest else 0).sum(at => @recount((form, at + 1), figure))
+    :edition(number) => @recount((form, number), figure)
+  }
+}
+
+// A figure of a reply with `only`, worked out from the form's stored submissions.
+spec fn State.recount_only(self, form: Str, span: Span, filter: Filter, figure: Figure) -> Int {
+  @shares_of(@submissions.rows_with(it => it.form, form), span, filter, figure)
 }
 
 spec fn State.shares_of(
   self,
   rows: SpecMap<Text, Submission>,
-  number: Int?,
+  span: Span,
   filter: Filter,
   figure: Figure,
 ) -> Int {
-  rows.entry_list().sum(entry => @share_of(entry.value, number, filter, figure))
+  rows.entry_list().sum(entry => @share_of(entry.value, span, filter, figure))
 }
 
-spec fn State.share_of(self, row: Submission, number: Int?, filter: Filter, figure: Figure) -> Int {
+spec fn State.share_of(self, row: Submission, span: Span, filter: Filter, figure: Figure) -> Int {
   opaque
 
   edition = @editions.row((row.form, row.edition)) else return 0
-  is_counted = (number is none or number == row.edition) and filter.was_given(edition, row.answers)
+  is_counted = (span is :all_editions or span == :edition(row.edition))
+    and filter.was_given(edition, row.answers)
   if is_counted { share(figure, edition, row.answers) } else { 0 }
 }
 
