@@ -80,19 +80,13 @@ pub fn Counting.new(
   claim if succeeds and role is :analyst { result.hides_small_groups() }
   claim if succeeds { identical(result.totals(), whole) }
 
-  groups: List<Group> = if wanted.by is some(by) { groups_for(role, whole, by) } else { [] }
-  room = Room(wanted.max_size, whole, catalog, groups.size)
-  Counting { wanted, catalog, whole, groups: groups.map(group => GroupTally { group }), room }
-}
-
-fn groups_for(role: Role, whole: Results, by: Str) -> List<Group> {
-  claim if succeeds and role is :analyst { groups.hide_small_ones(result) }
-
-  question = groups.splitting_question(whole, by) else fail bad_split()
-  match role {
-    :owner => groups.listed(question)
-    :analyst => groups.pooled(groups.listed(question))
+  shown: List<Group> = match wanted.by {
+    some(by) => groups.split(role, whole, by) else fail bad_split()
+    none => []
   }
+
+  room = Room(wanted.max_size, whole, catalog, shown.size)
+  Counting { wanted, catalog, whole, groups: shown.map(group => GroupTally { group }), room }
 }
 
 pub fn bad_split() -> error.Error {

@@ -40,9 +40,8 @@ pub fn Filter.matches(self, layout: Layout, answers: Answers) -> Bool {
 pub fn Filter.is_shown_apart(self, all: Results, size: Int) -> Bool {
   claim if result { size >= 5 }
 
-  question = groups.splitting_question(all, @question) else return false
-  groups.pooled(groups.listed(question))
-    .any(group => group.heading == :answered(@option) and group.submissions == size)
+  shown = groups.split(:analyst, all, @question) else return false
+  shown.any(group => group.heading == :answered(@option) and group.submissions == size)
 }
 
 // An analyst is refused any group that a split would pool, since even a large one could be taken

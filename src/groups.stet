@@ -1,7 +1,9 @@
 // Which groups a reply has when its submissions are split by a question, and which of them an
 // analyst only sees pooled.
+import ./access { Role }
 import ./answers { Kept }
 import ./editions { Layout }
+import ./questions { yes_no_option }
 import ./results { QuestionResult, Results }
 import ./sheets
 
@@ -13,6 +15,17 @@ pub type Heading = answered(Text) | skipped | never_asked | pooled
 // Only an option's group has a label.
 pub data Group { heading: Heading, label: Text? = none, submissions: Size }
 
+// Returns the groups that this role sees, or none unless these results can be split by `by`.
+pub fn split(role: Role, results: Results, by: Str) -> List<Group>? {
+  claim if role is :analyst and result is some(groups) { hide_small_ones(groups) }
+
+  all = listed(try splitting_question(results, by))
+  match role {
+    :owner => all
+    :analyst => pooled(all)
+  }
+}
+
 // Returns none unless these results can be split by this question.
 pub fn splitting_question(results: Results, id: Str) -> read QuestionResult? {
   question = try results.questions.first_where(row => row.id == id)
@@ -20,7 +33,7 @@ pub fn splitting_question(results: Results, id: Str) -> read QuestionResult? {
 }
 
 // Returns the groups that the owner sees. The question's totals already say how large each is.
-pub fn listed(question: QuestionResult) -> List<Group> {
+fn listed(question: QuestionResult) -> List<Group> {
   answered = (question.options else []).map(option => Group {
     heading: :answered(option.id),
     label: option.label,
@@ -41,7 +54,7 @@ pub spec fn hide_small_ones(groups: [Group]) -> Bool {
 }
 
 // Returns the groups that an analyst sees.
-pub fn pooled(groups: [Group]) -> List<Group> {
+fn pooled(groups: [Group]) -> List<Group> {
   claim hide_small_ones(result)
   claim every group in result { group.heading is :pooled or group.submissions >= 5 }
   claim result.sum(group => group.submissions) == groups.sum(group => group.submissions)
@@ -69,7 +82,7 @@ pub fn heading_of(by: Str, layout: Layout, values: Kept) -> Heading {
   question = layout.questions.first_where(asked => asked.id == by) else return :never_asked
   match sheets.stored_outcome(question, Kept(), values) {
     :answered(:choice(option)) => :answered(option)
-    :answered(:yes_no(is_yes)) => :answered(if is_yes { "yes" } else { "no" })
+    :answered(:yes_no(is_yes)) => :answered(yes_no_option(is_yes))
     :skipped => :skipped
     :never_asked => :never_asked
     else => panic("a choice or a yes-or-no keeps its type in every edition")

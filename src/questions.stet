@@ -71,6 +71,11 @@ pub fn Kind.options(self) -> [Option] {
   }
 }
 
+// Results count a `yes_no` question as if it had two options. This returns an answer's option id.
+pub fn yes_no_option(is_yes: Bool) -> Str {
+  if is_yes { "yes" } else { "no" }
+}
+
 // Returns whether any answer at all is within the limits.
 pub fn Kind.can_be_answered(self) -> Bool {
   match self {

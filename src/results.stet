@@ -3,7 +3,7 @@ import json { Json }
 import ./catalog { Catalog, KnownQuestion, KnownSection }
 import ./figures { Count, Figure }
 import ./number
-import ./questions { Type }
+import ./questions { Type, yes_no_option }
 import ./tallies { QuestionTally, SectionTally, SheetTally, Spread, Tally }
 
 pub data OptionResult { id: Text, label: Text, count: Int }
@@ -191,7 +191,7 @@ fn question_result(id: Str, known: KnownQuestion, tally: SheetTally) -> Question
 
 fn option_results(known: KnownQuestion, counted: QuestionTally) -> List<OptionResult>? {
   labels: Map<Text, Text> = match known.answer_type {
-    :yes_no => Map.of_pairs([("yes", "Yes"), ("no", "No")])
+    :yes_no => Map.of_pairs([(yes_no_option(true), "Yes"), (yes_no_option(false), "No")])
     :choice | :choices => known.options
     :text | :number | :date | :list => return none
   }

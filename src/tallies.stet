@@ -13,7 +13,7 @@ import ./figures { Count, Figure, answer_share, one_if, question_share, share }
 import ./meaning { entries_of }
 import ./number { Number }
 import ./order { has_id, never_look_ahead }
-import ./questions { Question }
+import ./questions { Question, yes_no_option }
 import ./sheets { Outcome, Sheet }
 import ./soundness
 import ./submissions { Accepted, Answers }
@@ -91,7 +91,7 @@ fn QuestionTally.summarize(edit self, answer: Answer) {
   }
 
   match answer {
-    :yes_no(is_yes) => @pick(if is_yes { "yes" } else { "no" })
+    :yes_no(is_yes) => @pick(yes_no_option(is_yes))
     :choice(option) => @pick(option)
     :choices(options) => for at, option in options {
       invariant every id: Text {
