@@ -27,6 +27,12 @@ pub fn Wanted.is_plain(self) -> Bool { @filter is none and not @has_parts() }
 
 pub fn Wanted.has_parts(self) -> Bool { @by is not none or @per_option }
 
+// Fails unless these results list what the filter and the split name.
+pub fn Wanted.check_is_listed(self, all: Results) {
+  if @filter is some(filter) { filter.check_is_listed(all) }
+  if @by is some(by) and groups.splitting_question(all, by) is none { fail bad_split() }
+}
+
 pub type GroupKind = answered | skipped | never_asked | pooled
 pub data GroupResult { kind: GroupKind, option: Text?, label: Text?, results: Results }
 pub data Breakdown is Json { whole: format.Flat<Results>, groups: List<GroupResult>? }
@@ -81,7 +87,7 @@ pub fn Counting.new(
   claim if succeeds { identical(result.totals(), whole) }
 
   shown: List<Group> = match wanted.by {
-    some(by) => groups.split(role, whole, by) else fail bad_split()
+    some(by) => groups.split(role, whole, by) else panic("by is checked before anything is counted")
     none => []
   }
 

@@ -10,12 +10,15 @@ import ./submissions { Answers }
 // `option` is an option's id, or "yes" or "no".
 pub data Filter { question: Text, option: Text }
 
-// Reads a text such as "dept:sales", and fails unless `all` lists that group.
-pub fn Filter.of(only: Str, all: Results) -> Filter {
-  (id, some(option)) = only.cut(':') else fail bad_filter()
-  question = groups.splitting_question(all, id) else fail bad_filter()
-  if not (question.options else []).any(listed => listed.id == option) { fail bad_filter() }
-  Filter { question: id, option }
+// Reads a text such as "dept:sales". "dept" is read as "dept:", which no results list.
+pub fn Filter.of(only: Str) -> Filter {
+  (question, option) = only.cut(':')
+  Filter { question, option: option else "" }
+}
+
+pub fn Filter.check_is_listed(self, all: Results) {
+  question = groups.splitting_question(all, @question) else fail bad_filter()
+  if not (question.options else []).any(listed => listed.id == @option) { fail bad_filter() }
 }
 
 pub fn bad_filter() -> error.Error {

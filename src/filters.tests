@@ -18,25 +18,30 @@ fn blank_results() -> Results {
   Results.of(Catalog.of(edition(sample_items()).items), Tally.empty())
 }
 
+fn listed_filter(only: Str) -> Filter {
+  filter = Filter.of(only)
+  filter.check_is_listed(blank_results())
+  filter
+}
+
 test "a filter names a listed option of a choice or a yes-or-no" {
   (id, option) = each(("car", "red"), ("drives", "yes"), ("drives", "no"), ("lunch", "skipped"))
-  expect Filter.of("{id}:{option}", blank_results()) == Filter { question: id, option }
+  expect listed_filter("{id}:{option}") == Filter { question: id, option }
 }
 
 test "any other filter is refused" {
-  all = blank_results()
   for only in [
     "", ":", "car", "car:", ":red", "car:red:blue", "car:Red", "car:red ", "car:eaten",
     "car:skipped", "car:never_asked", "drives:true", "paints:red", "paint:red", "is_dry:yes",
   ] {
-    expect Filter.of(only, all) fails error.Error { status: 400, .. }
+    expect listed_filter(only) fails error.Error { status: 400, .. }
   }
 }
 
 test "a filter matches just its own answer to its own question" {
   layout = Layout.of(edition(sample_items()))
   all = ["drives:yes", "drives:no", "car:red", "car:blue", "lunch:eaten", "lunch:skipped"].map(
-    only => Filter.of(only, blank_results())
+    only => listed_filter(only)
   )
 
   var answers = Answers { values: Kept(), entries: Map() }
@@ -58,7 +63,7 @@ fn sizes_refused(role: Role, submissions: Int) -> List<Int> {
       OptionResult { id: "blue", label: "Blue", count: submissions - size },
     ]
 
-    Filter.of("car:red", all).check_may_see(role, size, all) catch _ { return true }
+    Filter.of("car:red").check_may_see(role, size, all) catch _ { return true }
     false
   })
 }

@@ -71,9 +71,16 @@ fn reply(
     analyzing = access.as_analyst(state, caller.id, id)
     check_parameter_names(request.target())
     Selection { only } = selection.read() catch _ { fail filters.bad_filter() }
-    filter = only.map(text => Filter.of(text, state.results(analyzing, span)))
-    Split { by } = split.read() catch _ { fail breakdown.bad_split() }
-    wanted = Wanted { filter, by, per_option: detail.read().per_option == "true" }
+    filter = only.map(text => Filter.of(text))
+    wanted = {
+      Split { by } = split.read() catch _ { fail breakdown.bad_split() }
+      Wanted { filter, by, per_option: detail.read().per_option == "true" }
+    } catch refusal {
+      // A filter that isn't listed is refused ahead of the other parameters.
+      if filter is some(given) { given.check_is_listed(state.results(analyzing, span)) }
+      fail refusal
+    }
+
     if wanted.is_plain() { return http.json_of(200, state.results(analyzing, span)) }
 
     http.json(200, state.breakdown(analyzing, span, wanted).encoded(wanted))

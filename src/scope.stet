@@ -74,3 +74,11 @@ fn State.filtered_tally(self, form: Str, span: Span, filter: Filter) -> Tally {
 
   tally
 }
+
+fn State.count_parts(self, form: Str, span: Span, filter: Filter?, edit counting: Counting) {
+  var scope = Scope(self, form, span, filter)
+  for row in @submissions.all_with_key(it => it.form, form) {
+    submission = row.value()
+    if scope.includes(self, submission) { counting.add(scope.layout, submission.answers) }
+  }
+}

@@ -14,7 +14,6 @@ import ./catalog { Catalog }
 import ./editions { Edition, Layout, Span }
 import ./figures { Figure, share }
 import ./filters { Filter }
-import ./groups
 import ./meaning { obey_edition }
 import ./results { Results }
 import ./submissions { Accepted, Answers }

@@ -73,30 +73,34 @@ pub fn State.breakdown(self, analyzing: Analyzing, span: Span, wanted: Wanted) -
     size == 0 or size == all.submissions or filter.is_shown_apart(all, size)
   }
 
-  form = analyzing.form
-  var whole = @results(analyzing, span)
-  catalog = @catalog_of(form, span)
-
-  // Pooling needs its groups' sizes in advance, so a filter's totals are counted before its parts.
-  if wanted.filter is some(filter) {
-    if wanted.by is some(by) and groups.splitting_question(whole, by) is none {
-      fail breakdown.bad_split()
-    }
-
-    tally = @filtered_tally(form, span, filter)
-    filter.check_may_see(analyzing.role, tally.submissions(), whole)
-    whole = Results.of(catalog, tally)
-  }
-
+  catalog = @catalog_of(analyzing.form, span)
+  whole = @whole_of(analyzing, span, wanted, catalog)
   prove whole.add_up()  // Without this step, the proof needs a long search.
   var counting = Counting(wanted, analyzing.role, whole, catalog)
   if wanted.has_parts() {
-    var scope = Scope(self, form, span, wanted.filter)
-    for row in @submissions.all_with_key(it => it.form, form) {
-      submission = row.value()
-      if scope.includes(self, submission) { counting.add(scope.layout, submission.answers) }
-    }
+    @count_parts(analyzing.form, span, wanted.filter, edit counting)
   }
 
   counting.finish()
+}
+
+// Returns the results that a breakdown takes apart, which are the filter's if there is one. They're
+// counted before its parts, since pooling needs its groups' sizes in advance.
+fn State.whole_of(
+  self,
+  analyzing: Analyzing,
+  span: Span,
+  wanted: Wanted,
+  catalog: Catalog,
+) -> Results {
+  all = Results.of(catalog, @tally_of(analyzing.form, span))
+
+  // This comes first, so that a bad parameter is refused ahead of a small group, and without
+  // reading any submission.
+  wanted.check_is_listed(all)
+
+  filter = wanted.filter else return all
+  tally = @filtered_tally(analyzing.form, span, filter)
+  filter.check_may_see(analyzing.role, tally.submissions(), all)
+  Results.of(catalog, tally)
 }
