@@ -2,12 +2,9 @@
 """Asks the built server for breakdowns at their real size, and prints how long each took."""
 import random
 import sys
-import threading
-import time
-from concurrent.futures import ThreadPoolExecutor
 
 sys.dont_write_bytecode = True
-from client import call, form, median_time, options, publish, question, section, send, serve, submit, submit_all
+from client import call, delay_beside, form, median_time, options, publish, question, section, send, serve, submit, submit_all
 
 
 def is_too_large(page, name):
@@ -56,31 +53,17 @@ def ordinary_survey():
     assert call("GET", filtered, None, 200, "a group of them all")["groups"] == groups
 
     for read in [page, filtered]:
-        one_read = median_time(lambda: call("GET", read, None, 200), 5)
-        assert one_read < 1, one_read
-        breakdowns_hold_up_nobody(path, read, one_read)
+        breakdowns_hold_up_nobody(path, read)
 
 
-def breakdowns_hold_up_nobody(path, page, one_read):
-    done = threading.Event()
+def breakdowns_hold_up_nobody(path, page):
+    def read_breakdown():
+        reply = call("GET", page, None, 200)
+        assert sum(group["results"]["submissions"] for group in reply["groups"]) == reply["submissions"]
 
-    def keep_reading():
-        while not done.is_set():
-            reply = call("GET", page, None, 200)
-            assert sum(group["results"]["submissions"] for group in reply["groups"]) == reply["submissions"]
-
-    quiet = median_time(lambda: submit(path, {}, 201), 31)
-    with ThreadPoolExecutor(3) as pool:
-        readers = [pool.submit(keep_reading) for _ in range(3)]
-        try:
-            time.sleep(one_read)
-            busy = median_time(lambda: submit(path, {}, 201), 301)
-        finally:
-            done.set()
-        for reader in readers:
-            reader.result()
-    print(f"a submission: {quiet:.3f} s, and {busy:.3f} s beside breakdowns of {one_read:.3f} s")
-    assert busy - quiet < one_read / 4
+    one_read = median_time(read_breakdown, 5)
+    assert one_read < 1, one_read
+    assert delay_beside(read_breakdown, one_read, path, 301) < one_read / 4
 
 
 def most_rows():
@@ -126,7 +109,9 @@ def longest_labels():
 
     path = publish(draft(1))
     for number in range(2, 157):
-        call("POST", path + "/editions", draft(number), 201)
+        call("POST", path + "/editions", draft(number), 201, "last long edition" if number == 156 else None)
+    rows = call("GET", path + "/results", None, 200, "longest results")["questions"]
+    assert len(rows[0]["options"]) == 156 * 64
     assert is_too_large(path + "/results?by=q", "longest results")
     assert is_too_large(path + "/results?per_option=true", "longest results")
     assert is_too_large(path + "/results?only=q:o1_0", "longest results")

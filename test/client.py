@@ -5,7 +5,9 @@ import json
 import os
 import statistics
 import subprocess
+import threading
 import time
+from concurrent.futures import ThreadPoolExecutor
 
 token = ""
 
@@ -83,6 +85,31 @@ def median_time(action, count):
         action()
         times.append(time.monotonic() - began)
     return statistics.median(times)
+
+
+def delay_beside(load, one_load, path, count):
+    """Returns how much longer a submission takes while three callers repeat `load`.
+
+    `one_load` is how long that takes alone, and `count` is how many submissions to time beside it.
+    """
+    done = threading.Event()
+
+    def keep_loading():
+        while not done.is_set():
+            load()
+
+    quiet = median_time(lambda: submit(path, {}, 201), 31)
+    with ThreadPoolExecutor(3) as pool:
+        callers = [pool.submit(keep_loading) for _ in range(3)]
+        try:
+            time.sleep(one_load)
+            busy = median_time(lambda: submit(path, {}, 201), count)
+        finally:
+            done.set()
+        for caller in callers:
+            caller.result()
+    print(f"a submission: {quiet:.3f} s, and {busy:.3f} s beside {load.__name__}, which takes {one_load:.3f} s")
+    return busy - quiet
 
 
 def sign_up(name):

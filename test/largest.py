@@ -2,17 +2,17 @@
 """Sends the built server the largest requests that its limits allow, and prints how long each took."""
 import json
 import sys
-import threading
-import time
 
 sys.dont_write_bytecode = True
-from client import call, encode, form, median_time, publish, question, send, serve, sign_up, submit
+from client import (
+    call, delay_beside, encode, form, median_time, options, publish, question, section, send, serve, sign_up, submit,
+)
 
 MAX_BODY = 262_144
 
 
 def repeated(*questions):
-    return form(question("l", "list"), {"id": "s", "label": "S", "for_each": "l", "questions": questions})
+    return form(question("l", "list"), section("s", "l", questions))
 
 
 def most_problems():
@@ -34,10 +34,9 @@ def most_answers():
 
 
 def most_tests():
-    options = [{"id": f"o{i}", "label": "O"} for i in range(500)]
     test = {"test": {"question": "c", "is": "chosen", "option": "o499"}}
     draft = repeated(question("q", "text", show_if={"any": [test] * 4_400}))
-    draft["items"].insert(0, {"question": question("c", "choices", options=options)})
+    draft["items"].insert(0, {"question": question("c", "choices", options=options(500))})
     path = publish(draft, "most tests")
     submit(path, {"c": [f"o{i}" for i in range(100)], "l": ["x"] * 100}, 201, "most tests, for 100 items")
 
@@ -65,8 +64,7 @@ def most_editions():
 
 
 def most_options():
-    options = [{"id": f"{i}", "label": "O"} for i in range(499)]
-    draft = form(*[question(f"q{i}", "choice", options=options) for i in range(20)])
+    draft = form(*[question(f"q{i}", "choice", options=options(499, prefix="")) for i in range(20)])
     path = publish(draft)
     for number in range(2, 251):
         call("POST", path + "/editions", draft, 201, "last edition of options" if number == 250 else None)
@@ -76,41 +74,11 @@ def most_options():
 
 def drafts_hold_up_nobody(path):
     """A tiny draft is checked against every edition, and can be refused any number of times."""
-    small, done = publish(form()), threading.Event()
-
     def send_draft():
         call("POST", path + "/editions", form(question("q0", "text")), 422)
 
-    def keep_sending():
-        while not done.is_set():
-            send_draft()
-
     one_draft = median_time(send_draft, 5)
-    quiet = median_time(lambda: submit(small, {}, 201), 31)
-    senders = [threading.Thread(target=keep_sending) for _ in range(3)]
-    for sender in senders:
-        sender.start()
-    try:
-        time.sleep(one_draft)
-        busy = median_time(lambda: submit(small, {}, 201), 31)
-    finally:
-        done.set()
-        for sender in senders:
-            sender.join()
-    print(f"a submission: {quiet:.3f} s, and {busy:.3f} s beside drafts of {one_draft:.3f} s")
-    assert busy - quiet < one_draft / 2
-
-
-def longest_labels():
-    def draft(number):
-        options = [{"id": f"o{number}_{i}", "label": "😀" * 1_000} for i in range(64)]
-        return form(question("q", "choice", options=options))
-
-    path = publish(draft(1))
-    for number in range(2, 157):
-        call("POST", path + "/editions", draft(number), 201, "last long edition" if number == 156 else None)
-    rows = call("GET", path + "/results", None, 200, "longest results")["questions"]
-    assert len(rows[0]["options"]) == 156 * 64
+    assert delay_beside(send_draft, one_draft, publish(form()), 31) < one_draft / 2
 
 
 def whole_quota():
@@ -125,4 +93,4 @@ def whole_quota():
 
 
 serve([whole_quota], DATA="small", STET_MEMORY="768M")
-serve([most_problems, most_answers, most_tests, deepest_condition, most_editions, most_options, longest_labels])
+serve([most_problems, most_answers, most_tests, deepest_condition, most_editions, most_options])

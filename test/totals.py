@@ -12,14 +12,21 @@ DRAFT = encode(form(question("y", "yes_no"), question("l", "list"), section("s",
 ENTRIES = [{asked["id"]: IDS[at:at + 100] for asked in INSIDE} for at in range(0, 500, 100)]
 
 
-def answer(edition):
-    act_as(cy)
+def answer(respondent, path, edition):
+    act_as(respondent)
     submit(path, {"y": True, "l": ["x"] * 5, "s": ENTRIES}, 201, edition=edition)
-    act_as(ann)
 
 
-def check_results(count):
-    for reader in [bob, ann]:
+def add_edition(owner, path):
+    """Returns False once the owner's quota is used up."""
+    act_as(owner)
+    status, body = send("POST", path + "/editions", DRAFT)
+    assert status == 201 or json.loads(body)["error"] == "over_quota", (status, body)
+    return status == 201
+
+
+def check_results(readers, path, count):
+    for reader in readers:
         act_as(reader)
         whole = call("GET", path + "/results", None, 200, f"{count} editions")
         [inside] = whole["sections"]
@@ -35,18 +42,22 @@ def check_results(count):
         assert call("GET", path + "/results?per_option=true", None, 200) == whole
 
 
-with running():
-    bob, cy, ann = sign_up("bob"), sign_up("cy"), sign_up("ann")
-    path, editions = publish(DRAFT), 1
-    assert send("PUT", path + "/analysts/bob", None)[0] == 204
-    answer(1)
-    while (reply := send("POST", path + "/editions", DRAFT))[0] == 201:
-        editions += 1
-        answer(editions)
-        if editions == 123:
-            check_results(editions)
-    assert json.loads(reply[1])["error"] == "over_quota" and editions > 123, (editions, reply)
-    check_results(editions)
+def main():
+    with running():
+        bob, cy, ann = sign_up("bob"), sign_up("cy"), sign_up("ann")
+        path, editions = publish(DRAFT), 1
+        assert send("PUT", path + "/analysts/bob", None)[0] == 204
+        answer(cy, path, 1)
+        while add_edition(ann, path):
+            editions += 1
+            answer(cy, path, editions)
+            if editions == 123:
+                check_results([bob, ann], path, editions)
+        assert editions > 123, editions
+        check_results([bob, ann], path, editions)
 
-with running():
-    check_results(editions)
+    with running():
+        check_results([bob, ann], path, editions)
+
+
+main()
