@@ -1,34 +1,58 @@
 # Branching Form Builder
 
-An HTTP service for an office's questionnaires. Owners build forms with typed questions, conditions and repeating sections. Respondents get back every problem with its exact place. Analysts read totals across editions, with answered, skipped and never asked counted apart.
+This is an HTTP service for an office's questionnaires. A form's owner writes its questions, which can be hidden by earlier answers or repeated for each item in a list. Respondents send their answers, and are told every problem and its exact place. The owner, and any members whom they name as analysts, read the totals. Those tell people who skipped a question from people who were never asked it, and carry on across the form's editions, which are its published versions.
 
 ## Running it
+
+Build the server and start it:
 
     stet build
     tmp/main
 
-It listens on http://127.0.0.1:8080 and keeps its data in data/. `HOST`, `PORT` and `DATA` change those, and `HOSTS` lists the names that it answers to. Anyone who can reach it can sign up.
+It listens on http://127.0.0.1:8080 and keeps its data in data/. `HOST`, `PORT` and `DATA` change those, and `HOSTS` lists the names that it answers to. Anyone who can reach it can sign up, and is then a member.
 
-This signs up, publishes [a form](examples/family.json), answers it twice and reads the totals:
+In another terminal, run this from the project's folder. It needs curl and Python. It signs up, publishes [a form for a family day](examples/family.json), answers it and reads the totals of one question.
 
 ```sh
 URL=http://127.0.0.1:8080
-field() { python3 -c "import json, sys; print(json.load(sys.stdin)['$1'])"; }
-TOKEN=$(curl -s $URL/join --json '{"name": "ann", "password": "a long password"}' | field token)
-api() { curl -s -H "Authorization: Bearer $TOKEN" "$@"; echo; }
-FORM=$URL/forms/$(api $URL/forms --json @examples/family.json | field id)
+pick() { python3 -c "import json, sys; reply = json.load(sys.stdin); print($1)"; }
+TOKEN=$(curl -s $URL/join --json '{"name": "ann", "password": "a long password"}' | pick "reply['token']")
+api() { curl -s -H "Authorization: Bearer $TOKEN" "$@"; }
+FORM=$URL/forms/$(api $URL/forms --json @examples/family.json | pick "reply['id']")
+submit() { api $FORM/submissions --json "{\"edition\": 1, \"answers\": $1}"; }
 
-# 422, with problems at child[0].age and child[1].school
-api $FORM/submissions --json '{"edition": 1, "answers":
-  {"has_children": true, "children": ["Al", "Bea"], "child": [{"age": -1}, {"age": 7}]}}'
+# This one is refused: Al's age is below 0, and Bea is old enough to need a school.
+submit '{"has_children": true, "children": ["Al", "Bea"], "child": [{"age": -1}, {"age": 7}]}' |
+  pick "'problems:', [problem['path'] for problem in reply['problems']]"
 
-# 201, with "dropped": ["children"], since that question is hidden
-api $FORM/submissions --json '{"edition": 1, "answers": {"has_children": false, "children": ["Al"]}}'
+# These three are saved.
+for answers in \
+  '{"has_children": true, "children": ["Al"], "child": [{"age": 4}], "games": true}' \
+  '{"has_children": true, "children": ["Cy"], "child": [{"age": 2}]}' \
+  '{"has_children": false, "games": true}'
+do submit "$answers" | pick "'dropped:', reply['dropped']"; done
 
-api $FORM/results
-api "$FORM/results?by=has_children"
-api "$FORM/results?only=has_children:no"
+api $FORM/results |
+  pick "*[{name: row[name] for name in ['id', 'answered', 'skipped', 'never_asked']}
+    for row in reply['questions'] if row['id'] == 'games']"
 ```
+
+It prints:
+
+```text
+problems: ['child[0].age', 'child[1].school']
+dropped: []
+dropped: []
+dropped: ['games']
+{'id': 'games', 'answered': 1, 'skipped': 1, 'never_asked': 1}
+```
+
+The form asks about the games only if you're bringing children, and the last line says what came of that question:
+- The first person **answered** it.
+- The second was shown it and left it blank, so they **skipped** it.
+- The third has no children, so it was hidden and they were **never asked**. They sent an answer anyway, which wasn't stored, and `dropped` told them so.
+
+The three counts add up to the three saved submissions.
 
 ## Routes
 
@@ -95,49 +119,42 @@ An analyst reads totals, and never a single submission or anything written as a 
 
 An analyst who asks with `only` for a group that `by` alone would pool, on that question and in those results, gets 403 `small_group`. That includes a group of five or more that joins a small pool, but not one that's empty or holds all of the submissions. With `only` and `by`, groups are pooled by their sizes among the submissions that `only` keeps.
 
-Totals stay up to date however few the submissions. **Pooling guards a single reply, and someone who compares several replies may still work out more,** such as one submission's choices and numbers. Even one reply shows a choice or a number that only one person gave, as when an edition has a single submission, or a `per_option` entry has a single item. And an analyst can pad a small group with submissions of their own, and then read it.
+Totals stay up to date however few the submissions. **Pooling guards a single reply, and someone who compares several replies may still work out more,** such as one submission's choices and numbers, and whether its text or date met a condition. Even one reply shows a choice or a number that only one person gave, as when an edition has a single submission, or a `per_option` entry has a single item. And an analyst can pad a small group with submissions of their own, and then read it.
 
 ## What's proved, and what's only tested
 
-The rules below are proved for every input. In them, "hidden" has a definition of its own in src/meaning.stet, which calls none of the code that evaluates conditions. They share two gaps:
-- They don't promise a reply. A request may still run out of time or memory. That the largest forms' plain results don't is only tested.
-- It's only tested that a route acts on what was asked: that it passes on the right caller, form, edition, answers and parameters, such as `only`, and sends the outcome back unchanged.
+`stet prove` checks the proofs, which hold for every input. `stet test --scripts` runs the tests, which try examples and random forms. Three things are outside all of the proofs:
+- They don't promise a reply, since a request may run out of time or memory. It's only tested that the largest forms' plain results don't.
+- It's only tested that a route passes on the right caller, form, edition, answers and parameters, and sends the outcome back unchanged.
+- They show that stored data which starts empty stays right. Nothing checks that of a data folder as it's opened.
 
-**Conditions.** In every edition, a condition refers only to earlier questions, outside any section or in its own. That legal forms are accepted, and the problems of those that aren't, are only tested.
+**Forms.** It's proved that a condition refers only to earlier questions, outside any section or in its own. It's only tested that legal forms are accepted, that the others get the right problems, and that an id keeps its meaning across editions.
 
-**Hidden questions aren't required.** A question that's reported as required is shown, and so are its section and item, however the submission's other problems are then corrected. A submission is accepted if it answers each required question that's shown, keeps to the limits of those that are shown, has no more entries than items, and names nothing that the edition lacks. What it sends to a hidden question or section makes no difference.
-
-**Every problem is reported.** A submission is refused exactly when it has a problem. It then gets the path and the code of each, and no others, in the form's order. src/faults.stet defines those, including each type's limits. A question that goes unchecked because it's hidden stays hidden after any correction. These are only tested:
-- Parsing a number or a date, telling what's blank, finding a section's list of entries, and counting the items of a list that may yet be hidden. The proofs share those with the code.
-- That a condition which refers to a wrong answer is still decided if its other parts settle it. The proofs would let it wait for the correction.
+**Checking a submission.** It's proved that a submission is refused exactly when it has a problem, and is then given the place and the code of each, in the form's order. A hidden question is never required, and what's sent to it makes no difference. That stays true however the other problems are corrected. These are only tested:
+- Reading numbers, dates, blanks and a section's entries, and counting the items of a list that may yet be hidden.
+- That a condition which refers to a wrong answer is still decided if its other parts settle it.
 - The problems' messages, and the `dropped` list.
 
-**Answers to hidden questions aren't stored.** An accepted submission has just the answers that were sent to shown questions, and its row has those and no others. No route can store a row that answers a hidden question or section, or lacks a required answer. That rests on one check at each write, that the answers were reviewed against the stored edition. That dropped and refused answers reach no other file, nor the log, and that not even a hash of a dropped one is kept, are only tested.
+**What's stored.** It's proved that a stored submission has just the answers that were sent to shown questions, with every required one. That rests on a check at each write that they were checked against the stored edition. It's proved, and also checked at each write, that editions and submissions never change or disappear, that each submission is counted once, and that only its owner changes a form. These are only tested:
+- That nothing is lost in a crash, a full disk, a retry or a race, and that `already_done` is given just for a submission that's stored.
+- That dropped and refused answers reach no other file or the log, and that not even a hash of a dropped one is kept.
 
-**Results.** For each question outside a section, the three counts add up to the number of submissions, and inside one, to its items. Answered, skipped and never asked, the options' counts, the numbers' sums, and a section's `shown`, `never_shown` and `items` each equal a recount of the stored submissions, for one edition and across all of them. A question that an edition lacks counts as never asked. src/figures.stet defines the recount. Minimums and maximums, writing a sum as digits, labels, and that every question and option has its row are only tested.
+**Results.** It's proved that answered, skipped and never asked add up to the submissions, or inside a section to its items. Every count and sum equals a recount of the stored submissions, for one edition and across all of them. Minimums, maximums, labels, writing a sum as digits, and that every question and option has its row are only tested.
 
-**Breakdowns.** In every group, the three counts add up to its submissions, or inside a section or one of its `per_option` entries, to its items. Counting a submission adds all of it to one group, and nothing to any other. An analyst is given no group of fewer than five submissions, unless it's the only group. That rests on one check in every split, that each group has as many submissions as the running totals said. These are only tested:
-- That the figures shown for a group equal a recount of its own submissions, so that the groups add up to the whole, and an only group holds them all.
+**Breakdowns.** It's proved that the three counts add up in every group and `per_option` entry, and that counting a submission adds it to exactly one group. An analyst gets no group of fewer than five, unless it's the only one. That rests on a check in every split that each group is as large as the running totals said. These are only tested:
+- That a group's figures equal a recount of its submissions, so that the groups add up to the whole, and a lone group holds them all.
 - That items go to the right option, and that `per_option` entries add up to their section.
-- Which group joins a small pool, the order and the labels, the refusals, the 16 MiB limit and the speed.
+- Which group joins a small pool, the order, the labels, the refusals, the 16 MiB limit and the speed.
 
-**One group alone.** Of the submissions that are found for the form, `only` counts each one that gave that answer once, and no other. Its counts and sums equal a recount of those, for one edition and across all of them. The three counts add up to its submissions, or inside a section to its items. Whatever an analyst asks for, the reply as a whole counts no submission, at least five, or all that those results have. Unless it's none or all, the pooling that `by` uses leaves that group out of the pool. These are only tested:
-- That all of the form's submissions are found. The proof looks them up in the same index as the code.
-- Reading the question and the option from `only`, which names and values are refused, and the order of the refusals.
-- That an analyst is refused just the groups that a reply with `by` pools. The proof shares the listing and pooling of groups with the code.
-- That `by` and `per_option` break down the same submissions as `only` keeps.
-- Whatever is only tested of plain results, and the order, the 16 MiB limit and the speed.
+**One group alone.** It's proved that `only` counts just the submissions that gave that answer, once each, with the same promises and gaps as plain results. Whatever an analyst asks for, the reply counts no submission, at least five, or all of them. Unless it's none or all, it's a group that the pooling code leaves out of the pool. These are only tested:
+- That all of the form's submissions are found, and that `by` and `per_option` then break down the same ones.
+- That an analyst is refused just the groups that a reply with `by` pools.
+- Reading `only`, the refusals and their order, the order of the reply, the 16 MiB limit and the speed.
 
-The proofs about stored rows and the recount start from an empty store, and show that every route keeps them true. Nothing checks them of a data folder as it's opened.
+**Who reads what.** It's proved that permission to read submissions goes only to the form's owner, and to read totals only to its owner and analysts, who are never taken for the owner. Plain results and their refusals don't read the stored submissions. In any totals, a text, a date or a list adds nothing to its question but 1 to `answered`. It's only tested that nothing else tells an analyst what was written, that no owner or analyst can tell who sent a submission, and that a form's id stays out of the log. Totals can still give things away, as "What an analyst sees" explains.
 
-**Nothing is changed or lost.** No route changes or removes an edition or a submission, stores a submission without counting it once, or lets anyone but the owner change a form. These are also checked at every write. Surviving crashes, a full disk, retries and races is only tested.
+**Speed and limits.** It's proved that the questions of all of a form's editions are never gathered during a write, where other writers would wait. That a refused draft doesn't slow other people is only tested, as are the quotas and the other limits.
 
-**Who reads what.** The permission to read submissions is given only for the form's owner, and the one to read totals only for its owner and analysts. An analyst is never taken for the owner. Results with none of the three parameters, and their refusals, don't read the stored submissions. A breakdown or a reply with `only` does, but there too an answer that's a text, a date or a list adds nothing to its question's totals but 1 to `answered`. That nothing else in those replies or in another route tells an analyst what was written is only tested. Totals can still give away a single submission's choices and numbers, and whether its text or date met a condition, as NOTES.md explains.
+The proofs have their own definitions of hidden, of a problem and of a recount, in src/meaning.stet, src/faults.stet and src/figures.stet. The tests compare the server's replies with a plain model of the spec (src/model.tests) and with a recount (src/recount.tests). The scripts in test/ send the largest requests to the built server, and time it.
 
-**A form's history.** Gathering the questions of all of a form's editions is never done during a write, where other writers would wait for it. That a refused draft doesn't slow other people's submissions is only tested.
-
-Also only tested: that `already_done` is given just for a submission that's stored, that no owner or analyst can tell who sent one, that an id keeps its meaning across editions, that a form's id stays out of the log, and the quotas and other limits on a form.
-
-The tests draw forms with every type of question and test, several sections, and answers that are often wrong. The server's replies have to match a plain model of the spec exactly (src/model.tests), and its results, breakdowns and single groups have to match a recount of what it stored (src/recount.tests). test/largest.py, test/totals.py and test/breakdowns.py send the largest requests to the built server, and test/history.py times breakdowns after thousands of questions have been removed.
-
-NOTES.md has the owner's decisions about the spec, the limits and the smaller rules.
+NOTES.md has the rules that must always hold, the smaller rules and the limits on a form.

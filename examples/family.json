@@ -9,6 +9,8 @@
       {"id": "school", "label": "Which school do they go to?", "type": "text", "required": true,
         "show_if": {"test": {"question": "age", "is": "number", "min": 5}}}
     ]}},
+    {"question": {"id": "games", "label": "Will they join in the games?", "type": "yes_no",
+      "show_if": {"test": {"question": "has_children", "is": "yes"}}}},
     {"question": {"id": "lunch", "label": "What would you like for lunch?", "type": "choice",
       "options": [{"id": "soup", "label": "Soup"}, {"id": "salad", "label": "Salad"}]}}
   ]
