@@ -1,7 +1,7 @@
 // The routes that publish and show forms.
 import error
 import json { Json }
-import server/http { Created, Later, Reply, Request, Response, SignedIn }
+import server/http { Created, Reply, Request, Response, SignedIn }
 import server/verbs { Verbs }
 import ./access { Role }
 import ./catalog { Catalog }

@@ -8,7 +8,7 @@ import ./access
 import ./paging { PageQuery }
 import ./problems
 import ./sheets { Sent }
-import ./state { database, retry_key, RetryKey, State }
+import ./state { database, retry_key, RetryKey }
 import ./submissions { Accepted }
 
 pub fn add_routes(edit router: http.Router<Text>) {

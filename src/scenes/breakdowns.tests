@@ -3,7 +3,7 @@
 import json
 import random
 import tasks
-import server/scenarios { Reply, TestClient, kill, start, stored_rows }
+import server/scenarios { Reply, TestClient, kill, start }
 import ../drawn
 import ../editions { Item }
 import ../main { with_server }

@@ -1,7 +1,7 @@
 // What the scenes share. A helper that only one subject needs is in that subject's file.
 import json
 import random
-import server/scenarios { Reply, TestClient, anonymous, as_user, stored_rows }
+import server/scenarios { Reply, TestClient, anonymous, as_user }
 import ../drawn
 import ../editions { Item }
 import ../model
